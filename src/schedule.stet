@@ -1,0 +1,74 @@
+// Weighted interval scheduling: of candidates that may overlap, chooses the set that doesn't and
+// has the highest total score.
+
+// A place where a layout fits. It starts before offset 0 if the capture begins inside it. A capture
+// can have a candidate at every byte, so this is kept to 16 bytes.
+pub data Candidate { start: Offset, size: RecordSize, layout: u16, score: u32 }
+
+pub type Offset = Int where -(1 << 57) <= it <= 1 << 57
+pub type RecordSize = u16 where it > 0
+
+pub fn Candidate.end(self) -> Int { @start + Int(@size) }
+
+// Whether each record ends before any later one starts.
+pub spec fn are_apart(records: [Candidate]) -> Bool {
+  every j in 0..records.size {
+    every i in 0..j { records[i].start + records[i].size <= records[j].start }
+  }
+}
+
+pub spec fn total(records: [Candidate]) -> Int { records.sum(record => record.score) }
+
+// Returns the chosen candidates in order. Of two sets with the same total, it takes the one whose
+// last record comes first among the candidates.
+pub fn choose(candidates: [Candidate]) -> List<Candidate> {
+  require every i in 1..candidates.size { candidates[i - 1].end() <= candidates[i].end() }
+
+  tested claim are_apart(result)
+  tested claim every record in result { candidates.has(record) }
+
+  best = best_totals(candidates)
+  var chosen = List<Candidate>(), count = candidates.size
+  while count > 0 {
+    if best[count] == best[count - 1] {
+      count -= 1
+    } else {
+      chosen.push(candidates[count - 1])
+      count = count_before(candidates, count - 1)
+    }
+  }
+
+  chosen.reverse()
+  chosen
+}
+
+// Item n of the result is the highest total that the first n candidates allow.
+fn best_totals(candidates: [Candidate]) -> List<Int> {
+  var best: List<Int> = [0]
+  best.reserve(candidates.size)
+  for index, candidate in candidates {
+    best.push(max(best[index], best[count_before(candidates, index)] + Int(candidate.score)))
+  }
+
+  best
+}
+
+// Returns how many candidates have ended by the start of this one. The answer is nearly always
+// close to the index, so this gallops back from there before it bisects.
+fn count_before(candidates: [Candidate], index: Size) -> Size {
+  require index < candidates.size
+
+  start = candidates[index].start
+  var low: Size = index, high: Size = index
+  while low > 0 and candidates[low - 1].end() > start {
+    high = low - 1
+    low = max(high - (index - low), 0)
+  }
+
+  while low < high {
+    middle = low + (high - low) / 2
+    if candidates[middle].end() <= start { low = middle + 1 } else { high = middle }
+  }
+
+  low
+}
