@@ -1,6 +1,8 @@
 // Weighted interval scheduling: of candidates that may overlap, chooses the set that doesn't and
 // has the highest total score.
 
+part proofs/schedule
+
 // A place where a layout fits. It starts before offset 0 if the capture begins inside it. A capture
 // can have a candidate at every byte, so this is kept to 16 bytes.
 pub data Candidate { start: Offset, size: RecordSize, layout: u16, score: u32 }
@@ -24,12 +26,29 @@ pub spec fn total(records: [Candidate]) -> Int { records.sum(record => record.sc
 pub fn choose(candidates: [Candidate]) -> List<Candidate> {
   require every i in 1..candidates.size { candidates[i - 1].end() <= candidates[i].end() }
 
-  tested claim are_apart(result)
-  tested claim every record in result { candidates.has(record) }
+  claim are_apart(result)
+  claim every record in result { candidates.has(record) }
+  claim every other: List<Candidate> {
+    if are_apart(other) and (every record in other { candidates.has(record) }) {
+      total(other) <= total(result)
+    }
+  }
 
+  prove is_in_order(candidates)
   best = best_totals(candidates)
   var chosen = List<Candidate>(), count = candidates.size
   while count > 0 {
+    invariant 0 <= count <= candidates.size
+    invariant total(chosen) + best[count] == best[candidates.size]
+    invariant every record in chosen { candidates.has(record) }
+    invariant every record in chosen {
+      every i in 0..count { candidates[i].end() <= record.start }
+    }
+
+    invariant every j in 0..chosen.size {
+      every i in 0..j { chosen[j].end() <= chosen[i].start }
+    }
+
     if best[count] == best[count - 1] {
       count -= 1
     } else {
@@ -38,15 +57,28 @@ pub fn choose(candidates: [Candidate]) -> List<Candidate> {
     }
   }
 
+  prove every other: List<Candidate> {
+    if are_apart(other) and (every record in other { candidates.has(record) }) {
+      total(other) <= best[candidates.size]
+    }
+  } by {
+    no_set_beats_the_table(candidates, best, other, candidates.size)
+  }
+
   chosen.reverse()
   chosen
 }
 
 // Item n of the result is the highest total that the first n candidates allow.
 fn best_totals(candidates: [Candidate]) -> List<Int> {
+  proved require is_in_order(candidates)
+  claim result.size == candidates.size + 1 and is_table(candidates, result)
+
   var best: List<Int> = [0]
   best.reserve(candidates.size)
   for index, candidate in candidates {
+    invariant best.size == index + 1 and is_table(candidates, best)
+
     best.push(max(best[index], best[count_before(candidates, index)] + Int(candidate.score)))
   }
 
@@ -57,15 +89,22 @@ fn best_totals(candidates: [Candidate]) -> List<Int> {
 // close to the index, so this gallops back from there before it bisects.
 fn count_before(candidates: [Candidate], index: Size) -> Size {
   require index < candidates.size
+  proved require is_in_order(candidates)
+  claim result <= index and result == ended_by(candidates, index, candidates[index].start)
 
   start = candidates[index].start
   var low: Size = index, high: Size = index
   while low > 0 and candidates[low - 1].end() > start {
+    invariant low <= high <= index and candidates[high].end() > start
+
     high = low - 1
     low = max(high - (index - low), 0)
   }
 
   while low < high {
+    invariant low <= high <= index and candidates[high].end() > start
+    invariant low == 0 or candidates[low - 1].end() <= start
+
     middle = low + (high - low) / 2
     if candidates[middle].end() <= start { low = middle + 1 } else { high = middle }
   }
