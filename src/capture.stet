@@ -1,0 +1,85 @@
+// A memory capture, and which of its bytes can be trusted. The bytes are private, and the only way
+// to them is by calls that refuse a missing one.
+
+import ./schedule { Offset }
+
+// The offsets from `start` up to `end`, which is left out.
+pub data Span { start: Offset, end: Offset } where start <= end
+
+pub fn Span.size(self) -> Int { @end - @start }
+
+// `holes` has all that's missing, in order, with at least a byte between each and the next. The
+// first is what lies before the capture and the last is what lies after it, so that a record which
+// is cut by an end needs no case of its own.
+pub type Capture { bytes: [u8], holes: List<Span> }
+
+const far = 1 << 57
+
+// The unreadable spans may overlap, and come in any order.
+pub fn Capture.new(bytes: [u8], unreadable: [Span]) -> Capture {
+  outside = [Span { start: -far, end: 0 }, Span { start: bytes.size, end: far }]
+  var holes = List<Span>()
+  for hole in (outside + unreadable).sorted_by(span => span.start) {
+    if edit holes.last() is some(last) and hole.start <= last.end {
+      last.end = max(last.end, hole.end)
+    } else if hole.size() > 0 {
+      holes.push(hole)
+    }
+  }
+
+  Capture { bytes, holes }
+}
+
+pub fn Capture.size(self) -> Size { @bytes.size }
+
+// A stretch that's all there, or all missing.
+pub data Run { end: Offset, is_missing: Bool }
+
+// Returns the run that the byte at this offset is in.
+pub fn Capture.run_at(self, offset: Offset) -> Run {
+  require offset < far
+
+  hole = @holes[@holes.partition_point(span => span.end <= offset)]
+  is_missing = hole.start <= offset
+  Run { end: if is_missing { hole.end } else { hole.start }, is_missing }
+}
+
+// The part of a capture that a record would take up. Its methods count from its start.
+pub type Window {
+  pub readonly span: Span,
+  pub readonly holes: [Span],  // Those that reach into it, with their offsets in the capture.
+  capture_bytes: [u8],
+}
+
+pub fn Capture.window(self, start: Offset, size: Size) -> Window {
+  span = Span { start, end: start + size }
+  first = @holes.partition_point(hole => hole.end <= span.start)
+  var last = first
+  while last < @holes.size and @holes[last].start < span.end { last += 1 }
+  Window { span, holes: @holes[first..last], capture_bytes: @bytes }
+}
+
+pub fn Window.is_complete(self) -> Bool { @holes.is_empty() }
+
+// Returns none if any of these bytes is missing.
+pub inline fn Window.read(self, at: Size, size: Size) -> [u8]? {
+  require size > 0, at + size <= @span.size()
+
+  (start, end) = (@span.start + at, @span.start + at + size)
+  if @holes.any(hole => hole.start < end and start < hole.end) { return none }
+  @capture_bytes[start..end]
+}
+
+pub fn Window.byte(self, at: Size) -> u8? { (try @read(at, 1))[0] }
+
+// Whether the bytes that are there all have one value, as in memory that's erased or zeroed.
+pub fn Window.is_blank(self) -> Bool {
+  var first: u8? = none
+  for at in 0..@span.size() {
+    byte = @byte(at) else continue
+    if first is none { first = byte }
+    if first != byte { return false }
+  }
+
+  true
+}
