@@ -1,0 +1,133 @@
+// The ways that a number is stored in memory, and sets of legal values.
+
+pub type Number = whole(i128) | real(F64)
+
+pub type Encoding = unsigned | signed | float
+pub type Width = Int where 1 <= it <= 8
+
+pub data NumberType { encoding: Encoding, size: Width, is_big_endian: Bool }
+  where encoding != :float or size == 4 or size == 8
+
+// Reads a name such as u8, i24le or f32be. A number of more than one byte has to give its order.
+pub fn NumberType.from_name(name: Str) -> NumberType? {
+  encoding: Encoding = match try name.get(0) {
+    'u' => :unsigned
+    'i' => :signed
+    'f' => :float
+    else => return none
+  }
+
+  is_big_endian = name.ends_with("be")
+  has_order = is_big_endian or name.ends_with("le")
+  bits = try name.bytes[1..name.size - if has_order { 2 } else { 0 }].parse_digits(10)
+  size = try Width.of(bits / 8)
+  if bits % 8 != 0 or has_order != (size > 1) { return none }
+  if encoding is :float and size != 4 and size != 8 { return none }
+  NumberType { encoding, size, is_big_endian }
+}
+
+pub fn NumberType.bits(self) -> Int { 8 * @size }
+
+fn NumberType.sign_bit(self) -> u64 { u64(1) << (@bits() - 1) }
+
+// How many bit patterns there are.
+fn NumberType.pattern_count(self) -> i128 { i128(1) << @bits() }
+
+pub inline fn NumberType.load(self, bytes: [u8]) -> u64 {
+  require bytes.size == @size
+
+  var pattern = u64(0)
+  if @is_big_endian {
+    for byte in bytes { pattern = (pattern << 8) | u64(byte) }
+  } else {
+    for byte in reverse bytes { pattern = (pattern << 8) | u64(byte) }
+  }
+
+  pattern
+}
+
+// An f32 is taken as the decimal that's printed for it, so a stored 0.1 equals a written 0.1.
+pub inline fn NumberType.decode(self, bytes: [u8]) -> Number {
+  pattern = @load(bytes)
+  match @encoding {
+    :signed if pattern >= @sign_bit() => :whole(i128(pattern) - @pattern_count())
+    :signed | :unsigned => :whole(i128(pattern))
+    :float if @size == 4 => :real(F32.from_bits(u32(pattern)).shortest_f64())
+    :float => :real(F64.from_bits(pattern))
+  }
+}
+
+// Reads a decimal or 0x number with no sign.
+pub fn parse_whole(text: Str) -> i128? {
+  i128(
+    try if text.strip_prefix("0x") is some(hex) { hex.parse_digits_u64(16) } else { text.to_u64() }
+  )
+}
+
+// The bit patterns from `low` to `high`, both included.
+pub data Interval { low: u64, high: u64 } where low <= high
+
+// The legal values of a field. They're kept as bit patterns, so that signed numbers and floats are
+// tested and counted as unsigned numbers are. The intervals are in order and don't overlap.
+pub type Legal { pub readonly number: NumberType, pub readonly intervals: List<Interval> }
+
+pub type BadRange = not_a_value(Text) | backwards
+
+pub fn Legal.new(number: NumberType) -> Legal { Legal { number, intervals: [] } }
+
+// Adds the values from `low` to `high`, as they're written in a layout.
+pub fn Legal.allow(edit self, low: Str, high: Str) {
+  from = @number.rank(low) else fail BadRange.not_a_value(low)
+  to = @number.rank(high) else fail BadRange.not_a_value(high)
+  if from > to { fail BadRange.backwards }
+
+  if to >= 0 { @add(max(from, 0), to) }
+  if @number.encoding is :float {
+    // A float has a sign and a magnitude, and so a second zero.
+    sign = i128(@number.sign_bit())
+    if from <= 0 { @add(sign - min(to, 0), sign - from) }
+  } else if from < 0 {
+    @add(@number.pattern_count() + from, @number.pattern_count() + min(to, -1))
+  }
+}
+
+// Returns how many of the type's values this one is above zero, or none if it isn't one of them.
+fn NumberType.rank(self, text: Str) -> i128? {
+  digits = text.trim_prefix("-")
+  magnitude = match @encoding {
+    :float if @size == 4 => i128((try digits.to_f32()).bits())
+    :float => i128((try digits.to_float()).bits())
+    :signed | :unsigned => try parse_whole(digits)
+  }
+
+  rank = if text.starts_with("-") { -magnitude } else { magnitude }
+  lowest = if @encoding is :unsigned { i128(0) } else { -i128(@sign_bit()) }
+  if lowest <= rank < lowest + @pattern_count() { rank } else { none }
+}
+
+fn Legal.add(edit self, low: i128, high: i128) {
+  var merged = Interval { low: u64(low), high: u64(high) }, kept = List<Interval>()
+  for other in @intervals {
+    if other.high < merged.low or merged.high < other.low {
+      kept.push(other)
+    } else {
+      merged = Interval { low: min(merged.low, other.low), high: max(merged.high, other.high) }
+    }
+  }
+
+  kept.push(merged)
+  @intervals = kept.sorted_by(interval => interval.low)
+}
+
+pub inline fn Legal.accepts(self, bytes: [u8]) -> Bool {
+  pattern = @number.load(bytes)
+  @intervals.any(interval => interval.low <= pattern <= interval.high)
+}
+
+// Returns the greatest n for which at most one pattern in 2^n is legal.
+pub fn Legal.bits_of_evidence(self) -> Int {
+  var count = i128(0), bits = 0
+  for interval in @intervals { count += i128(interval.high - interval.low) + 1 }
+  while bits < @number.bits() and count << (bits + 1) <= @number.pattern_count() { bits += 1 }
+  bits
+}
