@@ -1,0 +1,49 @@
+import ./capture { Capture, Span }
+
+// A marker, then a byte that has to be from 0 to 9 and is better at 5, and three of text.
+fn sample() -> Layout {
+  byte = NumberType { encoding: :unsigned, size: 1, is_big_endian: false }
+  var digit = Legal.new(byte), five = Legal.new(byte)
+  digit.allow("0", "9")
+  five.allow("5", "5")
+  rules: List<Rule> = [
+    Rule { wording: "", test: :marker(0, [0xa5, 0x5a]), is_required: true, points: 16 },
+    Rule { wording: "", test: :range(2, digit), is_required: true, points: 4 },
+    Rule { wording: "", test: :range(2, five), is_required: false, points: 100 },
+    Rule { wording: "", test: :text(3, 3), is_required: true, points: 3 },
+  ]
+
+  Layout { name: "sample", size: 6, fields: [], rules, partial_needs: 7 }
+}
+
+fn score_at(start: Int, bytes: [u8], unreadable: [Span] = []) -> u32? {
+  sample().score(Capture.new(bytes, unreadable).window(start, 6))
+}
+
+test "a complete record has to pass every required rule, and the others add points" {
+  expect score_at(0, [0xa5, 0x5a, 9, 'o', 'k', 0]) == 23
+  expect score_at(0, [0xa5, 0x5a, 5, ' ', '~', '!']) == 123
+  expect score_at(0, [0xa5, 0x5b, 5, 'o', 'k', 0]) is none
+  expect score_at(0, [0xa5, 0x5a, 10, 'o', 'k', 0]) is none
+  expect score_at(0, [0xa5, 0x5a, 5, 'o', 0, 'k']) is none
+  expect score_at(0, [0xa5, 0x5a, 5, 'o', 0x7f, 0]) is none
+}
+
+test "a rule that needs a missing byte scores nothing" {
+  expect score_at(0, [0xa5, 0x5a]) == 16
+  expect score_at(0, [0xa5, 0x5a, 9, 'o']) == 20
+  expect score_at(-1, [0x5a, 9, 'o', 'k', 0]) == 7
+  expect score_at(0, [0xa5, 0x5a, 5, 'o', 'k', 0], [Span { start: 2, end: 3 }]) == 19
+}
+
+test "what's left of a marker or a text can still rule a record out" {
+  expect score_at(-1, [0x5b, 9, 'o', 'k', 0]) is none
+  expect score_at(0, [0xa5, 0x5a, 9, 0x01]) is none
+}
+
+test "a partial record needs enough points from required rules, and can't be blank" {
+  expect score_at(0, [0xa5]) is none
+  expect score_at(-2, [5, 'o']) is none
+  expect score_at(-2, [0, 0, 0, 0]) is none
+  expect score_at(-2, [1, 0, 0, 0]) == 7
+}
