@@ -7,6 +7,10 @@ import ./schedule { RecordSize }
 pub type FieldKind = number(NumberType) | marker | text | bytes
 pub data Field { name: Text, at: u16, size: RecordSize, kind: FieldKind }
 
+pub fn field_named(fields: [Field], name: Str) -> Field? {
+  fields.first_where(field => field.name == name)
+}
+
 pub type Test =
   | marker(at: u16, expected: List<u8>)
   | range(at: u16, legal: Legal)

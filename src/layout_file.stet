@@ -1,0 +1,186 @@
+// Reads the owner's layouts. README.md describes their language.
+
+import codec
+import ./layout { Field, FieldKind, Layout, Rule, Test }
+import ./number { Legal, NumberType }
+import ./schedule { RecordSize }
+import ./tokens { Mistake, Tokens, mistake }
+
+pub data LayoutError { line: Int, message: Text }
+
+// These keep a candidate small.
+const max_record_size = 65_535
+const max_layouts = 65_536
+const max_points = 4_294_967_295
+
+// What a partial record needs unless its layout says. Random bytes earn it once in 65,536 tries.
+const usual_partial_needs = 16
+
+// A layout whose lines are still being read.
+data Draft {
+  name: Text,
+  line: Int,
+  size: u16 = 0,
+  fields: List<Field> = [],
+  rules: List<Rule> = [],
+  partial_needs: u32? = none,
+}
+
+pub fn parse(text: Str) -> List<Layout> {
+  var drafts = List<Draft>()
+  for index, line in text.trim_prefix("\u{feff}").lines() {
+    read_line(line, index + 1, edit drafts) catch Mistake { message } {
+      fail LayoutError { line: index + 1, message }
+    }
+  }
+
+  if drafts.is_empty() {
+    fail LayoutError { line: 1, message: "there's no 'record NAME' line" }
+  }
+
+  drafts.map(draft => {
+    draft.finish() catch Mistake { message } { fail LayoutError { line: draft.line, message } }
+  })
+}
+
+fn read_line(line: Str, line_number: Int, edit drafts: List<Draft>) {
+  var words = Tokens.new(line)
+  if words.remaining() == 0 { return }
+
+  is_field = words.peek(1) == ":"
+  if not is_field and words.eat("record") {
+    name = words.name()
+    if drafts.any(draft => draft.name == name) { fail mistake("there's already a record {name}") }
+    if drafts.size == max_layouts { fail mistake("there are more than {max_layouts} layouts") }
+    drafts.push(Draft { name, line: line_number })
+  } else {
+    edit draft = drafts.last() else fail words.unexpected("'record NAME'")
+    if is_field { draft.read_field(edit words) } else { draft.read_statement(edit words) }
+  }
+
+  words.finish()
+}
+
+fn Draft.read_field(edit self, edit words: Tokens) {
+  name = words.name()
+  if @fields.any(field => field.name == name) { fail mistake("there's already a field {name}") }
+  words.insist(":")
+
+  at = @size
+  if words.eat("marker") {
+    from = words.position
+    expected = read_marker(edit words)
+    @add_field(name, :marker, expected.size)
+    @add_rule(edit words, "{name} is {words.since(from)}", :marker(at, expected), 8 * expected.size)
+  } else if words.eat("text") {
+    size = words.count("a size", max_record_size)
+    @add_field(name, :text, size)
+    @add_rule(edit words, "{name} is text", :text(at, RecordSize(size)), size)
+  } else if words.eat("bytes") {
+    @add_field(name, :bytes, words.count("a size", max_record_size))
+  } else {
+    number_type = NumberType.from_name(words.peek())
+      else fail words.unexpected("a type, such as u8, i16le, f32be, marker, text or bytes")
+    _ = words.next("a type")
+    @add_field(name, :number(number_type), number_type.size)
+    if words.peek() == "in" { @read_ranges(edit words, name, is_required: true) }
+  }
+}
+
+fn Draft.add_field(edit self, name: Str, kind: FieldKind, size: Int) {
+  at = @size
+  @size = u16.of(Int(at) + size) else fail mistake("a record has at most {max_record_size} bytes")
+  @fields.push(Field { name, at, size: RecordSize(size), kind })
+}
+
+// A marker is written as bytes in hex, quoted texts or both.
+fn read_marker(edit words: Tokens) -> List<u8> {
+  wanted = "bytes in hex, such as a5 5a, or a quoted text"
+  var bytes = List<u8>()
+  while bytes.is_empty() or (words.remaining() > 0 and words.peek() != "score") {
+    word = words.peek()
+    if word.starts_with("\"") {
+      bytes.extend(word.bytes[1..word.size - 1])
+    } else {
+      bytes.append(codec.from_hex(word) else fail words.unexpected(wanted))
+    }
+
+    _ = words.next(wanted)
+  }
+
+  bytes
+}
+
+fn Draft.read_statement(edit self, edit words: Tokens) {
+  if words.eat("partial") {
+    if @partial_needs is not none { fail mistake("'partial needs' is given twice") }
+    words.insist("needs")
+    @partial_needs = u32(words.count("points", max_points))
+    return
+  }
+
+  is_required = words.eat("require")
+  if not is_required and not words.eat("prefer") {
+    fail words.unexpected("'NAME: TYPE', 'require', 'prefer', 'partial needs' or 'record'")
+  }
+
+  name = words.name()
+  @read_ranges(edit words, name, is_required)
+}
+
+fn Draft.read_ranges(edit self, edit words: Tokens, name: Str, is_required: Bool) {
+  field = layout.field_named(@fields, name) else fail mistake("no field {name} is declared above")
+  :number(number_type) = field.kind else fail mistake("{name} isn't a number")
+
+  from = words.position
+  words.insist("in")
+  var legal = Legal.new(number_type)
+  loop {
+    low = read_bound(edit words)
+    high = if words.eat("..") { read_bound(edit words) } else { low }
+    legal.allow(low, high) catch problem {
+      fail match problem {
+        :not_a_value(bound) => mistake("{name} can't hold {bound}")
+        :backwards => mistake("the range {low}..{high} runs backwards")
+      }
+    }
+
+    if not words.eat(",") { break }
+  }
+
+  points = max(legal.bits_of_evidence(), 1)
+  @add_rule(edit words, "{name} {words.since(from)}", :range(field.at, legal), points, is_required)
+}
+
+fn read_bound(edit words: Tokens) -> Text {
+  sign = if words.eat("-") { "-" } else { "" }
+  "{sign}{words.next("a number")}"
+}
+
+// Adds a rule, with the score that ends its line if there is one.
+fn Draft.add_rule(
+  edit self,
+  edit words: Tokens,
+  take wording: Text,
+  take test: Test,
+  usual_points: Int,
+  is_required: Bool = true,
+) {
+  points = if words.eat("score") { words.count("a score", max_points) } else { usual_points }
+  if points + @rules.sum(rule => Int(rule.points)) > max_points {
+    fail mistake("a record's scores add up to more than {max_points}")
+  }
+
+  @rules.push(Rule { wording, test, is_required, points: u32(points) })
+}
+
+fn Draft.finish(self) -> Layout {
+  size = RecordSize.of(@size) else fail mistake("{@name} has no fields")
+  required = @rules.sum(rule => if rule.is_required { Int(rule.points) } else { 0 })
+  if required == 0 {
+    fail mistake("{@name} has no required rule, so any bytes would fit it")
+  }
+
+  partial_needs = @partial_needs else u32(min(usual_partial_needs, required.ceil_div(2)))
+  Layout { name: @name, size, fields: @fields, rules: @rules, partial_needs }
+}

@@ -1,0 +1,67 @@
+const sample = """
+  # A comment.
+  record reading
+    sync:   marker a5 "Z" 0102
+    record: u8 in 1..4, 9
+    temp:   f32be in -40..85.5 score 3
+    site:   text 5
+    spare:  bytes 2
+    volts:  u16le
+    prefer volts in 3000..0x1000
+
+  record tick
+    kind: u8
+    require kind in 7
+    partial needs 30
+  """
+
+test "fields follow one another, and each rule has its wording and points" {
+  [reading, tick] = parse(sample) else panic("expected two layouts")
+  expect reading.name == "reading" and reading.size == 18 and reading.partial_needs == 16
+  expect reading.fields.map(field => Int(field.at)) == [0, 4, 5, 9, 14, 16]
+  expect reading.rules.map(rule => "{rule.wording}: {rule.points} {rule.is_required}") == [
+    `sync is a5 "Z" 0102: 32 true`,
+    "record in 1..4, 9: 5 true",
+    "temp in -40..85.5: 3 true",
+    "site is text: 5 true",
+    "volts in 3000..0x1000: 5 false",
+  ]
+  expect reading.rules[0].test == :marker(0, [0xa5, 'Z', 1, 2])
+  expect tick.size == 1 and tick.partial_needs == 30 and tick.rules[0].is_required
+}
+
+test "a partial record needs half of the required points, and at most 16" {
+  expect parse("record a\nx: u8 in 0..7")[0].partial_needs == 3
+  expect parse("\u{feff}record a\r\nx: marker 0102030405\r\n")[0].partial_needs == 16
+}
+
+fn problem(text: Str) -> Text {
+  _ = parse(text) catch e { return "{e.line}: {e.message}" }
+  "accepted"
+}
+
+test problem {
+  ""                                     => "1: there's no 'record NAME' line"
+  "x: u8"                                => "1: expected 'record NAME', but found 'x'"
+  "\nrecord a"                           => "2: a has no fields"
+  "record 1"                             => "1: expected a name, but found '1'"
+  "record a\nrecord a"                   => "2: there's already a record a"
+  "record a\nx: u8\nprefer x in 1"       => "1: a has no required rule, so any bytes would fit it"
+  "record a\nx: u8\nx: u8"               => "3: there's already a field x"
+  "record a\nx: u8 in 1 2"               => "2: expected the end of the line, but found '2'"
+  "record a\nx: u8 in 1.."               => "2: expected a number, but the line ends"
+  "record a\nx: u8 in 1..256"            => "2: x can't hold 256"
+  "record a\nx: i8 in 1..-1"             => "2: the range 1..-1 runs backwards"
+  "record a\nrequire x in 1"             => "2: no field x is declared above"
+  "record a\nx: text 2\nrequire x in 1"  => "3: x isn't a number"
+  "record a\nx: bytes 0"                 => "2: expected a size from 1 to 65535, but found '0'"
+  "record a\nx: bytes 65535\ny: u8"      => "3: a record has at most 65535 bytes"
+  "record a\nx: bytes 65534\ny: u8 in 1" => "accepted"
+  "record a\npartial needs 1\npartial needs 2" => "3: 'partial needs' is given twice"
+}
+
+test "other mistakes are refused too" {
+  line = each("x: u16", "x: marker", "x: marker a", `x: marker ""`, "x u8", "x: u8 in 1 score 0")
+  expect parse("record a\ny: u8 in 1\n{line}") fails LayoutError { line: 3, .. }
+  expect problem("record a\nx: u8 in 1 score 4294967295\ny: u8 in 1").contains("add up")
+}
