@@ -1,0 +1,53 @@
+// Puts the search and the scheduling together, and works out what the report says about them.
+
+import ./capture { Capture, Span }
+import ./layout { Layout }
+import ./schedule { Candidate }
+import ./search
+
+// The candidates that lost their place to a record, by overlapping it.
+pub data Rivals { count: Int = 0, best_score: u32 = 0 }
+
+// The records are in order, and each has its rivals at the same index.
+pub data Recovery { records: List<Candidate>, rivals: List<Rivals>, candidate_count: Size }
+
+pub fn recover(layouts: [Layout], capture: Capture, allows_partial: Bool) -> Recovery {
+  candidates = search.find_candidates(layouts, capture, allows_partial)
+  records = schedule.choose(candidates)
+  rivals = rivals_of(records, candidates)
+  Recovery { records, rivals, candidate_count: candidates.size }
+}
+
+// Both lists are in order of their ends.
+fn rivals_of(records: [Candidate], candidates: [Candidate]) -> List<Rivals> {
+  var rivals = List.filled(records.size, Rivals {}), started = 0
+  for candidate in candidates {
+    while started < records.size and records[started].start < candidate.end() { started += 1 }
+    for index in reverse 0..started {
+      if records[index].end() <= candidate.start or records[index] == candidate { break }
+      edit found = rivals[index]
+      found.count += 1
+      found.best_score = max(found.best_score, candidate.score)
+    }
+  }
+
+  rivals
+}
+
+// Bytes of the capture that no record covers.
+pub data Stretch { span: Span, is_missing: Bool }
+
+// Visits the stretches between a record and the one before it. An index just past the last record
+// gives those at the end of the capture.
+pub fn Recovery.each_stretch_before(self, index: Size, capture: Capture, visit: fn(Stretch)) {
+  require index <= @records.size
+
+  var start = if index == 0 { 0 } else { @records[index - 1].end() }
+  limit = if index == @records.size { capture.size() } else { @records[index].start }
+  while start < limit {
+    run = capture.run_at(start)
+    end = min(run.end, limit)
+    visit(Stretch { span: Span { start, end }, is_missing: run.is_missing })
+    start = end
+  }
+}
