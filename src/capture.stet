@@ -1,6 +1,7 @@
 // A memory capture, and which of its bytes can be trusted. The bytes are private, and the only way
 // to them is by calls that refuse a missing one.
 
+import codec
 import ./schedule { Offset }
 
 // The offsets from `start` up to `end`, which is left out.
@@ -72,14 +73,23 @@ pub inline fn Window.read(self, at: Size, size: Size) -> [u8]? {
 
 pub fn Window.byte(self, at: Size) -> u8? { (try @read(at, 1))[0] }
 
-// Whether the bytes that are there all have one value, as in memory that's erased or zeroed.
-pub fn Window.is_blank(self) -> Bool {
+// Returns the value of the bytes that are there, if they all have the same one, as in memory that's
+// erased or zeroed.
+pub fn Window.fill(self) -> u8? {
   var first: u8? = none
   for at in 0..@span.size() {
     byte = @byte(at) else continue
     if first is none { first = byte }
-    if first != byte { return false }
+    if first != byte { return none }
   }
 
-  true
+  first
+}
+
+// Adds the bytes in hex, with ?? for each that's missing.
+pub fn Window.add_hex(self, edit out: Text) {
+  if @read(0, @span.size()) is some(bytes) { return codec.add_hex(edit out, bytes) }
+  for at in 0..@span.size() {
+    if @read(at, 1) is some(byte) { codec.add_hex(edit out, byte) } else { out.add("??") }
+  }
 }

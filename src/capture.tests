@@ -34,6 +34,6 @@ test "an empty capture has nothing to give" {
 
 test "a missing byte doesn't stop a window from being blank" {
   bytes: List<u8> = [0xff, 0x12, 0xff]
-  expect Capture.new(bytes, [Span { start: 1, end: 2 }]).window(-1, 5).is_blank()
-  expect not Capture.new(bytes, []).window(-1, 5).is_blank()
+  expect Capture.new(bytes, [Span { start: 1, end: 2 }]).window(-1, 5).fill() == 0xff
+  expect Capture.new(bytes, []).window(-1, 5).fill() is none
 }

@@ -1,7 +1,7 @@
 // A record's layout, and how the bytes at one offset are judged and scored against it.
 
 import ./capture { Window }
-import ./number { Legal, NumberType }
+import ./number { Legal, Number, NumberType }
 import ./schedule { RecordSize }
 
 pub type FieldKind = number(NumberType) | marker | text | bytes
@@ -9,6 +9,18 @@ pub data Field { name: Text, at: u16, size: RecordSize, kind: FieldKind }
 
 pub fn field_named(fields: [Field], name: Str) -> Field? {
   fields.first_where(field => field.name == name)
+}
+
+pub type Value = number(Number) | text(Str) | bytes([u8])
+
+// Returns none if any of the field's bytes is missing. A text has to have passed its test.
+pub fn Field.value(self, window: Window) -> Value? {
+  bytes = try window.read(@at, @size)
+  match @kind {
+    :number(number_type) => :number(number_type.decode(bytes))
+    :text => :text(bytes[..bytes.find_or_end(0)].utf8() else panic("a text field is ASCII"))
+    :marker | :bytes => :bytes(bytes)
+  }
 }
 
 pub type Test =
@@ -83,7 +95,7 @@ pub fn Layout.score(self, window: Window) -> u32? {
   }
 
   // A few bytes pass a few rules by chance, and blank memory passes many.
-  if not window.is_complete() and (required_points < @partial_needs or window.is_blank()) {
+  if not window.is_complete() and (required_points < @partial_needs or window.fill() is not none) {
     return none
   }
 

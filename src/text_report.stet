@@ -1,0 +1,79 @@
+// The report for a person to read.
+
+import codec
+import json
+import ./capture { Window }
+import ./layout { Layout, Verdict }
+import ./recovery { Rivals }
+
+const indent = "            "
+const preview_size = 16
+
+pub fn add_record(edit out: Text, layout: Layout, window: Window, score: u32, rivals: Rivals) {
+  add_offset(edit out, window)
+  if not window.is_complete() { out.add("partial ") }
+  out.add("{layout.name}, {window.span.size().with_noun("byte", "bytes")}, score {score}\n")
+
+  add_fields(edit out, layout, window)
+  for verdict in Verdict.all { add_rules(edit out, layout, window, verdict) }
+  if not window.is_complete() {
+    out.add("{indent}bytes: ")
+    window.add_hex(edit out)
+    out.add("\n")
+  }
+
+  if rivals.count > 0 {
+    others = rivals.count.with_noun("candidate", "candidates")
+    out.add("{indent}chosen over {others}, scoring up to {rivals.best_score}\n")
+  }
+}
+
+fn add_offset(edit out: Text, window: Window) {
+  start = window.span.start
+  out.add(if start < 0 { "-0x{(-start).hex(7)}  " } else { "0x{start.hex(8)}  " })
+}
+
+fn add_fields(edit out: Text, layout: Layout, window: Window) {
+  for index, field in layout.fields {
+    out.add(if index == 0 { indent } else { " " })
+    out.add("{field.name}=")
+    match field.value(window) {
+      some(:number(:whole(number))) => out.add("{number}")
+      some(:number(:real(number))) => out.add("{number}")
+      some(:text(text)) => json.encode_to(text, edit out)
+      some(:bytes(bytes)) => codec.add_hex(edit out, bytes)
+      none => out.add("?")
+    }
+  }
+
+  out.add("\n")
+}
+
+// Adds a line of the rules that have this verdict, if there are any.
+fn add_rules(edit out: Text, layout: Layout, window: Window, verdict: Verdict) {
+  var is_first = true
+  for rule in layout.rules {
+    if rule.test.verdict(window) != verdict { continue }
+    if is_first { out.add("{indent}{verdict.name}: ") } else { out.add("; ") }
+    is_first = false
+    if not rule.is_required { out.add("prefer ") }
+    out.add(rule.wording)
+    if verdict is :passed { out.add(" (+{rule.points})") }
+  }
+
+  if not is_first { out.add("\n") }
+}
+
+// The window's bytes are all there, or all missing.
+pub fn add_stretch(edit out: Text, window: Window) {
+  add_offset(edit out, window)
+  size = window.span.size()
+  count = size.with_noun("byte", "bytes")
+  preview = window.read(0, min(size, preview_size)) else return out.add("missing, {count}\n")
+  if size > 1 and window.fill() is some(byte) {
+    out.add("unexplained, {count}, all {byte.hex(2)}\n")
+  } else {
+    out.add("unexplained, {count}: {codec.hex(preview)}")
+    out.add(if size > preview.size { "...\n" } else { "\n" })
+  }
+}
