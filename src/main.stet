@@ -5,9 +5,10 @@
 import cli
 import io
 import system
-import ./capture { Capture }
+import ./capture { Capture, Span }
 import ./layout { Layout }
 import ./layout_file { LayoutError }
+import ./number
 import ./recovery
 import ./report
 
@@ -15,10 +16,13 @@ import ./report
 data Options {
   layouts: cli.File,        // the file that describes the records
   capture: cli.FileOrDash,  // the raw bytes of the memory, or - for standard input
+  missing: List<Text>,      // bytes that couldn't be read, such as 0x800+512 (repeatable)
   complete_only: Bool,      // don't look for partial records
 }
 
-Options is cli.Cli { layouts as "LAYOUTS", capture as "CAPTURE" }
+Options is cli.Cli {
+  layouts as "LAYOUTS", capture as "CAPTURE", missing as "--missing OFFSET+SIZE"
+}
 
 // Each case holds the message for the user.
 type Failure = bad_input(Text) | output_lost(Text)
@@ -30,13 +34,26 @@ fn read_layouts(file: cli.File) -> List<Layout> {
   }
 }
 
+fn parse_missing(text: Str, capture_size: Size) -> Span {
+  (offset_text, size_text) = text.cut('+')
+  (some(offset), some(size)) = (
+    number.parse_whole(offset_text),
+    number.parse_whole(size_text else ""),
+  ) else fail Failure.bad_input("--missing {text}: expected OFFSET+SIZE, such as 0x800+512")
+  if offset + size > capture_size {
+    fail Failure.bad_input("--missing {text}: the capture ends at {capture_size}")
+  }
+
+  Span { start: Int(offset), end: Int(offset + size) }
+}
+
 fn run(options: Options) {
   layouts = read_layouts(options.layouts)
   bytes = io.reader_or_stdin(options.capture.path()).read_all() catch e {
     fail Failure.bad_input(e.unquoted())
   }
 
-  memory = Capture.new(bytes, [])
+  memory = Capture.new(bytes, options.missing.map(text => parse_missing(text, bytes.size)))
   found = recovery.recover(layouts, memory, allows_partial: not options.complete_only)
   io.with_stdout(add => report.write(layouts, memory, found, add)) catch e {
     fail Failure.output_lost("the report is incomplete: {e.unquoted()}")

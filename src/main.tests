@@ -85,6 +85,25 @@ test "a file that can't be used is refused" with scenarios {
   })
 }
 
+test "bytes that are declared missing aren't used, even if they look right" with scenarios {
+  with_tool(() => {
+    report = run_command("layouts memory --missing 0x11+1 --missing 5+1").stdout
+    expect report.contains("0x00000005  missing, 1 byte\n0x00000006  unexplained, 1 byte: ff\n")
+    expect report.contains("0x0000000f  partial reading, 6 bytes, score 18\n")
+    expect report.contains(`temp=? site="S2"`) and report.contains("bytes: a55a??015332")
+  })
+}
+
+test "a missing range has to be well formed, and inside the capture" with scenarios {
+  with_tool(() => {
+    expect run_command("layouts memory --missing 0+24").stdout == "0x00000000  missing, 24 bytes\n"
+    expect run_command("layouts memory --missing 1+24")
+      == refusal("--missing 1+24: the capture ends at 24")
+    expect run_command("layouts memory --missing 1..4")
+      == refusal("--missing 1..4: expected OFFSET+SIZE, such as 0x800+512")
+  })
+}
+
 test "a reader that goes away ends the tool with 141" with scenarios {
   with_tool(() => {
     process = start_command("layouts memory")
