@@ -10,18 +10,22 @@ import ./layout { Layout }
 import ./layout_file { LayoutError }
 import ./number
 import ./recovery
-import ./report
+import ./report { Format, Report }
 
 // Finds the records that survive in a damaged memory capture.
 data Options {
   layouts: cli.File,        // the file that describes the records
   capture: cli.FileOrDash,  // the raw bytes of the memory, or - for standard input
   missing: List<Text>,      // bytes that couldn't be read, such as 0x800+512 (repeatable)
+  format: Format = :text,   // jsonl writes a line of JSON for each record or stretch
   complete_only: Bool,      // don't look for partial records
 }
 
 Options is cli.Cli {
-  layouts as "LAYOUTS", capture as "CAPTURE", missing as "--missing OFFSET+SIZE"
+  layouts as "LAYOUTS",
+  capture as "CAPTURE",
+  missing as "--missing OFFSET+SIZE",
+  format as "--format"
 }
 
 // Each case holds the message for the user.
@@ -55,7 +59,8 @@ fn run(options: Options) {
 
   memory = Capture.new(bytes, options.missing.map(text => parse_missing(text, bytes.size)))
   found = recovery.recover(layouts, memory, allows_partial: not options.complete_only)
-  io.with_stdout(add => report.write(layouts, memory, found, add)) catch e {
+  findings = Report { layouts, capture: memory, recovery: found, format: options.format }
+  io.with_stdout(add => findings.write(add)) catch e {
     fail Failure.output_lost("the report is incomplete: {e.unquoted()}")
   }
 

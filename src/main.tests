@@ -1,5 +1,6 @@
 // These tests run the real main on a simulated machine.
 import codec
+import json
 import server/scenarios { CommandResult, run_command, start_command, write_file }
 
 const layouts = """
@@ -51,6 +52,39 @@ test "the report has each record with its reasons, and what's between them" with
   stderr = "4 records (2 partial) from 5 candidates, total score 83, 5 of 24 bytes unexplained\n"
   with_tool(() => {
     expect run_command("layouts memory") == CommandResult { stdout, stderr }
+  })
+}
+
+test "the export has a line of JSON for each record and stretch" with scenarios {
+  with_tool(() => {
+    lines =
+      run_command("layouts memory --format jsonl --missing 13+1").stdout.lines().map(l => copy l)
+    expect lines.size == 7
+    expect lines[1] == `{"kind":"unexplained","offset":4,"size":3,"fill":"ff"}`
+    expect lines[2]
+      == `{"kind":"record","offset":7,"size":6,"layout":"reading","partial":false,`
+        + `"score":23,"fields":{"sync":"a55a","temp":-100,"site":"N"},"reasons":[`
+        + `{"rule":"sync is a5 5a","required":true,"verdict":"passed","points":16},`
+        + `{"rule":"temp in -400..850","required":true,"verdict":"passed","points":5},`
+        + `{"rule":"site is text","required":true,"verdict":"passed","points":2},`
+        + `{"rule":"temp in 0..300","required":false,"verdict":"failed","points":0}],`
+        + `"rivals":1,"best_rival_score":8,"bytes":"a55a9cff4e00"}`
+    expect lines[3] == `{"kind":"missing","offset":13,"size":1}`
+    expect lines[6].contains(`"partial":true,"score":16,"fields":{"sync":"a55a","temp":null,`)
+    expect lines[6].ends_with(`"untested","points":0}],"rivals":0,"bytes":"a55a07??????"}`)
+  })
+}
+
+test "odd values are still JSON" with scenarios {
+  with_tool(() => {
+    write_file("odd", "record r\nm: marker \"\\\"\na: f32be\nb: f32be\nc: u64le\nd: text 2")
+    write_file(
+      "values",
+      codec.from_hex("5c7fc000003dcccccdffffffffffffffff225c") else panic("not hex"),
+    )
+    line = run_command("odd values --format jsonl").stdout
+    expect json.parse(line).at("fields").json()
+      == `{"m":"5c","a":"NaN","b":0.1,"c":18446744073709551615,"d":"\"\\"}`
   })
 }
 

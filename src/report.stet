@@ -1,24 +1,45 @@
 // Goes through a capture in order, and reports each record and each stretch between them.
 
 import ./capture { Capture }
+import ./json_report
 import ./layout { Layout }
 import ./recovery { Recovery }
 import ./text_report
 
-pub fn write<E>(layouts: [Layout], capture: Capture, recovery: Recovery, add: fn([u8]) fails E) {
+pub type Format = text | jsonl
+
+pub data Report {
+  layouts: [Layout],
+  capture: read Capture,
+  recovery: read Recovery,
+  format: Format,
+}
+
+pub fn Report.write<E>(self, add: fn([u8]) fails E) {
   var out = ""
-  for index in 0..=recovery.records.size {
+  for index in 0..=@recovery.records.size {
     out.clear()
-    recovery.each_stretch_before(index, capture, stretch => {
-      text_report.add_stretch(edit out, capture.window(stretch.span.start, stretch.span.size()))
-    })
-
-    if recovery.records.get(index) is some(record) {
-      (layout, window) = (layouts[record.layout], capture.window(record.start, record.size))
-      text_report.add_record(edit out, layout, window, record.score, recovery.rivals[index])
-    }
-
+    @add_entry(edit out, index)
     add(out)
+  }
+}
+
+// Adds a record, after the stretches that come before it. The last entry has only stretches.
+fn Report.add_entry(self, edit out: Text, index: Size) {
+  @recovery.each_stretch_before(index, @capture, stretch => {
+    window = @capture.window(stretch.span.start, stretch.span.size())
+    match @format {
+      :text => text_report.add_stretch(edit out, window)
+      :jsonl => json_report.add_stretch(edit out, window)
+    }
+  })
+
+  record = @recovery.records.get(index) else return
+  layout = @layouts[record.layout]
+  (window, rivals) = (@capture.window(record.start, record.size), @recovery.rivals[index])
+  match @format {
+    :text => text_report.add_record(edit out, layout, window, record.score, rivals)
+    :jsonl => json_report.add_record(edit out, layout, window, record.score, rivals)
   }
 }
 
