@@ -2,7 +2,9 @@
 
 import ./capture { Window }
 import ./number { Legal, Number, NumberType }
+import ./relation { Relation }
 import ./schedule { RecordSize }
+import ./verdict { Verdict }
 
 pub type FieldKind = number(NumberType) | marker | text | bytes
 pub data Field { name: Text, at: u16, size: RecordSize, kind: FieldKind }
@@ -27,9 +29,7 @@ pub type Test =
   | marker(at: u16, expected: List<u8>)
   | range(at: u16, legal: Legal)
   | text(at: u16, size: RecordSize)  // Printable ASCII, which may be padded with zeros.
-
-// A test that needs a missing byte is untested, unless the bytes that are there already fail it.
-pub type Verdict = passed | failed | untested
+  | relation(Relation)
 
 // `wording` is how the rule is shown to the owner. A rule that isn't required only adds its points.
 pub data Rule { wording: Text, test: Test, is_required: Bool, points: u32 }
@@ -47,6 +47,7 @@ pub fn Test.verdict(self, window: Window) -> Verdict {
   match self {
     :marker(at, expected) => marker_verdict(window, at, expected)
     :text(at, size) => text_verdict(window, at, size)
+    :relation(condition) => condition.verdict(window)
     :range(at, legal) => {
       bytes = window.read(at, legal.number.size) else return :untested
       if legal.accepts(bytes) { :passed } else { :failed }

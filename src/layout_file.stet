@@ -3,6 +3,7 @@
 import codec
 import ./layout { Field, FieldKind, Layout, Rule, Test }
 import ./number { Legal, NumberType }
+import ./relation_parser
 import ./schedule { RecordSize }
 import ./tokens { Mistake, Tokens, mistake }
 
@@ -124,8 +125,15 @@ fn Draft.read_statement(edit self, edit words: Tokens) {
     fail words.unexpected("'NAME: TYPE', 'require', 'prefer', 'partial needs' or 'record'")
   }
 
-  name = words.name()
-  @read_ranges(edit words, name, is_required)
+  if words.peek(1) == "in" {
+    name = words.name()
+    @read_ranges(edit words, name, is_required)
+  } else {
+    from = words.position
+    (condition, points) = relation_parser.parse(edit words, @fields)
+    wording = copy words.since(from)
+    @add_rule(edit words, wording, :relation(condition), points, is_required)
+  }
 }
 
 fn Draft.read_ranges(edit self, edit words: Tokens, name: Str, is_required: Bool) {

@@ -3,8 +3,9 @@
 import codec
 import json
 import ./capture { Window }
-import ./layout { Layout, Verdict }
+import ./layout { Layout }
 import ./recovery { Rivals }
+import ./verdict { Verdict }
 
 const indent = "            "
 const preview_size = 16

@@ -1,0 +1,149 @@
+// A relationship between the fields of one record, such as `low <= high`.
+
+import ./capture { Window }
+import ./number { Number, NumberType }
+import ./verdict { Verdict }
+
+// An operator of a higher level binds more tightly.
+pub table Operator | symbol: Str | level: Int | takes_floats: Bool {
+  bit_or           | "|"         | 1          | false
+  bit_xor          | "^"         | 2          | false
+  bit_and          | "&"         | 3          | false
+  shift_right      | ">>"        | 4          | false
+  add              | "+"         | 5          | true
+  subtract         | "-"         | 5          | true
+  multiply         | "*"         | 6          | true
+  divide           | "/"         | 6          | true
+  remainder        | "%"         | 6          | false
+}
+
+pub table Comparator | symbol: Str {
+  equal              | "=="
+  unequal            | "!="
+  less               | "<"
+  at_most            | "<="
+  greater            | ">"
+  at_least           | ">="
+}
+
+// The parser only builds a term whose whole numbers are sure to fit in an i128.
+pub type Term =
+  | constant(Number)
+  | field(at: u16, number: NumberType)
+  | absolute(Term)
+  | operation(Operator, Term, Term)
+
+pub data Comparison { left: Term, comparator: Comparator, right: Term }
+
+// It holds if all the comparisons of any one alternative do.
+pub data Relation { alternatives: List<List<Comparison>> }
+
+pub fn Relation.verdict(self, window: Window) -> Verdict {
+  var verdict = Verdict.failed
+  for comparisons in @alternatives {
+    match verdict_of_all(comparisons, window) {
+      :passed => return :passed
+      :untested => verdict = :untested
+      :failed => {}
+    }
+  }
+
+  verdict
+}
+
+fn verdict_of_all(comparisons: [Comparison], window: Window) -> Verdict {
+  var verdict = Verdict.passed
+  for comparison in comparisons {
+    match comparison.verdict(window) {
+      :failed => return :failed
+      :untested => verdict = :untested
+      :passed => {}
+    }
+  }
+
+  verdict
+}
+
+// A term is undefined if it divides by zero, shifts by a negative count or isn't a number (NaN).
+// No comparison with it holds.
+type Outcome = known(Number) | missing | undefined
+
+fn Comparison.verdict(self, window: Window) -> Verdict {
+  holds = match (@left.evaluate(window), @right.evaluate(window)) {
+    (:undefined, _) | (_, :undefined) => false
+    (:missing, _) | (_, :missing) => return :untested
+    (:known(:whole(a)), :known(:whole(b))) => @comparator.accepts(a < b, a == b)
+    (:known(a), :known(b)) => @comparator.accepts(as_real(a) < as_real(b), as_real(a) == as_real(b))
+  }
+
+  if holds { :passed } else { :failed }
+}
+
+fn Comparator.accepts(self, is_less: Bool, is_equal: Bool) -> Bool {
+  match self {
+    :equal => is_equal
+    :unequal => not is_equal
+    :less => is_less
+    :at_most => is_less or is_equal
+    :greater => not is_less and not is_equal
+    :at_least => not is_less
+  }
+}
+
+fn Term.evaluate(self, window: Window) -> Outcome {
+  match self {
+    :constant(number) => :known(number)
+    :field(at, number) => known(number.decode(window.read(at, number.size) else return :missing))
+    :absolute(inner) => match inner.evaluate(window) {
+      :known(:whole(a)) => :known(:whole(a.abs()))
+      :known(:real(a)) => :known(:real(a.abs()))
+      other => other
+    }
+    :operation(operator, left, right) => match (left.evaluate(window), right.evaluate(window)) {
+      (:undefined, _) | (_, :undefined) => :undefined
+      (:missing, _) | (_, :missing) => :missing
+      (:known(:whole(a)), :known(:whole(b))) => operator.on_wholes(a, b)
+      (:known(a), :known(b)) => operator.on_reals(as_real(a), as_real(b))
+    }
+  }
+}
+
+fn known(number: Number) -> Outcome {
+  if number is :real(real) and real.is_nan() { :undefined } else { :known(number) }
+}
+
+fn as_real(number: Number) -> F64 {
+  match number {
+    :whole(whole) => F64(whole)
+    :real(real) => real
+  }
+}
+
+fn Operator.on_wholes(self, a: i128, b: i128) -> Outcome {
+  :known(:whole(match self {
+    :bit_or => a | b
+    :bit_xor => a ^ b
+    :bit_and => a & b
+    :shift_right if b < 0 => return :undefined
+    :shift_right => a >> Int(min(b, 127))  // Only the sign is left by then.
+    :add => a + b
+    :subtract => a - b
+    :multiply => a * b
+    :divide | :remainder if b == 0 => return :undefined
+    :divide => a.floor_div(b)
+    :remainder => a.floor_mod(b)
+  }))
+}
+
+fn Operator.on_reals(self, a: F64, b: F64) -> Outcome {
+  known(:real(match self {
+    :add => a + b
+    :subtract => a - b
+    :multiply => a * b
+    :divide if b == 0.0 => return :undefined
+    :divide => a / b
+    :bit_or | :bit_xor | :bit_and | :shift_right | :remainder => {
+      panic("the parser keeps floats from this operator")
+    }
+  }))
+}

@@ -1,0 +1,97 @@
+import ./capture { Capture }
+import ./layout { Rule }
+import ./layout_file { LayoutError }
+
+const fields = "record r\na: u8\nb: i8\nf: f32be\nnan: f32be\nbig: u64le\nm: bytes 1\nlost: u8"
+const record: List<u8> = [7, 0xfe, 0x3d, 0xcc, 0xcc, 0xcd] + List.filled(13, u8(0xff))
+
+fn rule(text: Str) -> Rule { layout_file.parse("{fields}\nrequire {text}")[0].rules[0] }
+
+// Here a is 7, b is -2, f is 0.1, big is 2^64 - 1, and the last field is missing.
+fn judged(text: Str) -> Verdict {
+  rule(text).test.verdict(Capture.new(record, []).window(0, 20))
+}
+
+test "these hold" {
+  text = each(
+    "b < a <= 7 != b",
+    "a >= 7 > b",
+    "a + b * 3 == 1 and (a + b) * 3 == 15 and a - 2 - 1 == 4",
+    "a / b == -4 and b % 7 == 5",
+    "a & 3 == 3 and a | 8 ^ 1 == 15 and a ^ 6 & 2 == 5 and a >> 1 + 1 == 1",
+    "b >> big == -1 and b & 0xff == 254",
+    "abs(b) == 2 and abs(b - f) == 2.1 and - - a == 7",
+    "f == 0.1 and f * 10 == 1 and a / 2.0 == 3.5 and f + 1 > 1",
+    "big + 1 > big and big * a / a == 0xffffffffffffffff",
+    "a == 0 and b == 0 or a == 7",
+    "lost == 1 or a == 7",
+  )
+
+  expect judged(text) == :passed
+}
+
+test "these don't, whatever the missing byte was" {
+  text = each(
+    "a < 7",
+    "a > 7",
+    "a <= b",
+    "b >= a",
+    "a != 7",
+    "b < a < 3",
+    "a / (b + 2) != 1",
+    "a % 0 != 1",
+    "f / 0 != 1",
+    "a >> b != 1",
+    "nan != 1 or abs(nan) >= 0",
+    "lost == 1 and a == 8",
+    "lost + nan > 0",
+  )
+
+  expect judged(text) == :failed
+}
+
+test "these depend on the missing byte" {
+  text = each("lost == 1", "abs(lost - a) < 3", "a == 7 and lost > 0", "a == 8 or lost > 0")
+  expect judged(text) == :untested
+}
+
+test "an equation scores the bits of its narrowest field, and another relationship scores 1" {
+  expect rule("big == a + 1").points == 8 and rule("big == 5").points == 64
+  expect rule("a < b").points == 1 and rule("a == 1 or a == 2").points == 1
+  expect rule("a < b score 9").points == 9 and rule("a < b score 9").wording == "a < b"
+}
+
+fn problem(text: Str) -> Text {
+  _ = rule(text) catch LayoutError { message, .. } { return message }
+  "accepted"
+}
+
+test problem {
+  "a + 1"                    => "expected a comparison, such as == or <, but the line ends"
+  "(a < 1)"                  => "expected ')', but found '<'"
+  "1 < 2"                    => "the rule names no field"
+  "z < 2"                    => "no field z is declared above"
+  "m < 2"                    => "m isn't a number"
+  "f & 1 == 0"               => "'&' needs whole numbers"
+  "big * big > 0"            => "'*' could give more than 126 bits"
+  "a < 1x"                   => "1x isn't a number"
+  "a < 18446744073709551616" => "18446744073709551616 has more than 64 bits"
+  "root(a) < 2"              => "there's no function root"
+}
+
+test "the deepest rule that's accepted can be evaluated" {
+  expect judged("{"-".repeat(996)}a == 7") == :passed
+  expect judged("{"(".repeat(498)}a{")".repeat(498)} == 7") == :passed
+  expect problem("{"(".repeat(100_000)}a") == "a rule has at most 1000 tokens"
+}
+
+type Operand = a | b | big | huge
+
+test "no accepted arithmetic overflows" (steps: List<(Operator, Operand)>) {
+  var text = "big"
+  for (operator, operand) in steps.first_items(8) {
+    text = "({text} {operator.symbol} {if operand is :huge { "-0x3fffffffffffffff" } else { operand.name }})"
+  }
+
+  if problem("{text} == 0") == "accepted" { expect judged("{text} == 0") != :untested }
+}

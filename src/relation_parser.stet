@@ -1,0 +1,134 @@
+// Reads a relationship, and refuses one whose arithmetic could overflow.
+//
+//   relation    = alternative { "or" alternative }
+//   alternative = chain { "and" chain }
+//   chain       = term comparator term { comparator term }
+
+import ./layout { Field }
+import ./number
+import ./relation { Comparator, Comparison, Operator, Relation, Term }
+import ./tokens { Tokens, mistake }
+
+// This bounds the depth of a term, and so the stack that reads and evaluates it.
+const max_tokens = 1000
+
+// The most that a whole number's magnitude may be is 2 to this power, which fits in an i128.
+const max_bits = 126
+
+// A whole term's magnitude is at most 2^bits. A float has none.
+data Typed { term: Term, bits: Int? }
+
+// `narrowest` is the size in bits of the smallest field that has been named so far.
+type Parser { fields: List<Field>, narrowest: Int? = none }
+
+// Returns the relation and its usual points.
+pub fn parse(edit words: Tokens, fields: [Field]) -> (Relation, Int) {
+  if words.remaining() > max_tokens { fail mistake("a rule has at most {max_tokens} tokens") }
+
+  var parser = Parser { fields }, alternatives = List<List<Comparison>>()
+  loop {
+    var comparisons = parser.read_chain(edit words)
+    while words.eat("and") { comparisons.append(parser.read_chain(edit words)) }
+    alternatives.push(comparisons)
+    if not words.eat("or") { break }
+  }
+
+  narrowest = parser.narrowest else fail mistake("the rule names no field")
+  is_equation = alternatives is [[Comparison { comparator: :equal, .. }]]
+  (Relation { alternatives }, if is_equation { narrowest } else { 1 })
+}
+
+fn Parser.read_chain(edit self, edit words: Tokens) -> List<Comparison> {
+  var comparisons = List<Comparison>(), left = @read_term(edit words).term
+  while Comparator.all.first_where(each_one => each_one.symbol == words.peek()) is some(found) {
+    words.insist(found.symbol)
+    right = @read_term(edit words).term
+    comparisons.push(Comparison { left, comparator: found, right })
+    left = right
+  }
+
+  if comparisons.is_empty() { fail words.unexpected("a comparison, such as == or <") }
+  comparisons
+}
+
+// Reads a term whose operators, outside parentheses, are all above this level.
+fn Parser.read_term(edit self, edit words: Tokens, above: Int = 0) -> Typed {
+  var left = @read_operand(edit words)
+  while Operator.all.first_where(each_one => each_one.symbol == words.peek()) is some(operator)
+      and operator.level > above {
+    words.insist(operator.symbol)
+    left = combine(operator, left, @read_term(edit words, operator.level))
+  }
+
+  left
+}
+
+fn combine(operator: Operator, take left: Typed, take right: Typed) -> Typed {
+  term = Term.operation(operator, left.term, right.term)
+  (some(a), some(b)) = (left.bits, right.bits) else {
+    if not operator.takes_floats { fail mistake("'{operator.symbol}' needs whole numbers") }
+    return Typed { term, bits: none }
+  }
+
+  bits = match operator {
+    :add | :subtract | :bit_or | :bit_xor | :bit_and => max(a, b) + 1
+    :multiply => a + b
+    :divide | :shift_right => a
+    :remainder => b
+  }
+
+  if bits > max_bits {
+    fail mistake("'{operator.symbol}' could give more than {max_bits} bits")
+  }
+
+  Typed { term, bits }
+}
+
+fn Parser.read_operand(edit self, edit words: Tokens) -> Typed {
+  if words.eat("-") {
+    inner = @read_operand(edit words)
+    return Typed { ..inner, term: :operation(:subtract, :constant(:whole(0)), inner.term) }
+  }
+
+  if words.eat("(") {
+    inner = @read_term(edit words)
+    words.insist(")")
+    return inner
+  }
+
+  if words.peek().get(0) is some(first) and first.is_digit() { return read_constant(edit words) }
+  if words.peek(1) == "(" { return @read_call(edit words) }
+
+  field = @read_field(edit words)
+  :number(stored) = field.kind else fail mistake("{field.name} isn't a number")
+  @note_width(stored.bits())
+  Typed {
+    term: :field(field.at, stored),
+    bits: if stored.encoding is :float { none } else { stored.bits() },
+  }
+}
+
+fn Parser.read_call(edit self, edit words: Tokens) -> Typed {
+  name = words.name()
+  if name != "abs" { fail mistake("there's no function {name}") }
+  inner = @read_operand(edit words)
+  Typed { ..inner, term: :absolute(inner.term) }
+}
+
+fn read_constant(edit words: Tokens) -> Typed {
+  text = words.next("a number")
+  if number.parse_whole(text) is some(whole) {
+    return Typed { term: :constant(:whole(whole)), bits: u64(whole).bit_width() }
+  }
+
+  if text.bytes.all(byte => byte.is_digit()) { fail mistake("{text} has more than 64 bits") }
+  real = text.to_float() else fail mistake("{text} isn't a number")
+  Typed { term: :constant(:real(real)), bits: none }
+}
+
+fn Parser.read_field(self, edit words: Tokens) -> Field {
+  name = words.name()
+  layout.field_named(@fields, name) else fail mistake("no field {name} is declared above")
+}
+
+fn Parser.note_width(edit self, bits: Int) { @narrowest = min(@narrowest else bits, bits) }
