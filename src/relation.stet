@@ -1,7 +1,9 @@
 // A relationship between the fields of one record, such as `low <= high`.
 
 import ./capture { Window }
+import ./checksum { Checksum }
 import ./number { Number, NumberType }
+import ./schedule { RecordSize }
 import ./verdict { Verdict }
 
 // An operator of a higher level binds more tightly.
@@ -30,6 +32,7 @@ pub table Comparator | symbol: Str {
 pub type Term =
   | constant(Number)
   | field(at: u16, number: NumberType)
+  | checksum(Checksum, at: u16, size: RecordSize)
   | absolute(Term)
   | operation(Operator, Term, Term)
 
@@ -94,6 +97,10 @@ fn Term.evaluate(self, window: Window) -> Outcome {
   match self {
     :constant(number) => :known(number)
     :field(at, number) => known(number.decode(window.read(at, number.size) else return :missing))
+    :checksum(kind, at, size) => {
+      bytes = window.read(at, size) else return :missing
+      :known(:whole(i128(kind.compute(bytes))))
+    }
     :absolute(inner) => match inner.evaluate(window) {
       :known(:whole(a)) => :known(:whole(a.abs()))
       :known(:real(a)) => :known(:real(a.abs()))

@@ -55,6 +55,14 @@ test "these depend on the missing byte" {
   expect judged(text) == :untested
 }
 
+test "a checksum covers its first and last fields, and needs all their bytes" {
+  expect judged("sum16(a..b) == 261 and sum8(a..b) == 5 and xor8(m) == 0xff") == :passed
+  expect judged("sum16(a..f) == 261") == :failed
+  expect judged("crc32(a..lost) == 0") == :untested
+  expect rule("big == crc16_modbus(a..f)").points == 16
+  expect problem("crc8(b..a) == 0") == "a comes before b"
+}
+
 test "an equation scores the bits of its narrowest field, and another relationship scores 1" {
   expect rule("big == a + 1").points == 8 and rule("big == 5").points == 64
   expect rule("a < b").points == 1 and rule("a == 1 or a == 2").points == 1

@@ -4,9 +4,11 @@
 //   alternative = chain { "and" chain }
 //   chain       = term comparator term { comparator term }
 
+import ./checksum { Checksum }
 import ./layout { Field }
 import ./number
 import ./relation { Comparator, Comparison, Operator, Relation, Term }
+import ./schedule { RecordSize }
 import ./tokens { Tokens, mistake }
 
 // This bounds the depth of a term, and so the stack that reads and evaluates it.
@@ -18,7 +20,7 @@ const max_bits = 126
 // A whole term's magnitude is at most 2^bits. A float has none.
 data Typed { term: Term, bits: Int? }
 
-// `narrowest` is the size in bits of the smallest field that has been named so far.
+// `narrowest` is the size in bits of the smallest field or checksum that has been named so far.
 type Parser { fields: List<Field>, narrowest: Int? = none }
 
 // Returns the relation and its usual points.
@@ -110,9 +112,21 @@ fn Parser.read_operand(edit self, edit words: Tokens) -> Typed {
 
 fn Parser.read_call(edit self, edit words: Tokens) -> Typed {
   name = words.name()
-  if name != "abs" { fail mistake("there's no function {name}") }
-  inner = @read_operand(edit words)
-  Typed { ..inner, term: :absolute(inner.term) }
+  if name == "abs" {
+    inner = @read_operand(edit words)
+    return Typed { ..inner, term: :absolute(inner.term) }
+  }
+
+  kind = Checksum.from_name(name) else fail mistake("there's no function {name}")
+  words.insist("(")
+  first = @read_field(edit words)
+  last = if words.eat("..") { @read_field(edit words) } else { first }
+  if last.at < first.at { fail mistake("{last.name} comes before {first.name}") }
+  words.insist(")")
+
+  @note_width(kind.bits)
+  size = RecordSize(last.at + last.size - first.at)
+  Typed { term: :checksum(kind, first.at, size), bits: kind.bits }
 }
 
 fn read_constant(edit words: Tokens) -> Typed {
