@@ -80,7 +80,7 @@ fn text_verdict(window: Window, at: u16, size: u16) -> Verdict {
   verdict
 }
 
-fn is_printable(byte: u8) -> Bool { ' ' <= byte <= '~' }
+pub fn is_printable(byte: u8) -> Bool { ' ' <= byte <= '~' }
 
 // Returns the points of the rules that pass, or none if this can't be such a record. It stops at
 // the first required rule that fails, so the order of the rules changes only its speed.

@@ -124,6 +124,18 @@ pub inline fn Legal.accepts(self, bytes: [u8]) -> Bool {
   @intervals.any(interval => interval.low <= pattern <= interval.high)
 }
 
+// Whether any legal value has this byte, at this index of its field.
+pub fn Legal.can_have(self, index: Size, byte: u8) -> Bool {
+  require index < @number.size
+
+  shift = 8 * if @number.is_big_endian { @number.size - 1 - index } else { index }
+  @intervals.any(interval => {
+    // The byte counts up from its value at the low end, and goes around from 255 to 0.
+    (low, high) = (interval.low >> shift, interval.high >> shift)
+    u64(byte -% u8.wrap(low)) <= high - low
+  })
+}
+
 // Returns the greatest n for which at most one pattern in 2^n is legal.
 pub fn Legal.bits_of_evidence(self) -> Int {
   var count = i128(0), bits = 0

@@ -1,0 +1,37 @@
+import ./layout_file
+
+fn allowed_values(field: Str) -> List<List<Int>> {
+  probes_for(layout_file.parse("record r\nx: {field}\ny: u8\nprefer y in 3")[0]).map(probe => {
+    List.filled_by(256, value => value).filter(value => probe.allowed.has(u8(value)))
+  })
+}
+
+test "each byte of a required field gets a probe, and a preference gets none" {
+  expect allowed_values("marker a5 00") == [[0xa5], [0]]
+  expect allowed_values("u16be in 0x1fe..0x201") == [[1, 2], [0, 1, 0xfe, 0xff]]
+  expect allowed_values("i16le in -1..1") == [[0, 1, 0xff], [0, 0xff]]
+  expect allowed_values("f32be in -2..-1")[0] == [0xbf, 0xc0]
+  expect allowed_values("text 2").map(values => values.size) == [96, 96]
+}
+
+test "no probe refuses a legal value" (a: Int, b: Int, c: Int, is_big_endian: Bool) {
+  [low, value, high] = [a, b, c].sorted() else panic("three were sorted")
+  field = "x: i64{if is_big_endian { "be" } else { "le" }} in {low}..{high}"
+  bytes = if is_big_endian { u64.wrap(value).be_bytes() } else { u64.wrap(value).le_bytes() }
+  probes = probes_for(layout_file.parse("record r\n{field}")[0])
+  expect probes.all(probe => probe.allowed.has(bytes[probe.at]))
+}
+
+type Few = List<(u8, u8)> where it.size <= 3
+
+test "sifting agrees with testing each offset" (drawn: Few, step: u8, count: u8) {
+  bytes = List.filled_by(Int(count) + 255, at => u8.wrap(at * at + at * Int(step)))
+  probes = drawn.map(((at, limit)) => Probe { at, allowed: ByteSet.of(byte => byte >= limit) })
+  var survivors: List<Size> = [9]
+  sift(probes, bytes, count, edit survivors)
+  expected = List
+    .filled_by(count, at => Size(at))
+    .filter(offset => { drawn.all(((at, limit)) => bytes[offset + Int(at)] >= limit) })
+
+  expect survivors == expected
+}
