@@ -71,6 +71,8 @@ pub inline fn Window.read(self, at: Size, size: Size) -> [u8]? {
   @capture_bytes[start..end]
 }
 
+pub fn Window.all(self) -> [u8]? { @read(0, @span.size()) }
+
 pub fn Window.byte(self, at: Size) -> u8? { (try @read(at, 1))[0] }
 
 // Returns the value of the bytes that are there, if they all have the same one, as in memory that's
@@ -88,7 +90,7 @@ pub fn Window.fill(self) -> u8? {
 
 // Adds the bytes in hex, with ?? for each that's missing.
 pub fn Window.add_hex(self, edit out: Text) {
-  if @read(0, @span.size()) is some(bytes) { return codec.add_hex(edit out, bytes) }
+  if @all() is some(bytes) { return codec.add_hex(edit out, bytes) }
   for at in 0..@span.size() {
     if @read(at, 1) is some(byte) { codec.add_hex(edit out, byte) } else { out.add("??") }
   }

@@ -1,3 +1,4 @@
+import random
 import ./capture { Span }
 import ./layout_file
 
@@ -18,4 +19,55 @@ test "a record may be cut by either end or by a hole, unless only complete ones 
   (layouts, holes) = ("{pair}\npartial needs 6", [Span { start: 4, end: 6 }])
   expect starts(layouts, bytes, holes) == [-2, 2, 6, 10]
   expect starts(layouts, bytes, holes, partial: false) == [6]
+}
+
+// Every layout at every offset, with no plan, sieve or chunks.
+fn plain_search(layouts: [Layout], capture: Capture, allows_partial: Bool) -> List<Candidate> {
+  var found = List<Candidate>()
+  for index, layout in layouts {
+    for start in 1 - Int(layout.size)..capture.size() {
+      window = capture.window(start, layout.size)
+      if not allows_partial and not window.is_complete() { continue }
+      score = layout.score(window) else continue
+      found.push(Candidate { start, size: layout.size, layout: u16(index), score })
+    }
+  }
+
+  found.sorted_by(candidate => candidate.end())
+}
+
+// These are loose, so that each fits in many places by chance.
+const loose = """
+  record marked
+    sync: marker 41
+    level: i16be in -300..300
+    prefer level in 0..1
+  record named
+    pad: bytes 4
+    name: text 3
+    ratio: f32le in -1e30..-1, 0..1e-30
+  record bare
+    a: u8
+    b: u8
+    require a == b + 1
+  record tiny
+    kind: u8 in 0xc0
+  """
+
+test "the fast search finds what the plain one does" (
+  seed: u32,
+  size: u8,
+  holes: List<(u8, u8)>,
+  chunk: u8,
+  allows_partial: Bool,
+) {
+  var rng = random.new(Int(seed)), bytes = List<u8>()
+  for _ in 0..2 * Int(size) { bytes.push([u8(0), 1, 0x41, 0xc0, 0xff][rng.below(5)]) }
+  unreadable = holes.first_items(3)
+    .map(((at, length)) => { Span { start: Int(at), end: Int(at) + Int(length % 16) } })
+
+  (layouts, capture) = (layout_file.parse(loose), Capture.new(bytes, unreadable))
+  expected = plain_search(layouts, capture, allows_partial)
+  expect find_candidates(layouts, capture, allows_partial, Int(chunk) + 1) == expected
+  expect find_candidates(layouts, capture, allows_partial) == expected
 }

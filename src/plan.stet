@@ -1,0 +1,59 @@
+// Orders a layout's tests, so that those which reject the most offsets run first. That's measured
+// on a sample of the capture, since a marker of ff ff rejects nothing in erased flash.
+
+import random
+import ./capture { Capture, Window }
+import ./layout { Layout, Rule }
+import ./sieve { Probe }
+
+const max_samples = 1024
+
+// By then nearly all that's left are real records, which further probes would only slow down.
+const max_probes = 8
+
+// The layout is the owner's, with its rules in the order to test them.
+pub data Plan { layout: Layout, probes: List<Probe> }
+
+pub fn Plan.new(layout: Layout, capture: Capture) -> Plan {
+  windows = sample(capture, layout.size)
+  ranked = layout.rules.map(rule => {
+    (stage(rule), windows.count(window => rule.test.verdict(window) is :passed), rule)
+  })
+
+  rules = ranked.sorted_by(entry => (entry.0, entry.1)).map(entry => entry.2)
+  Plan { layout: Layout { ..layout, rules }, probes: best_probes(layout, windows) }
+}
+
+// The offsets are scattered, because a fixed stride could fall in step with the records.
+fn sample(capture: Capture, size: Size) -> List<Window> {
+  var rng = random.new(1), windows = List<Window>()
+  for _ in 0..min(capture.size() / 4, max_samples) {
+    window = capture.window(rng.below(capture.size()), size)
+    if window.is_complete() { windows.push(window) }
+  }
+
+  windows
+}
+
+// A single field is much cheaper to test than a relationship, and a preference rejects nothing.
+fn stage(rule: Rule) -> Int {
+  if not rule.is_required { 2 } else if rule.test is :relation(_) { 1 } else { 0 }
+}
+
+fn best_probes(layout: Layout, windows: [Window]) -> List<Probe> {
+  // Every value starts as seen once, so that where the sample is silent the narrower probe wins.
+  var seen = [1; 256]
+  for window in windows { seen[window.byte(0) else panic("a sample is complete")] += 1 }
+
+  var ranked = List<(Int, Probe)>()
+  for probe in sieve.probes_for(layout) {
+    var passes = 0
+    for value, count in seen {
+      if probe.allowed.has(u8(value)) { passes += count }
+    }
+
+    if passes < seen.sum() { ranked.push((passes, probe)) }
+  }
+
+  ranked.sorted_by(entry => entry.0).first_items(max_probes).map(entry => entry.1)
+}
