@@ -15,12 +15,22 @@ pub data Report {
   format: Format,
 }
 
-pub fn Report.write<E>(self, add: fn([u8]) fails E) {
-  var out = ""
-  for index in 0..=@recovery.records.size {
-    out.clear()
-    @add_entry(edit out, index)
-    add(out)
+// Formatting takes longer than the search, so batches of records are formatted on all cores, a few
+// batches at a time.
+const usual_batch_size = 256
+const batches_at_once = 32
+
+pub fn Report.write<E>(self, add: fn([u8]) fails E, batch_size: Size = usual_batch_size) {
+  entry_count = @recovery.records.size + 1
+  var batches: List<Text> = List.filled(batches_at_once, "")
+  for first in 0..entry_count by batch_size * batches_at_once {
+    batches.parallel_each((batch, edit out) => {
+      out.clear()
+      start = first + batch * batch_size
+      for index in start..min(start + batch_size, entry_count) { @add_entry(edit out, index) }
+    })
+
+    for batch in batches { add(batch) }
   }
 }
 
@@ -56,6 +66,6 @@ pub fn summary(capture: Capture, recovery: Recovery) -> Text {
   }
 
   "{records.size.with_noun("record", "records")} ({partial} partial) "
-    + "from {recovery.candidate_count.with_noun("candidate", "candidates")}, total score {score}, "
-    + "{unexplained} of {capture.size().with_noun("byte", "bytes")} unexplained"
+    + "from {recovery.candidate_count.with_noun("candidate", "candidates")}, total score {score.with_commas()}, "
+    + "{unexplained.with_commas()} of {capture.size().with_noun("byte", "bytes")} unexplained"
 }

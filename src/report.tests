@@ -94,11 +94,14 @@ fn model_best_total(candidates: [Expected]) -> Int {
   best_from.max() else 0
 }
 
-fn export(bytes: [u8], unreadable: [Span]) -> (Text, Int) {
+fn export(bytes: [u8], unreadable: [Span], batch_size: Size = 256) -> (Text, Int) {
   (layouts, capture) = (layout_file.parse(layout_text), Capture.new(bytes, unreadable))
   found = recovery.recover(layouts, capture, true)
   var out = List<u8>()
-  Report { layouts, capture, recovery: found, format: :jsonl }.write(piece => out.extend(piece))
+  Report { layouts, capture, recovery: found, format: :jsonl }.write(
+    piece => out.extend(piece),
+    batch_size,
+  )
   (out.utf8_lossy(), found.candidate_count)
 }
 
@@ -181,4 +184,9 @@ test "what a missing byte holds makes no difference" (steps: List<Step>, other: 
   })
 
   expect export(changed, unreadable) == export(bytes, unreadable)
+}
+
+test "the batches make no difference" {
+  (bytes, _) = build(List.filled(100, Step.event(:zero, :one)))
+  expect export(bytes, [], each(1, 2, 3, 100)) == export(bytes, [])
 }

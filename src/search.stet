@@ -10,6 +10,9 @@ import ./sieve
 // Small enough to stay in a core's cache while each layout passes over it.
 const usual_chunk_size = 128 * 1024
 
+// Gathering the chunks as the search goes saves holding every candidate twice.
+const chunks_at_once = 64
+
 type Search { plans: List<Plan>, capture: read Capture, allows_partial: Bool }
 
 // Returns the candidates in order of their ends, and then of their layouts.
@@ -27,13 +30,16 @@ pub fn find_candidates(
 
   // A candidate belongs to the chunk that has its last byte, so sorting each chunk sorts them all.
   longest = layouts.map(layout => Int(layout.size)).max() else return []
-  chunks = parallel.filled_by((capture.size() + longest).ceil_div(chunk_size), chunk => {
-    search.in_chunk(chunk * chunk_size, chunk_size)
-  })
-
+  chunk_count = (capture.size() + longest).ceil_div(chunk_size)
   var found = List<Candidate>()
-  found.reserve(chunks.sum(chunk => chunk.size))
-  for chunk in take chunks { found.append(chunk) }
+  for first in 0..chunk_count by chunks_at_once {
+    chunks = parallel.filled_by(min(chunks_at_once, chunk_count - first), index => {
+      search.in_chunk((first + index) * chunk_size, chunk_size)
+    })
+
+    for chunk in chunks { found.extend(chunk) }
+  }
+
   found
 }
 

@@ -16,7 +16,11 @@ pub fn add_record(edit out: Text, layout: Layout, window: Window, score: u32, ri
   out.add("{layout.name}, {window.span.size().with_noun("byte", "bytes")}, score {score}\n")
 
   add_fields(edit out, layout, window)
-  for verdict in Verdict.all { add_rules(edit out, layout, window, verdict) }
+  var unlisted = layout.rules.size
+  for verdict in Verdict.all {
+    if unlisted > 0 { unlisted -= add_rules(edit out, layout, window, verdict) }
+  }
+
   if not window.is_complete() {
     out.add("{indent}bytes: ")
     window.add_hex(edit out)
@@ -50,19 +54,20 @@ fn add_fields(edit out: Text, layout: Layout, window: Window) {
   out.add("\n")
 }
 
-// Adds a line of the rules that have this verdict, if there are any.
-fn add_rules(edit out: Text, layout: Layout, window: Window, verdict: Verdict) {
-  var is_first = true
+// Adds a line of the rules that have this verdict, if there are any, and returns how many.
+fn add_rules(edit out: Text, layout: Layout, window: Window, verdict: Verdict) -> Int {
+  var count = 0
   for rule in layout.rules {
     if rule.test.verdict(window) != verdict { continue }
-    if is_first { out.add("{indent}{verdict.name}: ") } else { out.add("; ") }
-    is_first = false
+    if count == 0 { out.add("{indent}{verdict.name}: ") } else { out.add("; ") }
+    count += 1
     if not rule.is_required { out.add("prefer ") }
     out.add(rule.wording)
     if verdict is :passed { out.add(" (+{rule.points})") }
   }
 
-  if not is_first { out.add("\n") }
+  if count > 0 { out.add("\n") }
+  count
 }
 
 // The window's bytes are all there, or all missing.
