@@ -9,18 +9,41 @@ pub data Span { start: Offset, end: Offset } where start <= end
 
 pub fn Span.size(self) -> Int { @end - @start }
 
+spec fn covers(spans: [Span], offset: Int) -> Bool {
+  any span in spans { span.start <= offset < span.end }
+}
+
 // `holes` has all that's missing, in order, with at least a byte between each and the next. The
 // first is what lies before the capture and the last is what lies after it, so that a record which
 // is cut by an end needs no case of its own.
 pub type Capture { bytes: [u8], holes: List<Span> }
+  claim are_separate(@holes)
+
+spec fn are_separate(holes: [Span]) -> Bool {
+  (every hole in holes { hole.start < hole.end }) and every j in 0..holes.size {
+    every i in 0..j { holes[i].end < holes[j].start }
+  }
+}
 
 const far = 1 << 57
 
 // The unreadable spans may overlap, and come in any order.
 pub fn Capture.new(bytes: [u8], unreadable: [Span]) -> Capture {
+  claim result.bytes == bytes
+  claim every offset in -far..far {
+    covers(result.holes, offset) == (not (0 <= offset < bytes.size) or covers(unreadable, offset))
+  }
+
   outside = [Span { start: -far, end: 0 }, Span { start: bytes.size, end: far }]
   var holes = List<Span>()
-  for hole in (outside + unreadable).sorted_by(span => span.start) {
+  sorted = (outside + unreadable).sorted_by(span => span.start)
+  for index, hole in sorted {
+    invariant are_separate(holes)
+    invariant every offset in -far..far { covers(holes, offset) == covers(sorted[..index], offset) }
+    invariant every done in holes {
+      every later in sorted[index..] { done.start <= later.start }
+    }
+
     if edit holes.last() is some(last) and hole.start <= last.end {
       last.end = max(last.end, hole.end)
     } else if hole.size() > 0 {
@@ -53,10 +76,20 @@ pub type Window {
 }
 
 pub fn Capture.window(self, start: Offset, size: Size) -> Window {
+  claim result.span == Span { start, end: start + size } and result.capture_bytes == @bytes
+  claim every offset in start..start + size {
+    covers(result.holes, offset) == covers(@holes, offset)
+  }
+
+  claim if size > 0 {
+    result.is_complete() == every offset in start..start + size { not covers(@holes, offset) }
+  }
+
   span = Span { start, end: start + size }
   first = @holes.partition_point(hole => hole.end <= span.start)
   var last = first
   while last < @holes.size and @holes[last].start < span.end { last += 1 }
+  prove if first < last and size > 0 { covers(@holes, max(@holes[first].start, start)) }
   Window { span, holes: @holes[first..last], capture_bytes: @bytes }
 }
 
@@ -65,6 +98,10 @@ pub fn Window.is_complete(self) -> Bool { @holes.is_empty() }
 // Returns none if any of these bytes is missing.
 pub inline fn Window.read(self, at: Size, size: Size) -> [u8]? {
   require size > 0, at + size <= @span.size()
+  claim if result is some(bytes) {
+    bytes == @capture_bytes[@span.start + at..@span.start + at + size]
+      and every offset in at..at + size { not covers(@holes, @span.start + offset) }
+  }
 
   (start, end) = (@span.start + at, @span.start + at + size)
   if @holes.any(hole => hole.start < end and start < hole.end) { return none }

@@ -44,6 +44,8 @@ pub data Layout {
 }
 
 pub fn Test.verdict(self, window: Window) -> Verdict {
+  claim if window.is_complete() { result != :untested }
+
   match self {
     :marker(at, expected) => marker_verdict(window, at, expected)
     :text(at, size) => text_verdict(window, at, size)
@@ -85,6 +87,22 @@ pub fn is_printable(byte: u8) -> Bool { ' ' <= byte <= '~' }
 // Returns the points of the rules that pass, or none if this can't be such a record. It stops at
 // the first required rule that fails, so the order of the rules changes only its speed.
 pub fn Layout.score(self, window: Window) -> u32? {
+  // No record breaks a required rule.
+  claim if result is not none {
+    every rule in @rules { not rule.is_required or rule.test.verdict(window) != :failed }
+  }
+
+  // A complete record is accepted exactly when it passes them all.
+  claim if window.is_complete() {
+    (result is not none)
+      == every rule in @rules { not rule.is_required or rule.test.verdict(window) == :passed }
+  }
+
+  // Only a rule that passed earns points.
+  claim if result is some(total) {
+    total == @rules.sum(rule => if rule.test.verdict(window) == :passed { rule.points } else { 0 })
+  }
+
   var score = u32(0), required_points = u32(0)
   for rule in @rules {
     verdict = rule.test.verdict(window)

@@ -12,6 +12,8 @@ pub data Rivals { count: Int = 0, best_score: u32 = 0 }
 pub data Recovery { records: List<Candidate>, rivals: List<Rivals>, candidate_count: Size }
 
 pub fn recover(layouts: [Layout], capture: Capture, allows_partial: Bool) -> Recovery {
+  claim schedule.are_apart(result.records)
+
   candidates = search.find_candidates(layouts, capture, allows_partial)
   records = schedule.choose(candidates)
   rivals = rivals_of(records, candidates)

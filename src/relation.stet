@@ -94,6 +94,8 @@ fn Comparator.accepts(self, is_less: Bool, is_equal: Bool) -> Bool {
 }
 
 fn Term.evaluate(self, window: Window) -> Outcome {
+  claim if window.is_complete() { result is not :missing }
+
   match self {
     :constant(number) => :known(number)
     :field(at, number) => known(number.decode(window.read(at, number.size) else return :missing))
