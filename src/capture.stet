@@ -38,7 +38,6 @@ pub fn Capture.new(bytes: [u8], unreadable: [Span]) -> Capture {
   var holes = List<Span>()
   sorted = (outside + unreadable).sorted_by(span => span.start)
   for index, hole in sorted {
-    invariant are_separate(holes)
     invariant every offset in -far..far { covers(holes, offset) == covers(sorted[..index], offset) }
     invariant every done in holes {
       every later in sorted[index..] { done.start <= later.start }

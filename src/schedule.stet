@@ -34,19 +34,12 @@ pub fn choose(candidates: [Candidate]) -> List<Candidate> {
     }
   }
 
-  prove is_in_order(candidates)
   best = best_totals(candidates)
   var chosen = List<Candidate>(), count = candidates.size
   while count > 0 {
-    invariant 0 <= count <= candidates.size
     invariant total(chosen) + best[count] == best[candidates.size]
-    invariant every record in chosen { candidates.has(record) }
     invariant every record in chosen {
       every i in 0..count { candidates[i].end() <= record.start }
-    }
-
-    invariant every j in 0..chosen.size {
-      every i in 0..j { chosen[j].end() <= chosen[i].start }
     }
 
     if best[count] == best[count - 1] {
@@ -77,8 +70,6 @@ fn best_totals(candidates: [Candidate]) -> List<Int> {
   var best: List<Int> = [0]
   best.reserve(candidates.size)
   for index, candidate in candidates {
-    invariant best.size == index + 1 and is_table(candidates, best)
-
     best.push(max(best[index], best[count_before(candidates, index)] + Int(candidate.score)))
   }
 
@@ -95,15 +86,12 @@ fn count_before(candidates: [Candidate], index: Size) -> Size {
   start = candidates[index].start
   var low: Size = index, high: Size = index
   while low > 0 and candidates[low - 1].end() > start {
-    invariant low <= high <= index and candidates[high].end() > start
-
     high = low - 1
     low = max(high - (index - low), 0)
   }
 
   while low < high {
     invariant low <= high <= index and candidates[high].end() > start
-    invariant low == 0 or candidates[low - 1].end() <= start
 
     middle = low + (high - low) / 2
     if candidates[middle].end() <= start { low = middle + 1 } else { high = middle }

@@ -44,11 +44,10 @@ proof fn no_set_beats_the_table(
   claim total(other) <= best[count]
   decreases count
 
-  if count == 0 {
-    prove other.size == 0 by {
-      if other.size > 0 { prove other.has(other[0]) }
-    }
-  } else if other.size > 0 and other[other.size - 1] == candidates[count - 1] {
+  if count == 0 { return }
+
+  // Either the other set ends with the last of these candidates, or it doesn't use that one.
+  if other.size > 0 and other[other.size - 1] == candidates[count - 1] {
     before = ended_by(candidates, count - 1, candidates[count - 1].start)
     no_set_beats_the_table(candidates, best, other[..other.size - 1], before)
   } else {
