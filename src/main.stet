@@ -16,7 +16,7 @@ import ./report { Format, Report }
 data Options {
   layouts: cli.File,        // the file that describes the records
   capture: cli.FileOrDash,  // the raw bytes of the memory, or - for standard input
-  missing: List<Text>,      // bytes that couldn't be read, such as 0x800+512 (repeatable)
+  missing: List<Text>,      // bytes that couldn't be read, such as 0x800+512
   format: Format = :text,   // jsonl writes a line of JSON for each record or stretch
   complete_only: Bool,      // don't look for partial records
 }

@@ -23,6 +23,14 @@ printf 'xB' > memory
 expect_exit 0 "$PROGRAM" layouts memory
 expect_text out '0x00000001  beat, 1 byte, score 8'
 
+# README.md's examples.
+station=$(dirname "$0")/../examples/station
+expect_exit 0 "$PROGRAM" "$station.layouts" "$station.bin"
+expect_text out 'site="Ridge" altitude=1204.5'
+expect_text err '4 records (1 partial) from 4 candidates, total score 178, 47 of 100 bytes'
+expect_exit 0 "$PROGRAM" "$station.layouts" "$station.bin" --missing 0x39+4 --format jsonl
+expect_text out '"high":28,"battery":null,"crc":null'
+
 expect_exit 2 "$PROGRAM" layouts missing
 expect_text err 'no such file or folder'
 
