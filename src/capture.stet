@@ -18,6 +18,7 @@ spec fn covers(spans: [Span], offset: Int) -> Bool {
 // is cut by an end needs no case of its own.
 pub type Capture { bytes: [u8], holes: List<Span> }
   claim are_separate(@holes)
+  claim every offset in -far..far { 0 <= offset < @bytes.size or covers(@holes, offset) }
 
 spec fn are_separate(holes: [Span]) -> Bool {
   (every hole in holes { hole.start < hole.end }) and every j in 0..holes.size {
@@ -27,11 +28,25 @@ spec fn are_separate(holes: [Span]) -> Bool {
 
 const far = 1 << 57
 
+// The byte at this offset, or none if it's missing.
+pub spec fn Capture.cell(self, offset: Int) -> u8? {
+  if covers(@holes, offset) or not (0 <= offset < @bytes.size) { none } else { @bytes[offset] }
+}
+
 // The unreadable spans may overlap, and come in any order.
 pub fn Capture.new(bytes: [u8], unreadable: [Span]) -> Capture {
   claim result.bytes == bytes
   claim every offset in -far..far {
     covers(result.holes, offset) == (not (0 <= offset < bytes.size) or covers(unreadable, offset))
+  }
+
+  claim every offset: Int {
+    result.cell(offset)
+      == if 0 <= offset < bytes.size and not covers(unreadable, offset) {
+        bytes[offset]
+      } else {
+        none
+      }
   }
 
   outside = [Span { start: -far, end: 0 }, Span { start: bytes.size, end: far }]
@@ -61,6 +76,11 @@ pub data Run { end: Offset, is_missing: Bool }
 // Returns the run that the byte at this offset is in.
 pub fn Capture.run_at(self, offset: Offset) -> Run {
   require offset < far
+  claim offset < result.end
+  claim every inside in offset..result.end { (@cell(inside) is none) == result.is_missing }
+
+  // It's the whole run.
+  claim result.end == far or (@cell(result.end) is none) != result.is_missing
 
   hole = @holes[@holes.partition_point(span => span.end <= offset)]
   is_missing = hole.start <= offset
@@ -73,6 +93,25 @@ pub type Window {
   pub readonly holes: [Span],  // Those that reach into it, with their offsets in the capture.
   capture_bytes: [u8],
 }
+  claim every hole in @holes {
+    hole.start < hole.end and hole.start < @span.end and @span.start < hole.end
+  }
+
+  claim every offset in @span.start..@span.end {
+    0 <= offset < @capture_bytes.size or covers(@holes, offset)
+  }
+
+// The byte at this place in the window, or none if it's missing.
+pub spec fn Window.cell(self, at: Int) -> u8? {
+  offset = @span.start + at
+  is_there = 0 <= offset < @capture_bytes.size and not covers(@holes, offset)
+  if is_there { @capture_bytes[offset] } else { none }
+}
+
+// Whether all of these bytes are there.
+pub spec fn Window.has(self, at: Int, size: Int) -> Bool {
+  every place in at..at + size { @cell(place) is not none }
+}
 
 pub fn Capture.window(self, start: Offset, size: Size) -> Window {
   claim result.span == Span { start, end: start + size } and result.capture_bytes == @bytes
@@ -84,6 +123,8 @@ pub fn Capture.window(self, start: Offset, size: Size) -> Window {
     result.is_complete() == every offset in start..start + size { not covers(@holes, offset) }
   }
 
+  claim every at in 0..size { result.cell(at) == @cell(start + at) }
+
   span = Span { start, end: start + size }
   first = @holes.partition_point(hole => hole.end <= span.start)
   var last = first
@@ -92,7 +133,15 @@ pub fn Capture.window(self, start: Offset, size: Size) -> Window {
   Window { span, holes: @holes[first..last], capture_bytes: @bytes }
 }
 
-pub fn Window.is_complete(self) -> Bool { @holes.is_empty() }
+pub fn Window.is_complete(self) -> Bool {
+  claim if @span.size() > 0 { result == @has(0, @span.size()) }
+
+  prove if @holes.first() is some(hole) and @span.size() > 0 {
+    @cell(max(hole.start - @span.start, 0)) is none
+  }
+
+  @holes.is_empty()
+}
 
 // Returns none if any of these bytes is missing.
 pub inline fn Window.read(self, at: Size, size: Size) -> [u8]? {
@@ -102,20 +151,42 @@ pub inline fn Window.read(self, at: Size, size: Size) -> [u8]? {
       and every offset in at..at + size { not covers(@holes, @span.start + offset) }
   }
 
+  claim (result is not none) == @has(at, size)
+  claim if result is some(bytes) {
+    every index in 0..size { @cell(at + index) == bytes[index] }
+  }
+
   (start, end) = (@span.start + at, @span.start + at + size)
+  prove every hole in @holes {
+    if hole.start < end and start < hole.end { @cell(max(hole.start, start) - @span.start) is none }
+  }
+
   if @holes.any(hole => hole.start < end and start < hole.end) { return none }
   @capture_bytes[start..end]
 }
 
 pub fn Window.all(self) -> [u8]? { @read(0, @span.size()) }
 
-pub fn Window.byte(self, at: Size) -> u8? { (try @read(at, 1))[0] }
+pub fn Window.byte(self, at: Size) -> u8? {
+  claim result == @cell(at)
+
+  (try @read(at, 1))[0]
+}
 
 // Returns the value of the bytes that are there, if they all have the same one, as in memory that's
 // erased or zeroed.
 pub fn Window.fill(self) -> u8? {
+  claim every value: u8 {
+    (result == value)
+      == ((any at in 0..@span.size() { @cell(at) == value })
+        and every at in 0..@span.size() { @cell(at) is none or @cell(at) == value })
+  }
+
   var first: u8? = none
   for at in 0..@span.size() {
+    invariant every done in 0..at { @cell(done) is none or @cell(done) == first }
+    invariant first is none or any done in 0..at { @cell(done) == first }
+
     byte = @byte(at) else continue
     if first is none { first = byte }
     if first != byte { return none }
