@@ -113,6 +113,11 @@ pub spec fn Window.has(self, at: Int, size: Int) -> Bool {
   every place in at..at + size { @cell(place) is not none }
 }
 
+// Some bytes that are all there.
+pub spec fn Window.bytes(self, at: Int, size: Int) -> [u8] {
+  range_list(at, at + size).map(place => @cell(place) else 0)
+}
+
 pub fn Capture.window(self, start: Offset, size: Size) -> Window {
   claim result.span == Span { start, end: start + size } and result.capture_bytes == @bytes
   claim every offset in start..start + size {
@@ -153,7 +158,7 @@ pub inline fn Window.read(self, at: Size, size: Size) -> [u8]? {
 
   claim (result is not none) == @has(at, size)
   claim if result is some(bytes) {
-    every index in 0..size { @cell(at + index) == bytes[index] }
+    bytes == @bytes(at, size) and every index in 0..size { @cell(at + index) == bytes[index] }
   }
 
   (start, end) = (@span.start + at, @span.start + at + size)

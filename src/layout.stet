@@ -43,7 +43,42 @@ pub data Layout {
   partial_needs: u32,
 }
 
+// What each kind of test means. A relationship's verdict is taken as it comes.
+pub spec fn Test.meaning(self, window: Window) -> Verdict {
+  match self {
+    :marker(at, expected) => {
+      is_wrong = any index in 0..expected.size {
+        window.cell(at + index) is some(byte) and byte != expected[index]
+      }
+
+      verdict_of(is_wrong, window.has(at, expected.size))
+    }
+    :text(at, size) => {
+      is_wrong = any index in 0..Int(size) { spoils_text(window, at, index) }
+      verdict_of(is_wrong, window.has(at, size))
+    }
+    :range(at, legal) => {
+      is_there = window.has(at, legal.number.size)
+      pattern = legal.number.pattern(window.bytes(at, legal.number.size))
+      verdict_of(is_there and not legal.has(pattern), is_there)
+    }
+    :relation(condition) => condition.verdict(window)
+  }
+}
+
+spec fn verdict_of(is_wrong: Bool, is_all_there: Bool) -> Verdict {
+  if is_wrong { :failed } else if is_all_there { :passed } else { :untested }
+}
+
+// Whether this byte of a text isn't padding, and either can't be printed or comes after padding.
+spec fn spoils_text(window: Window, at: Int, index: Int) -> Bool {
+  window.cell(at + index) is some(byte)
+    and byte != 0
+    and (byte < 0x20 or byte > 0x7e or any earlier in 0..index { window.cell(at + earlier) == 0 })
+}
+
 pub fn Test.verdict(self, window: Window) -> Verdict {
+  claim result == @meaning(window)
   claim if window.is_complete() { result != :untested }
 
   match self {

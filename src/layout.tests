@@ -47,3 +47,20 @@ test "a partial record needs enough points from required rules, and can't be bla
   expect score_at(-2, [0, 0, 0, 0]) is none
   expect score_at(-2, [1, 0, 0, 0]) == 7
 }
+
+fn verdict_on(test: Test, bytes: [u8], unreadable: [Span] = []) -> Verdict {
+  test.verdict(Capture.new(bytes, unreadable).window(0, bytes.size))
+}
+
+test "every byte of a long marker or text counts" {
+  size = each(5, 9, 300, 65_534)
+  at = each(0, 4, size / 2, size - 1)
+  letters = List.filled_by(size, index => 'a' + u8(index % 26))
+  test = each(Test.marker(1, letters), :text(1, RecordSize(size)))
+
+  var bytes = [u8(0xff)] + letters
+  expect verdict_on(test, bytes) == :passed
+  bytes[1 + at] = 0x1f
+  expect verdict_on(test, bytes) == :failed
+  expect verdict_on(test, bytes, [Span { start: 1 + at, end: 2 + at }]) == :untested
+}

@@ -33,14 +33,28 @@ fn NumberType.sign_bit(self) -> u64 { u64(1) << (@bits() - 1) }
 // How many bit patterns there are.
 fn NumberType.pattern_count(self) -> i128 { i128(1) << @bits() }
 
+// The bytes as one unsigned number.
+pub spec fn NumberType.pattern(self, bytes: [u8]) -> Int {
+  if @is_big_endian { big_endian(bytes) } else { little_endian(bytes) }
+}
+
 pub inline fn NumberType.load(self, bytes: [u8]) -> u64 {
   require bytes.size == @size
+  claim result == @pattern(bytes)
 
   var pattern = u64(0)
   if @is_big_endian {
-    for byte in bytes { pattern = (pattern << 8) | u64(byte) }
+    for at, byte in bytes {
+      invariant pattern == big_endian(bytes[..at])
+
+      pattern = (pattern << 8) | u64(byte)
+    }
   } else {
-    for byte in reverse bytes { pattern = (pattern << 8) | u64(byte) }
+    for at, byte in reverse bytes {
+      invariant pattern == little_endian(bytes[at..])
+
+      pattern = (pattern << 8) | u64(byte)
+    }
   }
 
   pattern
@@ -48,6 +62,14 @@ pub inline fn NumberType.load(self, bytes: [u8]) -> u64 {
 
 // An f32 is taken as the decimal that's printed for it, so a stored 0.1 equals a written 0.1.
 pub inline fn NumberType.decode(self, bytes: [u8]) -> Number {
+  // A signed number is in two's complement.
+  spec stored = @pattern(bytes)
+  spec is_negative = @encoding is :signed and stored >= 1 << (8 * @size - 1)
+  claim if @encoding is not :float {
+    result is :whole(value)
+      and value == if is_negative { stored - (1 << (8 * @size)) } else { stored }
+  }
+
   pattern = @load(bytes)
   match @encoding {
     :signed if pattern >= @sign_bit() => :whole(i128(pattern) - @pattern_count())
@@ -119,7 +141,13 @@ fn Legal.add(edit self, low: i128, high: i128) {
   @intervals = kept.sorted_by(interval => interval.low)
 }
 
+pub spec fn Legal.has(self, pattern: Int) -> Bool {
+  any interval in @intervals { interval.low <= pattern <= interval.high }
+}
+
 pub inline fn Legal.accepts(self, bytes: [u8]) -> Bool {
+  claim result == @has(@number.pattern(bytes))
+
   pattern = @number.load(bytes)
   @intervals.any(interval => interval.low <= pattern <= interval.high)
 }

@@ -31,6 +31,51 @@ test "signed ranges accept just their values" (ends: List<(i8, i8)>) {
   }
 }
 
+// The low bits of a number, as a value of this type.
+fn narrowed(number: NumberType, seed: u64) -> i128 {
+  count = i128(1) << (8 * number.size)
+  value = i128(seed) % count
+  if number.encoding is :signed and 2 * value >= count { value - count } else { value }
+}
+
+fn stored(number: NumberType, value: i128) -> List<u8> {
+  bytes = List.filled_by(number.size, at => u8((value >> (8 * at)) & 0xff))
+  if number.is_big_endian { bytes.reversed() } else { bytes }
+}
+
+test "ranges of every width accept just their values" (
+  size: Width,
+  is_signed: Bool,
+  is_big_endian: Bool,
+  seeds: List<(u64, u64)>,
+) {
+  number = NumberType { encoding: if is_signed { :signed } else { :unsigned }, size, is_big_endian }
+  ranges = seeds.map(((a, b)) => {
+    (min(narrowed(number, a), narrowed(number, b)), max(narrowed(number, a), narrowed(number, b)))
+  })
+
+  var values = Legal.new(number)
+  for (low, high) in ranges { values.allow("{low}", "{high}") }
+  for (low, high) in ranges {
+    for near in [low - 1, low, (low + high) / 2, high, high + 1] {
+      value = narrowed(number, u64.wrap(near))
+      expect number.decode(stored(number, value)) == :whole(value)
+      expect values.accepts(stored(number, value)) == ranges.any(((a, b)) => a <= value <= b)
+    }
+  }
+}
+
+test "an f64 range agrees with comparing floats" (a: F64, b: F64, pattern: u64) {
+  if not a.is_finite() or not b.is_finite() { return }
+  (low, high) = if a <= b { (a, b) } else { (b, a) }
+  values = legal("f64be", [("{low}", "{high}")])
+  for edge in [low.bits(), high.bits(), 0, 1 << 63, 0x7ff << 52, 0xfff << 52, pattern] {
+    for near in [edge -% 1, edge, edge +% 1] {
+      expect values.accepts(near.be_bytes()) == (low <= F64.from_bits(near) <= high)
+    }
+  }
+}
+
 test "a float range agrees with comparing floats" (a: i8, b: i8, pattern: u32) {
   (low, high) = (F32(min(a, b)) / 4.0, F32(max(a, b)) / 4.0)
   values = legal("f32le", [("{low}", "{high}")])
@@ -49,6 +94,11 @@ test "a range has to be in order, and of its type" {
   expect legal("u8", [("1.5", "3")]) fails :not_a_value("1.5")
   expect legal("f32le", [("0", "1e50")]) fails :not_a_value("1e50")
   expect legal("f64le", [("-1", "-2")]) fails :backwards
+}
+
+test "no range has a NaN or an infinity" {
+  end = each("inf", "Infinity", "nan", "NaN", "1e999")
+  expect legal(each("f32le", "f64le"), [("0", end)]) fails :not_a_value(_)
 }
 
 test "a narrower range is more evidence, and a value counts once" {
