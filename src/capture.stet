@@ -200,6 +200,24 @@ pub fn Window.fill(self) -> u8? {
   first
 }
 
+// Whether two of the bytes that are there differ.
+pub spec fn Window.is_varied(self) -> Bool {
+  any i in 0..@span.size() {
+    any j in 0..@span.size() { @cell(i) is some(a) and @cell(j) is some(b) and a != b }
+  }
+}
+
+// A window is blank if the bytes that are there all have one value, or if there are none.
+pub fn Window.is_blank(self) -> Bool {
+  claim result != @is_varied()
+
+  for at in 0..@span.size() {
+    if @byte(at) is not none { return @fill() is not none }
+  }
+
+  true
+}
+
 // Adds the bytes in hex, with ?? for each that's missing.
 pub fn Window.add_hex(self, edit out: Text) {
   if @all() is some(bytes) { return codec.add_hex(edit out, bytes) }

@@ -119,9 +119,30 @@ fn text_verdict(window: Window, at: u16, size: u16) -> Verdict {
 
 pub fn is_printable(byte: u8) -> Bool { ' ' <= byte <= '~' }
 
+// Whether the window can be such a record.
+pub spec fn Layout.fits(self, window: Window) -> Bool {
+  if window.is_complete() {
+    return every rule in @rules { not rule.is_required or rule.test.meaning(window) == :passed }
+  }
+
+  evidence = @rules.sum(rule => if rule.is_required { rule.earned(window) } else { 0 })
+  (every rule in @rules { not rule.is_required or rule.test.meaning(window) != :failed })
+    and evidence >= @partial_needs
+    and window.is_varied()
+}
+
+pub spec fn Layout.points(self, window: Window) -> Int { @rules.sum(rule => rule.earned(window)) }
+
+spec fn Rule.earned(self, window: Window) -> Int {
+  if @test.meaning(window) == :passed { @points } else { 0 }
+}
+
 // Returns the points of the rules that pass, or none if this can't be such a record. It stops at
 // the first required rule that fails, so the order of the rules changes only its speed.
 pub fn Layout.score(self, window: Window) -> u32? {
+  claim (result is not none) == @fits(window)
+  claim if result is some(total) { total == @points(window) }
+
   // No record breaks a required rule.
   claim if result is not none {
     every rule in @rules { not rule.is_required or rule.test.verdict(window) != :failed }
@@ -149,7 +170,7 @@ pub fn Layout.score(self, window: Window) -> u32? {
   }
 
   // A few bytes pass a few rules by chance, and blank memory passes many.
-  if not window.is_complete() and (required_points < @partial_needs or window.fill() is not none) {
+  if not window.is_complete() and (required_points < @partial_needs or window.is_blank()) {
     return none
   }
 

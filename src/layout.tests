@@ -1,4 +1,5 @@
 import ./capture { Capture, Span }
+import ./layout_file
 
 // A marker, then a byte that has to be from 0 to 9 and is better at 5, and three of text.
 fn sample() -> Layout {
@@ -46,6 +47,11 @@ test "a partial record needs enough points from required rules, and can't be bla
   expect score_at(-2, [5, 'o']) is none
   expect score_at(-2, [0, 0, 0, 0]) is none
   expect score_at(-2, [1, 0, 0, 0]) == 7
+}
+
+test "a record can't be made of missing bytes alone, even if a rule passes without them" {
+  layout = layout_file.parse("record r\na: u8\nrequire a == 1 or 1 < 2")[0]
+  expect layout.score(Capture.new([1], [Span { start: 0, end: 1 }]).window(0, 1)) is none
 }
 
 fn verdict_on(test: Test, bytes: [u8], unreadable: [Span] = []) -> Verdict {
