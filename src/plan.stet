@@ -14,7 +14,17 @@ const max_probes = 8
 // The layout is the owner's, with its rules in the order to test them.
 pub data Plan { layout: Layout, probes: List<Probe> }
 
+// Whether the plan's copy accepts and scores just what the owner's layout does.
+pub spec fn Plan.judges_as(self, layout: Layout) -> Bool {
+  @layout.size == layout.size and every window: Window {
+    @layout.fits(window) == layout.fits(window) and @layout.points(window) == layout.points(window)
+  }
+}
+
 pub fn Plan.new(layout: Layout, capture: Capture) -> Plan {
+  claim is_permutation(result.layout.rules, layout.rules)
+  claim result.judges_as(layout)
+
   windows = sample(capture, layout.size)
   ranked = layout.rules.map(rule => {
     (stage(rule), windows.count(window => rule.test.verdict(window) is :passed), rule)

@@ -25,3 +25,13 @@ test "the probes are ranked too, and one that allows everything is dropped" {
   expect plan_for(0xff).probes.map(probe => Int(probe.at)) == [2, 1]
   expect plan_for(0).probes.map(probe => Int(probe.at)) == [1, 2]
 }
+
+test "a large layout keeps every rule, down to its checksum and its preferences" {
+  count = each(9, 300)
+  fields = List.filled_by(count, index => "f{index}: u8 in 1..9").join("\n")
+  text = "record r\n{fields}\nsum: u8\nrequire sum == xor8(f0..f{count - 1})\nprefer f0 in 2"
+  layout = layout_file.parse(text)[0]
+  plan = Plan.new(layout, Capture.new(List.filled(2000, u8(2)), []))
+  expect plan.layout.rules.map(rule => rule.wording).sorted()
+    == layout.rules.map(rule => rule.wording).sorted()
+}
