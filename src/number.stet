@@ -1,5 +1,7 @@
 // The ways that a number is stored in memory, and sets of legal values.
 
+part proofs/number
+
 pub type Number = whole(i128) | real(F64)
 
 pub type Encoding = unsigned | signed | float
@@ -155,13 +157,35 @@ pub inline fn Legal.accepts(self, bytes: [u8]) -> Bool {
 // Whether any legal value has this byte, at this index of its field.
 pub fn Legal.can_have(self, index: Size, byte: u8) -> Bool {
   require index < @number.size
+  claim every bytes: List<u8> {
+    if bytes.size == @number.size and bytes[index] == byte and @has(@number.pattern(bytes)) {
+      result
+    }
+  }
 
   shift = 8 * if @number.is_big_endian { @number.size - 1 - index } else { index }
-  @intervals.any(interval => {
-    // The byte counts up from its value at the low end, and goes around from 255 to 0.
-    (low, high) = (interval.low >> shift, interval.high >> shift)
-    u64(byte -% u8.wrap(low)) <= high - low
-  })
+  prove every bytes: List<u8> {
+    if bytes.size == @number.size { (@number.pattern(bytes) >> shift) % 256 == bytes[index] }
+  } by {
+    byte_of_pattern(@number, bytes, index, shift)
+  }
+
+  @intervals.any(interval => interval.can_have(shift, byte))
+}
+
+fn Interval.can_have(self, shift: Int, byte: u8) -> Bool {
+  require 0 <= shift < 64
+  claim every pattern: u64 {
+    if @low <= pattern <= @high and (pattern >> shift) % 256 == byte { result }
+  }
+
+  // The byte counts up from its value at the low end, and goes around from 255 to 0.
+  (low, high) = (@low >> shift, @high >> shift)
+  prove every pattern: u64 {
+    if @low <= pattern <= @high { low <= pattern >> shift <= high }
+  }
+
+  u64(byte -% u8.wrap(low)) <= high - low
 }
 
 // Returns the greatest n for which at most one pattern in 2^n is legal.

@@ -24,6 +24,7 @@ pub spec fn Plan.judges_as(self, layout: Layout) -> Bool {
 pub fn Plan.new(layout: Layout, capture: Capture) -> Plan {
   claim is_permutation(result.layout.rules, layout.rules)
   claim result.judges_as(layout)
+  claim every probe in result.probes { probe.spares(layout) }
 
   windows = sample(capture, layout.size)
   ranked = layout.rules.map(rule => {
@@ -51,12 +52,16 @@ fn stage(rule: Rule) -> Int {
 }
 
 fn best_probes(layout: Layout, windows: [Window]) -> List<Probe> {
+  claim every probe in result { probe.spares(layout) }
+
   // Every value starts as seen once, so that where the sample is silent the narrower probe wins.
   var seen = [1; 256]
   for window in windows { seen[window.byte(0) else panic("a sample is complete")] += 1 }
 
   var ranked = List<(Int, Probe)>()
   for probe in sieve.probes_for(layout) {
+    invariant every entry in ranked { entry.1.spares(layout) }
+
     var passes = 0
     for value, count in seen {
       if probe.allowed.has(u8(value)) { passes += count }

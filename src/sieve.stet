@@ -2,6 +2,7 @@
 // gets through still has to pass the rules, so the sieve only has to lose no record.
 
 import masks
+import ./capture { Window }
 import ./layout { Layout, Test }
 
 // A set of byte values, with a bit for each.
@@ -10,12 +11,22 @@ pub type ByteSet { bits: [u8; 32] = [0; 32] }
 const bit_of: [u8; 8] = [1, 2, 4, 8, 16, 32, 64, 128]
 
 fn ByteSet.of(has: fn(u8) -> Bool) -> ByteSet {
+  claim every byte: u8 { result.has(byte) == has(byte) }
+
   var set = ByteSet {}
   for value in 0..256 {
-    if has(u8(value)) { set.bits[value / 8] |= bit_of[value % 8] }
+    invariant every byte: u8 { set.has(byte) == (byte < value and has(byte)) }
+
+    if has(u8(value)) { set.add(u8(value)) }
   }
 
   set
+}
+
+fn ByteSet.add(edit self, added: u8) {
+  claim every byte: u8 { @has(byte) == (byte == added or (old self).has(byte)) }
+
+  @bits[added >> 3] |= bit_of[added & 7]
 }
 
 // These two lookups become vector shuffles.
@@ -24,12 +35,31 @@ pub inline fn ByteSet.has(self, byte: u8) -> Bool { @bits[byte >> 3] & bit_of[by
 // The values that one byte of a record can have.
 pub data Probe { at: u16, allowed: ByteSet }
 
+spec fn Probe.admits(self, window: Window) -> Bool {
+  window.cell(@at) is some(byte) and @allowed.has(byte)
+}
+
+// Whether every complete record of this layout gets past the probe.
+pub spec fn Probe.spares(self, layout: Layout) -> Bool {
+  every window: Window {
+    if window.is_complete() and layout.fits(window) { @admits(window) }
+  }
+}
+
 // Returns all that the required rules say about single bytes.
 pub fn probes_for(layout: Layout) -> List<Probe> {
+  claim every probe in result { probe.spares(layout) }
+
   layout.rules.filter(rule => rule.is_required).flat_map(rule => probes_for_test(rule.test))
 }
 
 fn probes_for_test(test: Test) -> List<Probe> {
+  claim every probe in result {
+    every window: Window {
+      if test.meaning(window) == :passed { probe.admits(window) }
+    }
+  }
+
   match test {
     :marker(at, expected) => List.filled_by(expected.size, index => {
       Probe { at: at + u16(index), allowed: ByteSet.of(byte => byte == expected[index]) }
@@ -45,22 +75,51 @@ fn probes_for_test(test: Test) -> List<Probe> {
   }
 }
 
+pub spec fn gets_through(probes: [Probe], bytes: [u8], offset: Int) -> Bool {
+  every probe in probes {
+    bytes.get(offset + probe.at) is some(byte) and probe.allowed.has(byte)
+  }
+}
+
 const block = 64
 
 // Fills `survivors` with the offsets below `count` that the probes don't rule out, in order.
 pub simd fn sift(probes: [Probe], bytes: [u8], count: Size, edit survivors: List<Size>) {
   require every probe in probes { count + probe.at <= bytes.size }
+  claim every survivor in survivors { survivor < count }
+  claim every offset in 0..count { survivors.has(offset) == gets_through(probes, bytes, offset) }
 
   survivors.clear()
   var start: Size = 0
   while start + block <= count {
+    invariant every survivor in survivors { survivor < start }
+    invariant every offset in 0..start {
+      survivors.has(offset) == gets_through(probes, bytes, offset)
+    }
+
     var alive = u64.max_value()
-    for probe in probes {
+    for index, probe in probes {
+      invariant every lane in 0..block {
+        has_bit(alive, lane) == gets_through(probes[..index], bytes, start + lane)
+      }
+
       alive &= allowed_mask(probe.allowed, bytes[start + probe.at..start + probe.at + block])
       if alive == 0 { break }
     }
 
+    spec var from = 0
     while alive != 0 {
+      invariant 0 <= from <= block
+      invariant every lane in 0..block {
+        has_bit(alive, lane) == (lane >= from and gets_through(probes, bytes, start + lane))
+      }
+
+      invariant every survivor in survivors { survivor < start + from }
+      invariant every offset in 0..start + from {
+        survivors.has(offset) == gets_through(probes, bytes, offset)
+      }
+
+      spec from = masks.first_set_bit(alive) + 1
       survivors.push(start + masks.first_set_bit(alive))
       alive = masks.clear_first_set_bit(alive)
     }
@@ -69,12 +128,16 @@ pub simd fn sift(probes: [Probe], bytes: [u8], count: Size, edit survivors: List
   }
 
   for offset in start..count {
+    invariant every survivor in survivors { survivor < offset }
+    invariant every done in 0..offset { survivors.has(done) == gets_through(probes, bytes, done) }
+
     if probes.all(probe => probe.allowed.has(bytes[offset + probe.at])) { survivors.push(offset) }
   }
 }
 
 inline fn allowed_mask(allowed: ByteSet, bytes: [u8]) -> u64 {
   require bytes.size == block
+  claim every lane in 0..block { has_bit(result, lane) == allowed.has(bytes[lane]) }
 
   masks.bitmask_x64(lane => allowed.has(bytes[lane]))
 }
