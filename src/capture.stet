@@ -119,6 +119,9 @@ pub spec fn Window.bytes(self, at: Int, size: Int) -> [u8] {
 }
 
 pub fn Capture.window(self, start: Offset, size: Size) -> Window {
+  require start + size <= far
+  claim never panics
+  claim terminates
   claim result.span == Span { start, end: start + size } and result.capture_bytes == @bytes
   claim every offset in start..start + size {
     covers(result.holes, offset) == covers(@holes, offset)

@@ -1,5 +1,7 @@
 // Tries every layout at every offset of a capture.
 
+part proofs/search
+
 import parallel
 import ./capture { Capture }
 import ./layout { Layout }
@@ -14,6 +16,34 @@ const usual_chunk_size = 128 * 1024
 const chunks_at_once = 64
 
 type Search { plans: List<Plan>, capture: read Capture, allows_partial: Bool }
+  claim every plan in @plans {
+    every probe in plan.probes { probe.spares(plan.layout) }
+  }
+
+// Whether the layout that the candidate names fits at its offset, and gives it its size and score.
+pub spec fn is_candidate(
+  candidate: Candidate,
+  layouts: [Layout],
+  capture: Capture,
+  allows_partial: Bool,
+) -> Bool {
+  layouts.get(candidate.layout) is some(layout)
+    and is_instance(candidate, layout, capture, allows_partial)
+}
+
+spec fn is_instance(
+  candidate: Candidate,
+  layout: Layout,
+  capture: Capture,
+  allows_partial: Bool,
+) -> Bool {
+  if candidate.end() <= 0 or candidate.start >= capture.size() { return false }
+  window = capture.window(candidate.start, candidate.size)
+  candidate.size == layout.size
+    and layout.fits(window)
+    and candidate.score == layout.points(window)
+    and (allows_partial or window.is_complete())
+}
 
 // Returns the candidates in order of their ends, and then of their layouts.
 pub fn find_candidates(
@@ -22,30 +52,66 @@ pub fn find_candidates(
   allows_partial: Bool,
   chunk_size: Size = usual_chunk_size,
 ) -> List<Candidate> {
+  // Every offset that fits one of the owner's layouts is found, and nothing else is.
+  claim every candidate: Candidate {
+    result.has(candidate) == is_candidate(candidate, layouts, capture, allows_partial)
+  }
+
   search = Search {
     plans: layouts.map(layout => Plan.new(layout, capture)),
     capture,
     allows_partial,
   }
 
+  prove every index in 0..layouts.size { search.plans[index].judges_as(layouts[index]) }
+  prove every candidate: Candidate {
+    search.wants(candidate) == is_candidate(candidate, layouts, capture, allows_partial)
+  }
+
   // A candidate belongs to the chunk that has its last byte, so sorting each chunk sorts them all.
   longest = layouts.map(layout => Int(layout.size)).max() else return []
   chunk_count = (capture.size() + longest).ceil_div(chunk_size)
+  prove every candidate: Candidate {
+    if search.wants(candidate) { 0 < candidate.end() <= chunk_count * chunk_size }
+  }
+
   var found = List<Candidate>()
   for first in 0..chunk_count by chunks_at_once {
+    invariant every candidate: Candidate {
+      found.has(candidate) == (search.wants(candidate) and candidate.end() <= first * chunk_size)
+    }
+
     chunks = parallel.filled_by(min(chunks_at_once, chunk_count - first), index => {
       search.in_chunk((first + index) * chunk_size, chunk_size)
     })
 
-    for chunk in chunks { found.extend(chunk) }
+    for index, chunk in chunks {
+      invariant every candidate: Candidate {
+        found.has(candidate)
+          == (search.wants(candidate) and candidate.end() <= (first + index) * chunk_size)
+      }
+
+      found.extend(chunk)
+    }
   }
 
   found
 }
 
 fn Search.in_chunk(self, start: Size, size: Size) -> List<Candidate> {
+  claim every candidate: Candidate {
+    result.has(candidate) == (@wants(candidate) and start < candidate.end() <= start + size)
+  }
+
   var found = List<Candidate>(), survivors = List<Size>()
   for index, plan in @plans {
+    invariant every candidate: Candidate {
+      found.has(candidate)
+        == (@wants(candidate)
+          and start < candidate.end() <= start + size
+          and candidate.layout < index)
+    }
+
     first = start + 1 - Int(plan.layout.size)
     @try_offsets(index, first, min(first + size, @capture.size()), edit survivors, edit found)
   }
@@ -63,14 +129,29 @@ fn Search.try_offsets(
   edit survivors: List<Size>,
   edit found: List<Candidate>,
 ) {
+  proved require index < @plans.size and first + @plans[index].layout.size > 0,
+    limit <= @capture.size()
+  claim every candidate: Candidate {
+    found.has(candidate)
+      == ((old found).has(candidate) or @wants_in(candidate, index, first, limit))
+  }
+
   plan = @plans[index]
   size = Int(plan.layout.size)
   var start = first
   while start < limit {
+    invariant first <= start <= max(first, limit)
+    invariant every candidate: Candidate {
+      found.has(candidate)
+        == ((old found).has(candidate) or @wants_in(candidate, index, first, start))
+    }
+
     // At this many offsets, the record lies wholly inside the run.
     run = @capture.run_at(start)
     count = min(run.end - size + 1, limit) - start
     if count <= 0 {
+      prove @capture.cell(start) is none or @capture.cell(run.end) is none
+      prove not @capture.window(start, size).is_complete()
       if @allows_partial { @try_offset(index, start, edit found) }
       start += 1
       continue
@@ -78,7 +159,30 @@ fn Search.try_offsets(
 
     if @capture.window(start, count + size - 1).all() is some(bytes) {
       sieve.sift(plan.probes, bytes, count, edit survivors)
-      for offset in survivors { @try_offset(index, start + offset, edit found) }
+      prove every candidate: Candidate {
+        if @wants_in(candidate, index, start, start + count) {
+          sieve.gets_through(plan.probes, bytes, candidate.start - start)
+        }
+      } by {
+        spec window = @capture.window(candidate.start, size)
+        prove every at in 0..size { window.cell(at) == bytes[candidate.start - start + at] }
+        prove window.is_complete()
+      }
+
+      spec before = found
+      for done, offset in survivors {
+        invariant every candidate: Candidate {
+          found.has(candidate)
+            == (before.has(candidate)
+              or (@wants_in(candidate, index, start, start + count)
+                and survivors[..done].has(candidate.start - start)))
+        }
+
+        prove @capture.window(start + offset, size).is_complete()
+        @try_offset(index, start + offset, edit found)
+      }
+    } else {
+      prove every candidate: Candidate { not @wants_in(candidate, index, start, start + count) }
     }
 
     start += count
@@ -86,6 +190,13 @@ fn Search.try_offsets(
 }
 
 fn Search.try_offset(self, index: Size, start: Int, edit found: List<Candidate>) {
+  proved require index < @plans.size and -@plans[index].layout.size < start < @capture.size()
+  proved require @allows_partial or @capture.window(start, @plans[index].layout.size).is_complete()
+  claim every candidate: Candidate {
+    found.has(candidate)
+      == ((old found).has(candidate) or @wants_in(candidate, index, start, start + 1))
+  }
+
   layout = @plans[index].layout
   score = layout.score(@capture.window(start, layout.size)) else return
   found.push(Candidate { start, size: layout.size, layout: u16(index), score })

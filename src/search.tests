@@ -1,3 +1,4 @@
+import codec
 import random
 import ./capture { Span }
 import ./layout_file
@@ -19,6 +20,30 @@ test "a record may be cut by either end or by a hole, unless only complete ones 
   (layouts, holes) = ("{pair}\npartial needs 6", [Span { start: 4, end: 6 }])
   expect starts(layouts, bytes, holes) == [-2, 2, 6, 10]
   expect starts(layouts, bytes, holes, partial: false) == [6]
+}
+
+test "a long record that's cut short is found, wherever the chunks end" {
+  size = each(40, 300, 65_535)
+  layouts = layout_file.parse("record long\nsync: marker a5 5a\nrest: bytes {size - 2}")
+  capture = Capture.new([1, 0xa5, 0x5a], [])
+  expect find_candidates(layouts, capture, true, each(1, 7, 64, usual_chunk_size))
+    == [Candidate { start: 1, size: u16(size), layout: 0, score: 16 }]
+}
+
+test "each of hundreds of layouts gets its own records" {
+  markers = List.filled_by(300, index => concat([[u8(0xee)], u16(index).be_bytes()]))
+  text = List.filled_by(300, index => "record r{index}\nm: marker {codec.hex(markers[index])}")
+  bytes = markers.flat_map(marker => marker)
+  found = find_candidates(layout_file.parse(text.join("\n")), Capture.new(bytes, []), false)
+  expect found.map(candidate => (Int(candidate.start), Int(candidate.layout)))
+    == List.filled_by(300, index => (3 * index, Int(index)))
+}
+
+test "candidates that end together come in the order of their layouts" {
+  layouts =
+    layout_file.parse("record a\nx: marker 02\nrecord b\nx: marker 01 02\nrecord c\nx: u8 in 2")
+  found = find_candidates(layouts, Capture.new([1, 2], []), false)
+  expect found.map(candidate => Int(candidate.layout)) == [0, 1, 2]
 }
 
 // Every layout at every offset, with no plan, sieve or chunks.

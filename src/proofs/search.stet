@@ -1,0 +1,14 @@
+// What each stage of the search has to find.
+
+part of search
+
+// Whether it's a candidate by the plans' copies of the layouts.
+spec fn Search.wants(self, candidate: Candidate) -> Bool {
+  @plans.get(candidate.layout) is some(plan)
+    and is_instance(candidate, plan.layout, @capture, @allows_partial)
+}
+
+// The same, for one layout at the offsets from `first` up to `limit`.
+spec fn Search.wants_in(self, candidate: Candidate, index: Int, first: Int, limit: Int) -> Bool {
+  candidate.layout == index and first <= candidate.start < limit and @wants(candidate)
+}
