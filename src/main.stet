@@ -12,6 +12,9 @@ import ./number
 import ./recovery
 import ./report { Format, Report }
 
+// The capture is never changed, and nor is any other file.
+claim never uses files except [files.read]
+
 // Finds the records that survive in a damaged memory capture.
 data Options {
   layouts: cli.File,        // the file that describes the records
@@ -52,6 +55,11 @@ fn parse_missing(text: Str, capture_size: Size) -> Span {
 }
 
 fn run(options: Options) {
+  // What's reported is the best recovery for the layouts and the capture that it's shown with.
+  claim before Report.write(findings, _, _) {
+    findings.recovery.is_best(findings.layouts, findings.capture, not options.complete_only)
+  }
+
   layouts = read_layouts(options.layouts)
   bytes = io.reader_or_stdin(options.capture.path()).read_all() catch e {
     fail Failure.bad_input(e.unquoted())

@@ -11,8 +11,54 @@ pub data Rivals { count: Int = 0, best_score: u32 = 0 }
 // The records are in order, and each has its rivals at the same index.
 pub data Recovery { records: List<Candidate>, rivals: List<Rivals>, candidate_count: Size }
 
+// Whether these records could all be there: each fits its layout, and no two overlap.
+spec fn are_consistent(
+  records: [Candidate],
+  layouts: [Layout],
+  capture: Capture,
+  allows_partial: Bool,
+) -> Bool {
+  schedule.are_apart(records) and every record in records {
+    search.is_candidate(record, layouts, capture, allows_partial)
+  }
+}
+
+// Whether the records are consistent, and no other consistent ones score more.
+pub spec fn Recovery.is_best(
+  self,
+  layouts: [Layout],
+  capture: Capture,
+  allows_partial: Bool,
+) -> Bool {
+  are_consistent(@records, layouts, capture, allows_partial) and every other: List<Candidate> {
+    if are_consistent(other, layouts, capture, allows_partial) {
+      schedule.total(other) <= schedule.total(@records)
+    }
+  }
+}
+
 pub fn recover(layouts: [Layout], capture: Capture, allows_partial: Bool) -> Recovery {
   claim schedule.are_apart(result.records)
+  claim result.is_best(layouts, capture, allows_partial)
+
+  // No record breaks a required rule of the layout that it's reported under, and a complete one
+  // passes them all.
+  claim every record in result.records {
+    record.layout < layouts.size and every rule in layouts[record.layout].rules {
+      window = capture.window(record.start, record.size)
+      verdict = rule.test.meaning(window)
+      not rule.is_required
+        or verdict == :passed
+        or (verdict == :untested and not window.is_complete())
+    }
+  }
+
+  // Nothing that fits and earns a point is left out, unless a record has taken some of its bytes.
+  claim every left: Candidate {
+    if search.is_candidate(left, layouts, capture, allows_partial) and left.score > 0 {
+      schedule.overlaps_any(left, result.records)
+    }
+  }
 
   candidates = search.find_candidates(layouts, capture, allows_partial)
   records = schedule.choose(candidates)

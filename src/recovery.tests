@@ -11,6 +11,36 @@ test "a record counts the candidates that it overlaps" {
     == [Rivals { count: 2, best_score: 8 }, Rivals { count: 1, best_score: 8 }, Rivals {}]
 }
 
+test "a long record is chosen over the short ones inside it, if it scores more" {
+  size = each(256, 65_535)
+  bytes = concat([[u8(0xaa), 0xbb, 0xbb], List.filled(size - 3, u8(0))])
+  text = layouts.replace("bytes 3", "bytes {size - 1}")
+  recovery = recover(layout_file.parse(text), Capture.new(bytes, []), false)
+  expect recovery.records == [Candidate { start: 0, size: u16(size), layout: 0, score: 8 }]
+  expect recovery.rivals == [Rivals { count: 2, best_score: 3 }]
+}
+
+test "a record's rivals are all the other candidates that overlap it" (drawn: List<(u8, u8, u8)>) {
+  candidates = List
+    .filled_by(drawn.size, index => {
+      (start, size, score) = drawn[index]
+      Candidate { start: start % 32, size: size % 16 + 1, layout: u16(index), score }
+    })
+    .sorted_by(candidate => candidate.end())
+
+  records = schedule.choose(candidates)
+  expected = records.map(record => {
+    scores = candidates
+      .filter(
+        other => other != record and other.start < record.end() and record.start < other.end()
+      )
+      .map(other => other.score)
+    Rivals { count: scores.size, best_score: scores.max() else 0 }
+  })
+
+  expect rivals_of(records, candidates) == expected
+}
+
 test "what lies between records is split into unexplained and missing stretches" {
   bytes: List<u8> = [1, 2, 3, 0xaa, 4, 5, 6, 7, 8]
   capture = Capture.new(bytes, [Span { start: 1, end: 2 }, Span { start: 6, end: 8 }])

@@ -21,6 +21,12 @@ pub spec fn are_apart(records: [Candidate]) -> Bool {
 
 pub spec fn total(records: [Candidate]) -> Int { records.sum(record => record.score) }
 
+pub spec fn overlaps_any(candidate: Candidate, records: [Candidate]) -> Bool {
+  any record in records {
+    record.start < candidate.end() and candidate.start < record.end()
+  }
+}
+
 // Returns the chosen candidates in order. Of two sets with the same total, it takes the one whose
 // last record comes first among the candidates.
 pub fn choose(candidates: [Candidate]) -> List<Candidate> {
@@ -33,6 +39,9 @@ pub fn choose(candidates: [Candidate]) -> List<Candidate> {
       total(other) <= total(result)
     }
   }
+
+  // A candidate that earns a point only loses to a record that overlaps it.
+  claim every left in candidates { left.score == 0 or overlaps_any(left, result) }
 
   best = best_totals(candidates)
   var chosen = List<Candidate>(), count = candidates.size
@@ -59,6 +68,12 @@ pub fn choose(candidates: [Candidate]) -> List<Candidate> {
   }
 
   chosen.reverse()
+  prove every left in candidates { left.score == 0 or overlaps_any(left, chosen) } by {
+    if not overlaps_any(left, chosen) {
+      no_set_beats_the_table(candidates, best, with_added(chosen, left), candidates.size)
+    }
+  }
+
   chosen
 }
 

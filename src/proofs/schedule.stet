@@ -54,3 +54,13 @@ proof fn no_set_beats_the_table(
     no_set_beats_the_table(candidates, best, other, count - 1)
   }
 }
+
+// The records with one more, in its place among them.
+spec fn with_added(records: [Candidate], added: Candidate) -> [Candidate] {
+  claim total(result) == total(records) + added.score
+  claim every record in result { record == added or records.has(record) }
+  claim if are_apart(records) and not overlaps_any(added, records) { are_apart(result) }
+
+  at = records.find_where(record => record.start >= added.end()) else records.size
+  records[..at] + [added] + records[at..]
+}
