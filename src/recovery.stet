@@ -1,5 +1,7 @@
 // Puts the search and the scheduling together, and works out what the report says about them.
 
+part proofs/recovery
+
 import ./capture { Capture, Span }
 import ./layout { Layout }
 import ./schedule { Candidate }
@@ -37,9 +39,16 @@ pub spec fn Recovery.is_best(
   }
 }
 
+// Whether the records are apart and reach into the capture, so that its stretches fill their gaps.
+pub spec fn Recovery.lies_in(self, capture: Capture) -> Bool {
+  schedule.are_apart(@records)
+    and every record in @records { record.end() > 0 and record.start < capture.size() }
+}
+
 pub fn recover(layouts: [Layout], capture: Capture, allows_partial: Bool) -> Recovery {
   claim schedule.are_apart(result.records)
   claim result.is_best(layouts, capture, allows_partial)
+  claim result.lies_in(capture)
 
   // No record breaks a required rule of the layout that it's reported under, and a complete one
   // passes them all.
