@@ -104,7 +104,8 @@ pub type Window {
 // The byte at this place in the window, or none if it's missing.
 pub spec fn Window.cell(self, at: Int) -> u8? {
   offset = @span.start + at
-  is_there = 0 <= offset < @capture_bytes.size and not covers(@holes, offset)
+  is_there =
+    0 <= at < @span.size() and 0 <= offset < @capture_bytes.size and not covers(@holes, offset)
   if is_there { @capture_bytes[offset] } else { none }
 }
 
@@ -116,6 +117,18 @@ pub spec fn Window.has(self, at: Int, size: Int) -> Bool {
 // Some bytes that are all there.
 pub spec fn Window.bytes(self, at: Int, size: Int) -> [u8] {
   range_list(at, at + size).map(place => @cell(place) else 0)
+}
+
+// Whether this could be what's left of the other window, whatever that has for the missing bytes.
+pub spec fn Window.is_remnant_of(self, whole: Window) -> Bool {
+  every at in 0..@span.size() { @cell(at) is none or @cell(at) == whole.cell(at) }
+}
+
+pub proof fn same_bytes(damaged: Window, whole: Window, at: Int, size: Int) {
+  require damaged.is_remnant_of(whole)
+  claim if damaged.has(at, size) {
+    whole.has(at, size) and damaged.bytes(at, size) == whole.bytes(at, size)
+  }
 }
 
 pub fn Capture.window(self, start: Offset, size: Size) -> Window {

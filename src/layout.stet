@@ -43,7 +43,7 @@ pub data Layout {
   partial_needs: u32,
 }
 
-// What each kind of test means. A relationship's verdict is taken as it comes.
+// What each kind of test means.
 pub spec fn Test.meaning(self, window: Window) -> Verdict {
   match self {
     :marker(at, expected) => {
@@ -62,7 +62,7 @@ pub spec fn Test.meaning(self, window: Window) -> Verdict {
       pattern = legal.number.pattern(window.bytes(at, legal.number.size))
       verdict_of(is_there and not legal.has(pattern), is_there)
     }
-    :relation(condition) => condition.verdict(window)
+    :relation(condition) => condition.meaning(window)
   }
 }
 
@@ -75,6 +75,15 @@ spec fn spoils_text(window: Window, at: Int, index: Int) -> Bool {
   window.cell(at + index) is some(byte)
     and byte != 0
     and (byte < 0x20 or byte > 0x7e or any earlier in 0..index { window.cell(at + earlier) == 0 })
+}
+
+// No byte is invented: a test only passes or fails if it would whatever the missing bytes held.
+pub proof fn no_test_guesses(test: Test, damaged: Window, whole: Window) {
+  require damaged.is_remnant_of(whole)
+  claim test.meaning(damaged) == :untested or test.meaning(damaged) == test.meaning(whole)
+
+  if test is :range(at, legal) { capture.same_bytes(damaged, whole, at, legal.number.size) }
+  if test is :relation(condition) { relation.no_relation_guesses(condition, damaged, whole) }
 }
 
 pub fn Test.verdict(self, window: Window) -> Verdict {

@@ -1,5 +1,7 @@
 // A relationship between the fields of one record, such as `low <= high`.
 
+part proofs/relation
+
 import ./capture { Window }
 import ./checksum { Checksum }
 import ./number { Number, NumberType }
@@ -41,7 +43,21 @@ pub data Comparison { left: Term, comparator: Comparator, right: Term }
 // It holds if all the comparisons of any one alternative do.
 pub data Relation { alternatives: List<List<Comparison>> }
 
+pub spec fn Relation.meaning(self, window: Window) -> Verdict {
+  holds = any comparisons in @alternatives {
+    every comparison in comparisons { comparison.meaning(window) == :passed }
+  }
+
+  is_ruled_out = every comparisons in @alternatives {
+    any comparison in comparisons { comparison.meaning(window) == :failed }
+  }
+
+  if holds { :passed } else if is_ruled_out { :failed } else { :untested }
+}
+
 pub fn Relation.verdict(self, window: Window) -> Verdict {
+  claim result == @meaning(window)
+
   var verdict = Verdict.failed
   for comparisons in @alternatives {
     match verdict_of_all(comparisons, window) {
@@ -55,6 +71,11 @@ pub fn Relation.verdict(self, window: Window) -> Verdict {
 }
 
 fn verdict_of_all(comparisons: [Comparison], window: Window) -> Verdict {
+  claim (result == :passed)
+    == every comparison in comparisons { comparison.meaning(window) == :passed }
+  claim (result == :failed)
+    == any comparison in comparisons { comparison.meaning(window) == :failed }
+
   var verdict = Verdict.passed
   for comparison in comparisons {
     match comparison.verdict(window) {
@@ -72,6 +93,8 @@ fn verdict_of_all(comparisons: [Comparison], window: Window) -> Verdict {
 type Outcome = known(Number) | missing | undefined
 
 fn Comparison.verdict(self, window: Window) -> Verdict {
+  claim result == @meaning(window)
+
   holds = match (@left.evaluate(window), @right.evaluate(window)) {
     (:undefined, _) | (_, :undefined) => false
     (:missing, _) | (_, :missing) => return :untested
@@ -95,6 +118,7 @@ fn Comparator.accepts(self, is_less: Bool, is_equal: Bool) -> Bool {
 
 fn Term.evaluate(self, window: Window) -> Outcome {
   claim if window.is_complete() { result is not :missing }
+  claim identical(result, @meaning(window))
 
   match self {
     :constant(number) => :known(number)
