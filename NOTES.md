@@ -20,6 +20,6 @@
 - A partial record whose surviving bytes all have one value, or that has none, is taken for blank memory, and isn't a candidate.
 - Arithmetic on whole numbers is exact, and `/` and `%` round down. A relationship that could need more than 126 bits is refused. With a float on either side, both sides are 64-bit floats.
 - A comparison fails if it divides by zero, shifts by a negative count or meets a NaN. No range has a NaN or an infinity.
-- An f32 is taken as the shortest decimal that identifies it, and a range's ends are rounded to its field's type. The export writes a NaN or an infinity as a string.
+- An f32 is taken as the shortest decimal that identifies it (of two that are equally near, the one farther from zero), and a range's ends are rounded to its field's type. The export writes a NaN or an infinity as a string. A negative zero is written as 0.
 - A `--missing` range that goes past the end of the capture is refused.
 - A record has at most 65,535 bytes and 4,294,967,295 points, a file at most 65,536 layouts, and a relationship at most 1,000 tokens.

@@ -1,0 +1,232 @@
+#!/usr/bin/env python3
+# Makes up layouts and damaged captures, and compares the built program's export with reference.py's.
+# The proofs start after the layouts are read and stop before the report is written, and this covers
+# both of those ends. Set ROUNDS to try more.
+import ast, json, math, os, random, struct, subprocess
+from collections import Counter
+from functools import partial
+
+import reference
+from reference import CHECKSUMS, Field, Layout, Rule
+
+ROUNDS = int(os.environ.get("ROUNDS", 400))
+
+
+# Makes up a layout, along with one record that passes its required rules.
+class Draft:
+    def __init__(self, name):
+        self.name, self.lines = name, [f"record {name}"]
+        self.fields, self.rules, self.sample = {}, [], []
+        self.add_number(is_limited=True)
+        adders = [self.add_number] * 4 + [self.add_marker, self.add_text, self.add_bytes]
+        for _ in range(rng.choice([0, 1, 3, 6, 24])):
+            rng.choice(adders + [self.add_checksum, self.add_relation, self.add_relation])()
+
+        required = sum(rule.points for rule in self.rules if rule.is_required)
+        self.partial_needs = min(16, math.ceil(required / 2))
+        if rng.random() < 0.3:
+            self.partial_needs = rng.randint(1, required + 1)
+            self.lines.append(f"partial needs {self.partial_needs}")
+
+    def layout(self):
+        return Layout(self.name, len(self.sample), list(self.fields.values()), self.rules, self.partial_needs)
+
+    def add_field(self, type, data, details=""):
+        field = Field(f"f{len(self.fields)}", type, len(self.sample), len(data))
+        self.fields[field.name] = field
+        self.sample += data
+        self.lines.append(f"{field.name}: {type} {details}")
+        return field
+
+    # The rule is the one on the last line so far.
+    def add_rule(self, wording, judge, points, is_required=True):
+        if rng.random() < 0.15:
+            points = rng.choice([1, 7, 300, 70_000])
+            self.lines[-1] += f" score {points}"
+        self.rules.append(Rule(wording, judge, is_required, points))
+
+    def add_marker(self):
+        data, quoted = rng.randbytes(any_size()), rng.choice(["", "", "a #\\", "é"])
+        written = data.hex(" ", rng.choice([1, 4])) + (f' "{quoted}"' if quoted else "")
+        data += quoted.encode()
+        field = self.add_field("marker", data, written)
+        self.add_rule(f"{field.name} is {written}", partial(reference.judge_marker, field, data), 8 * len(data))
+
+    def add_text(self):
+        size = any_size()
+        data = bytes(rng.choices(range(32, 127), k=rng.randint(0, size))).ljust(size, b"\0")
+        field = self.add_field("text", data, size)
+        self.add_rule(f"{field.name} is text", partial(reference.judge_text, field), size)
+
+    def add_bytes(self):
+        size = any_size()
+        self.add_field("bytes", rng.randbytes(size), size)
+
+    def add_number(self, is_limited=False):
+        letter, order = rng.choice("uuiif"), rng.choice(["le", "be"])
+        size = rng.choice([4, 8] if letter == "f" else [1, 1, 2, 3, 4, 5, 6, 7, 8])
+        form = {"le": "<", "be": ">"}[order] + ("f" if size == 4 else "d")
+        data = struct.pack(form, rng.randint(-999, 999) / 10) if letter == "f" else any_bytes(size)
+        field = self.add_field(f"{letter}{8 * size}{order if size > 1 else ''}", data)
+        place = "field" if is_limited else rng.choice(["field", "require", "prefer", None])
+        if place is None:
+            return
+
+        value = reference.value_of(field, self.sample)
+        ranges, legal_count = real_ranges(value, form) if letter == "f" else whole_ranges(value, field)
+        written = "in " + ", ".join(f"{low}" if low == high else f"{low}..{high}" for low, high in ranges)
+        if place == "field":
+            self.lines[-1] += written
+        else:
+            self.lines.append(f"{place} {field.name} {written}")
+        points = max((256**size // legal_count).bit_length() - 1, 1)
+        judge = partial(reference.judge_ranges, field, ranges)
+        self.add_rule(f"{field.name} {written}", judge, points, place != "prefer")
+
+    def add_checksum(self):
+        name, names = rng.choice(list(CHECKSUMS)), list(self.fields)
+        first, last = sorted(rng.choices(range(len(names)), k=2))
+        call = f"{name}({names[first]}..{names[last]})" if first < last else f"{name}({names[first]})"
+        value = reference.evaluate(reference.parse_relation(call), self.fields, self.sample)
+        field = self.add_field("u32be", value.to_bytes(4, "big"))
+        self.add_statement(f"{field.name} == {call}", min(32, CHECKSUMS[name][0]))
+
+    def add_relation(self):
+        is_real = rng.random() < 0.3
+        names = [f.name for f in self.fields.values() if f.type[0] in ("uif" if is_real else "ui")]
+        if not names:
+            return
+
+        wording = f"{rng.choice(names)} {rng.choice(COMPARATORS)} {any_term(names, is_real, 3)}"
+        for _ in range(rng.choice([0, 0, 1, 2, 9])):
+            joint = rng.choice(["", f" and {rng.choice(names)}", f" or {any_term(names, is_real, 1)}"])
+            wording += f"{joint} {rng.choice(COMPARATORS)} {any_term(names, is_real, 2)}"
+        tree = reference.parse_relation(wording)
+        named = [self.fields[n.id] for n in ast.walk(tree) if isinstance(n, ast.Name) and n.id != "abs"]
+        is_equation = isinstance(tree, ast.Compare) and [type(op) for op in tree.ops] == [ast.Eq]
+        self.add_statement(wording, 8 * min(field.size for field in named) if is_equation else 1)
+
+    def add_statement(self, wording, points):
+        judge = partial(reference.evaluate, reference.parse_relation(wording), self.fields)
+        is_required = judge(self.sample) and rng.random() < 0.7
+        self.lines.append(f"{'require' if is_required else 'prefer'} {wording}")
+        self.add_rule(wording, judge, points, is_required)
+
+
+COMPARATORS = ["==", "!=", "<", "<=", ">", ">="]
+
+
+def any_size():
+    return rng.choice([1, 2, 3, 5, 9, 17, rng.choice([4, 40, 270])])
+
+
+def any_bytes(size):
+    return bytes(rng.choice([0, 0xFF, 0x80, rng.randrange(256), rng.randrange(256)]) for _ in range(size))
+
+
+# Only a small constant multiplies, so that no term is refused for its size.
+def any_term(names, is_real, depth):
+    if depth == 0 or rng.random() < 0.2:
+        return rng.choice([rng.choice(names)] * 4 + ["0", "3", "0xff", "2.5" if is_real else "70"])
+    left, right = any_term(names, is_real, depth - 1), any_term(names, is_real, depth - 1)
+    symbol = rng.choice(["+", "-", "/"] + ([] if is_real else ["%", "&", "|", "^", ">>"]))
+    both = f"{left} {symbol} {right}"
+    return rng.choice([both, both, both, f"({both})", f"abs({left})", f"-{left}", f"{left} * 5"])
+
+
+# Each of these returns ranges that have the value, and how many bit patterns they allow.
+def whole_ranges(value, field):
+    lowest = -(256**field.size) // 2 if field.type[0] == "i" else 0
+    highest = lowest + 256**field.size - 1
+    ranges = []
+    for middle in [value] + [rng.randint(lowest, highest) for _ in range(rng.choice([0, 0, 1, 11]))]:
+        below, above = (rng.choice([0, 1, rng.randrange(16**field.size)]) for _ in range(2))
+        ranges.append((max(middle - below, lowest), min(middle + above, highest)))
+    rng.shuffle(ranges)
+
+    count, reached = 0, lowest - 1
+    for low, high in sorted(ranges):
+        count += max(high - max(low - 1, reached), 0)
+        reached = max(reached, high)
+    return ranges, count
+
+
+def real_ranges(value, form):
+    def rank(real):
+        pattern = int.from_bytes(struct.pack(">" + form[1], abs(real)), "big")
+        return -pattern if real < 0 else pattern
+
+    low, high = (round(value + sign * rng.choice([0, 0.1, 200]), 1) for sign in (-1, 1))
+    return [(low, high)], rank(high) - rank(low) + 1 + (low <= 0 <= high)
+
+
+def damaged_capture(drafts):
+    data = bytearray()
+    for _ in range(rng.randint(1, 7)):
+        record = bytearray(rng.choice(drafts).sample)
+        if rng.random() < 0.4:
+            record[rng.randrange(len(record))] ^= 1 << rng.randrange(8)
+        data += record[: rng.choice([None, None, None, rng.randrange(len(record))])]
+        data += rng.choice([b"", b"", any_bytes(any_size()), any_bytes(1) * rng.randrange(80)])
+    data = data[rng.choice([0, 1, 4]) : max(len(data) - rng.choice([0, 1, 9]), 0)]
+
+    starts = [rng.randint(0, len(data)) for _ in range(rng.choice([0, 1, 3, 12]))]
+    return data, [(start, min(rng.choice([0, 1, 2, 5, 30]), len(data) - start)) for start in starts]
+
+
+def run(*options):
+    command = [os.environ["PROGRAM"], "layouts", "capture", *options]
+    return subprocess.run(command, check=True, capture_output=True, encoding="utf-8")
+
+
+def check_entry(entry, expected):
+    # The export writes some floats as strings, and some as whole numbers.
+    for name, value in expected.get("fields", {}).items():
+        if isinstance(value, float) and entry.get("fields", {}).get(name) is not None:
+            assert isinstance(entry["fields"][name], str) != math.isfinite(value), entry
+            entry["fields"][name] = repr(float(entry["fields"][name]))
+            expected["fields"][name] = repr(value + 0.0)  # A negative zero is written as 0.
+    assert entry == expected, f"\n{entry}\n{expected}"
+
+
+def check_round(seen):
+    drafts = [Draft(f"r{index}") for index in range(rng.randint(1, 3))]
+    data, holes = damaged_capture(drafts)
+    with open("layouts", "w", encoding="utf-8") as file:
+        file.writelines(f"{line}\n" for draft in drafts for line in draft.lines)
+    with open("capture", "wb") as file:
+        file.write(data)
+
+    memory, allows_partial = list(data), rng.random() < 0.8
+    options = [] if allows_partial else ["--complete-only"]
+    for start, size in holes:
+        memory[start : start + size] = [None] * size
+        options += ["--missing", f"{start:#x}+{size}"]
+
+    layouts = [draft.layout() for draft in drafts]
+    expected, _ = reference.export(layouts, memory, allows_partial)
+    lines = run(*options, "--format", "jsonl").stdout.splitlines()
+    for line, wanted in zip(lines, expected):
+        check_entry(json.loads(line), wanted)
+    assert len(lines) == len(expected)
+
+    for record in (entry for entry in expected if entry["kind"] == "record"):
+        seen.update(reason["verdict"] for reason in record["reasons"])
+        seen.update(
+            complete=not record["partial"], partial=record["partial"], contested=record["rivals"] > 0,
+            long=record["size"] > 256, many_rules=len(record["reasons"]) > 16,
+        )
+
+
+seen = Counter()
+for seed in range(ROUNDS):
+    rng = random.Random(seed)
+    try:
+        check_round(seen)
+    except Exception:
+        print(f"round {seed} failed, with these layouts:\n{open('layouts').read()}")
+        raise
+
+# A generator that made nothing of interest would pass too.
+print(dict(seen))
+assert len(seen) == 8 and min(seen.values()) >= 20

@@ -1,0 +1,218 @@
+# What README.md and NOTES.md say that the tool does, written out plainly for compare.py. A record's
+# bytes are a list of cells, with None for a missing one. A verdict is True, False or None.
+import ast, decimal, math, operator, struct, zlib
+from collections import namedtuple
+
+Field = namedtuple("Field", "name type at size")
+Rule = namedtuple("Rule", "wording judge is_required points")
+Layout = namedtuple("Layout", "name size fields rules partial_needs")
+Candidate = namedtuple("Candidate", "end index start score")
+
+VERDICTS = {True: "passed", False: "failed", None: "untested"}
+
+
+def crc(width, polynomial, initial, is_reflected, final=0):
+    def reflect(value, bits):
+        return int(f"{value:0{bits}b}"[::-1], 2) if is_reflected else value
+
+    def compute(data):
+        state = initial
+        for byte in data:
+            state ^= reflect(byte, 8) << (width - 8)
+            for _ in range(8):
+                state = (state << 1 ^ (polynomial if state >> (width - 1) else 0)) % (1 << width)
+        return reflect(state, width) ^ final
+
+    return width, compute
+
+
+# Each one's width in bits, and its function.
+CHECKSUMS = {
+    "sum8": (8, lambda data: sum(data) % 256),
+    "sum16": (16, lambda data: sum(data) % 65536),
+    "xor8": (8, lambda data: sum(sum(byte >> bit & 1 for byte in data) % 2 << bit for bit in range(8))),
+    "crc8": crc(8, 0x07, 0, False),
+    "crc8_maxim": crc(8, 0x31, 0, True),
+    "crc16_ccitt": crc(16, 0x1021, 0xFFFF, False),
+    "crc16_modbus": crc(16, 0x8005, 0xFFFF, True),
+    "crc16_xmodem": crc(16, 0x1021, 0, False),
+    "crc32": (32, zlib.crc32),
+    "crc32c": crc(32, 0x1EDC6F41, 0xFFFFFFFF, True, 0xFFFFFFFF),
+}
+
+
+def value_of(field, cells):
+    part = cells[field.at : field.at + field.size]
+    if None in part:
+        return None
+    data, order = bytes(part), "big" if field.type.endswith("be") else "little"
+    if field.type in ("marker", "bytes"):
+        return data.hex()
+    if field.type == "text":
+        return data.rstrip(b"\0").decode()
+    if field.type[0] != "f":
+        return int.from_bytes(data, order, signed=field.type[0] == "i")
+
+    form = (">" if order == "big" else "<") + ("f" if field.size == 4 else "d")
+    (real,) = struct.unpack(form, data)
+    if field.size == 8 or not math.isfinite(real):
+        return real
+    roundings = [decimal.Context(digits, way) for digits in range(1, 10) for way in ("ROUND_HALF_UP", "ROUND_UP")]
+    decimals = (float(rounding.create_decimal(real)) for rounding in roundings)
+    return next(short for short in decimals if abs(short) < 3.4028236e38 and struct.pack(form, short) == data)
+
+
+def all_of(verdicts):
+    return False if False in verdicts else None if None in verdicts else True
+
+
+def any_of(verdicts):
+    return True if True in verdicts else None if None in verdicts else False
+
+
+def judge_marker(field, expected, cells):
+    return all_of([None if cell is None else cell == byte for cell, byte in zip(cells[field.at :], expected)])
+
+
+def judge_text(field, cells):
+    part = cells[field.at : field.at + field.size]
+    left = bytes(cell for cell in part if cell is not None).rstrip(b"\0")
+    return all(32 <= byte < 127 for byte in left) and (None if None in part else True)
+
+
+def judge_ranges(field, ranges, cells):
+    value = value_of(field, cells)
+    return None if value is None else any(low <= value <= high for low, high in ranges)
+
+
+OPERATORS = {
+    ast.Add: operator.add, ast.Sub: operator.sub, ast.Mult: operator.mul, ast.Mod: operator.mod,
+    ast.BitAnd: operator.and_, ast.BitOr: operator.or_, ast.BitXor: operator.xor,
+    ast.RShift: operator.rshift, ast.USub: lambda a: 0 - a,
+    ast.Div: lambda a, b: a / b if isinstance(a, float) else a // b,
+    ast.Eq: operator.eq, ast.NotEq: operator.ne, ast.Lt: operator.lt, ast.LtE: operator.le,
+    ast.Gt: operator.gt, ast.GtE: operator.ge,
+}
+
+
+# A NaN stands for a term that's undefined, and None for one that needs a missing byte.
+def apply(function, *terms):
+    if any(term != term for term in terms):
+        return math.nan
+    if None in terms:
+        return None
+    if any(isinstance(term, float) for term in terms):
+        terms = map(float, terms)
+    try:
+        return function(*terms)
+    except (ZeroDivisionError, ValueError):
+        return math.nan
+
+
+# Python's own parser reads the relationship, since the precedence is meant to be Python's.
+def parse_relation(wording):
+    return ast.parse(wording.replace("..", ","), mode="eval").body
+
+
+def evaluate(node, fields, cells):
+    def inner(child):
+        return evaluate(child, fields, cells)
+
+    if isinstance(node, ast.BoolOp):
+        return (all_of if isinstance(node.op, ast.And) else any_of)([inner(part) for part in node.values])
+    if isinstance(node, ast.Compare):
+        terms = [inner(term) for term in [node.left, *node.comparators]]
+        results = [apply(OPERATORS[type(op)], a, b) for op, a, b in zip(node.ops, terms, terms[1:])]
+        return all_of([False if result != result else result for result in results])
+    if isinstance(node, ast.BinOp):
+        return apply(OPERATORS[type(node.op)], inner(node.left), inner(node.right))
+    if isinstance(node, ast.UnaryOp):
+        return apply(OPERATORS[type(node.op)], inner(node.operand))
+    if isinstance(node, ast.Constant):
+        return node.value
+    if isinstance(node, ast.Name):
+        return value_of(fields[node.id], cells)
+    if node.func.id == "abs":
+        return apply(abs, inner(node.args[0]))
+    first, last = fields[node.args[0].id], fields[node.args[-1].id]
+    part = cells[first.at : last.at + last.size]
+    return None if None in part else CHECKSUMS[node.func.id][1](bytes(part))
+
+
+def score_of(layout, cells):
+    score = evidence = 0
+    for rule in layout.rules:
+        verdict = rule.judge(cells)
+        if rule.is_required and verdict is False:
+            return None
+        if verdict:
+            score += rule.points
+            evidence += rule.points * rule.is_required
+    if None in cells and (evidence < layout.partial_needs or len(set(cells) - {None}) < 2):
+        return None
+    return score
+
+
+def cells_at(memory, start, size):
+    return [None] * -start + memory[max(start, 0) : start + size] + [None] * (start + size - len(memory))
+
+
+def find_candidates(layouts, memory, allows_partial):
+    found = []
+    for index, layout in enumerate(layouts):
+        for start in range(1 - layout.size, len(memory)):
+            cells = cells_at(memory, start, layout.size)
+            score = score_of(layout, cells) if allows_partial or None not in cells else None
+            if score is not None:
+                found.append(Candidate(start + layout.size, index, start, score))
+    return sorted(found)
+
+
+# Each choice is the best that ends with its candidate. Of equal ones, max takes the first.
+def choose(candidates):
+    choices = [(0, [])]
+    for candidate in candidates:
+        before = [choice for choice in choices if not choice[1] or choice[1][-1].end <= candidate.start]
+        total, records = max(before, key=lambda choice: choice[0])
+        choices.append((total + candidate.score, records + [candidate]))
+    return max(choices, key=lambda choice: choice[0])[1]
+
+
+def stretches(memory, start, limit):
+    while start < limit:
+        is_missing = memory[start] is None
+        end = next((at for at in range(start, limit) if (memory[at] is None) != is_missing), limit)
+        entry = {"kind": "missing" if is_missing else "unexplained", "offset": start, "size": end - start}
+        if not is_missing and len(set(memory[start:end])) == 1:
+            entry["fill"] = f"{memory[start]:02x}"
+        yield entry
+        start = end
+
+
+def record_entry(layout, record, cells, candidates):
+    verdicts = [rule.judge(cells) for rule in layout.rules]
+    rivals = [c.score for c in candidates if c != record and c.start < record.end and record.start < c.end]
+    return {
+        "kind": "record", "offset": record.start, "size": layout.size, "layout": layout.name,
+        "partial": None in cells, "score": record.score,
+        "fields": {field.name: value_of(field, cells) for field in layout.fields},
+        "reasons": [
+            {"rule": rule.wording, "required": rule.is_required, "verdict": VERDICTS[verdict],
+             "points": rule.points if verdict else 0}
+            for rule, verdict in zip(layout.rules, verdicts)
+        ],
+        "rivals": len(rivals), **({"best_rival_score": max(rivals)} if rivals else {}),
+        "bytes": "".join("??" if cell is None else f"{cell:02x}" for cell in cells),
+    }
+
+
+# Returns the export's entries, and the number of candidates.
+def export(layouts, memory, allows_partial):
+    candidates = find_candidates(layouts, memory, allows_partial)
+    entries, start = [], 0
+    for record in choose(candidates):
+        layout = layouts[record.index]
+        entries += stretches(memory, start, record.start)
+        entries.append(record_entry(layout, record, cells_at(memory, record.start, layout.size), candidates))
+        start = record.end
+    return entries + list(stretches(memory, start, len(memory))), len(candidates)
