@@ -1,5 +1,5 @@
 #!/usr/bin/env python3
-# Makes up layouts and damaged captures, and compares the built program's export with reference.py's.
+# Makes up layouts and damaged captures, and compares the built program's output with reference.py's.
 # The proofs start after the layouts are read and stop before the report is written, and this covers
 # both of those ends. Set ROUNDS to try more.
 import ast, json, math, os, random, struct, subprocess
@@ -189,6 +189,15 @@ def check_entry(entry, expected):
     assert entry == expected, f"\n{entry}\n{expected}"
 
 
+# The text report spells a number as the export does, which has been checked by now.
+def written_fields(line, layouts):
+    entry = json.loads(line, parse_int=str, parse_float=str)
+    for layout in layouts:
+        for field in layout.fields if layout.name == entry.get("layout") else []:
+            value = entry["fields"][field.name]
+            yield field.name, "?" if value is None else json.dumps(value) if field.type == "text" else value
+
+
 def check_round(seen):
     drafts = [Draft(f"r{index}") for index in range(rng.randint(1, 3))]
     data, holes = damaged_capture(drafts)
@@ -204,11 +213,16 @@ def check_round(seen):
         options += ["--missing", f"{start:#x}+{size}"]
 
     layouts = [draft.layout() for draft in drafts]
-    expected, _ = reference.export(layouts, memory, allows_partial)
+    expected, candidate_count = reference.export(layouts, memory, allows_partial)
     lines = run(*options, "--format", "jsonl").stdout.splitlines()
     for line, wanted in zip(lines, expected):
         check_entry(json.loads(line), wanted)
     assert len(lines) == len(expected)
+
+    report = run(*options)
+    text = [reference.text_lines(entry, written_fields(line, layouts), memory) for entry, line in zip(expected, lines)]
+    assert report.stdout == "".join(f"{line}\n" for entry in text for line in entry), report.stdout
+    assert report.stderr == reference.summary(expected, candidate_count, len(data)), report.stderr
 
     for record in (entry for entry in expected if entry["kind"] == "record"):
         seen.update(reason["verdict"] for reason in record["reasons"])

@@ -216,3 +216,44 @@ def export(layouts, memory, allows_partial):
         entries.append(record_entry(layout, record, cells_at(memory, record.start, layout.size), candidates))
         start = record.end
     return entries + list(stretches(memory, start, len(memory))), len(candidates)
+
+
+def counted(count, noun):
+    return f"{count:,} {noun}{'s' * (count != 1)}"
+
+
+# Yields the lines that tell a person what an entry of the export says. Its fields come as written.
+def text_lines(entry, written_fields, memory):
+    start, size, indent = entry["offset"], counted(entry["size"], "byte"), " " * 12
+    offset = f"{start:#010x}  "
+    if entry["kind"] == "missing":
+        yield f"{offset}missing, {size}"
+    elif entry["kind"] == "unexplained" and "fill" in entry and entry["size"] > 1:
+        yield f"{offset}unexplained, {size}, all {entry['fill']}"
+    elif entry["kind"] == "unexplained":
+        preview = bytes(memory[start : start + min(entry["size"], 16)]).hex()
+        yield f"{offset}unexplained, {size}: {preview}{'...' * (entry['size'] > 16)}"
+    else:
+        yield f"{offset}{'partial ' * entry['partial']}{entry['layout']}, {size}, score {entry['score']}"
+        yield indent + " ".join(f"{name}={value}" for name, value in written_fields)
+        for verdict in VERDICTS.values():
+            rules = [
+                "prefer " * (not reason["required"]) + reason["rule"] + f" (+{reason['points']})" * (verdict == "passed")
+                for reason in entry["reasons"] if reason["verdict"] == verdict
+            ]
+            if rules:
+                yield f"{indent}{verdict}: {'; '.join(rules)}"
+        if entry["partial"]:
+            yield f"{indent}bytes: {entry['bytes']}"
+        if entry["rivals"]:
+            yield f"{indent}chosen over {counted(entry['rivals'], 'candidate')}, scoring up to {entry['best_rival_score']}"
+
+
+def summary(entries, candidate_count, capture_size):
+    records = [entry for entry in entries if entry["kind"] == "record"]
+    unexplained = sum(entry["size"] for entry in entries if entry["kind"] == "unexplained")
+    return (
+        f"{counted(len(records), 'record')} ({sum(record['partial'] for record in records)} partial) "
+        f"from {counted(candidate_count, 'candidate')}, total score {sum(record['score'] for record in records):,}, "
+        f"{unexplained:,} of {counted(capture_size, 'byte')} unexplained\n"
+    )
