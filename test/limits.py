@@ -1,0 +1,77 @@
+#!/usr/bin/env python3
+# Runs the built program at the limits that NOTES.md gives, and on a capture of very many holes.
+import json, os, random, subprocess, time, zlib
+
+
+def run(layouts, capture, *options):
+    with open("layouts", "w") as file:
+        file.write(layouts)
+    began = time.monotonic()
+    command = [os.environ["PROGRAM"], "layouts", "-", "--format", "jsonl", *options]
+    result = subprocess.run(command, input=capture, capture_output=True)
+    print(f"{len(layouts)} bytes of layouts and {len(capture)} of capture in {time.monotonic() - began:.2f} s")
+    return result
+
+
+def export(*arguments):
+    result = run(*arguments)
+    assert result.returncode == 0, result.stderr
+    return [json.loads(line) for line in result.stdout.splitlines()]
+
+
+def outline(entries):
+    return [(entry.get("layout", entry["kind"]), entry["offset"], entry["size"]) for entry in entries]
+
+
+def test_most_layouts():
+    layouts = "".join(f"record r{index}\nm: marker ee {index:04x} dd\n" for index in range(65_536))
+    indexes = [65_535, 0, 255, 256, 32_768]
+    capture = b"".join(bytes.fromhex(f"ee{index:04x}dd") for index in indexes)
+    assert outline(export(layouts, capture)) == [(f"r{index}", 4 * at, 4) for at, index in enumerate(indexes)]
+
+    refused = run(layouts + "record extra\nm: marker 00\n", capture)
+    assert refused.returncode == 2 and b"more than 65536 layouts" in refused.stderr
+
+
+# One is whole, one has a wrong byte just before its checksum, and the last is cut by the end.
+def test_longest_record():
+    size, rng = 65_535, random.Random(1)
+    layouts = f"""
+        record long
+          sync: marker a5 5a c3 3c 96
+          body: bytes {size - 9}
+          crc: u32le
+          require crc == crc32(sync..body) score 4294967255"""
+    body = bytes.fromhex("a55ac33c96") + rng.randbytes(size - 9)
+    record = body + zlib.crc32(body).to_bytes(4, "little")
+    damaged = record[:-5] + bytes([record[-5] ^ 1]) + record[-4:]
+    whole, gap, cut = export(layouts, record + damaged + record[:20])
+    assert outline([whole, gap, cut]) == [("long", 0, size), ("unexplained", size, size), ("long", 2 * size, size)]
+    assert (whole["partial"], whole["score"], whole["bytes"]) == (False, 4_294_967_295, record.hex())
+    assert whole["fields"] == {"sync": "a55ac33c96", "body": body[5:].hex(), "crc": zlib.crc32(body)}
+    assert (cut["partial"], cut["score"], cut["bytes"]) == (True, 40, record[:20].hex() + "??" * (size - 20))
+
+
+# Only the last of a thousand rules tells the two records apart.
+def test_many_rules():
+    fields = "".join(f"f{index}: u8 in {index % 251}\n" for index in range(1000))
+    record = bytes(index % 251 for index in range(1000))
+    layouts = f"record wide\n{fields}sum: u8\nrequire sum == sum8(f0..f999)"
+    capture = record + bytes([sum(record) % 256]) + record + bytes([(sum(record) + 1) % 256])
+    entries = export(layouts, capture, "--complete-only")
+    assert outline(entries) == [("wide", 0, 1001), ("unexplained", 1001, 1001)]
+    assert len(entries[0]["fields"]) == len(entries[0]["reasons"]) == 1001
+
+
+def test_many_holes():
+    count = 10_000
+    holes = [f"--missing={4 * index + 2}+2" for index in reversed(range(count))]
+    entries = export("record r\nsync: marker a5 5a\nvalue: u8", b"\xa5\x5a\x01\x02" * count, *holes)
+    assert outline(entries) == [part for at in range(0, 4 * count, 4) for part in [("r", at, 3), ("missing", at + 3, 1)]]
+    assert all(entry["partial"] and entry["fields"]["value"] is None for entry in entries[::2])
+
+
+test_most_layouts()
+test_longest_record()
+test_many_rules()
+test_many_holes()
