@@ -150,7 +150,6 @@ pub fn Capture.window(self, start: Offset, size: Size) -> Window {
   first = @holes.partition_point(hole => hole.end <= span.start)
   var last = first
   while last < @holes.size and @holes[last].start < span.end { last += 1 }
-  prove if first < last and size > 0 { covers(@holes, max(@holes[first].start, start)) }
   Window { span, holes: @holes[first..last], capture_bytes: @bytes }
 }
 

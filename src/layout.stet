@@ -82,7 +82,6 @@ pub proof fn no_test_guesses(test: Test, damaged: Window, whole: Window) {
   require damaged.is_remnant_of(whole)
   claim test.meaning(damaged) == :untested or test.meaning(damaged) == test.meaning(whole)
 
-  if test is :range(at, legal) { capture.same_bytes(damaged, whole, at, legal.number.size) }
   if test is :relation(condition) { relation.no_relation_guesses(condition, damaged, whole) }
 }
 

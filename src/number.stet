@@ -46,17 +46,9 @@ pub inline fn NumberType.load(self, bytes: [u8]) -> u64 {
 
   var pattern = u64(0)
   if @is_big_endian {
-    for at, byte in bytes {
-      invariant pattern == big_endian(bytes[..at])
-
-      pattern = (pattern << 8) | u64(byte)
-    }
+    for byte in bytes { pattern = (pattern << 8) | u64(byte) }
   } else {
-    for at, byte in reverse bytes {
-      invariant pattern == little_endian(bytes[at..])
-
-      pattern = (pattern << 8) | u64(byte)
-    }
+    for byte in reverse bytes { pattern = (pattern << 8) | u64(byte) }
   }
 
   pattern
@@ -181,10 +173,6 @@ fn Interval.can_have(self, shift: Int, byte: u8) -> Bool {
 
   // The byte counts up from its value at the low end, and goes around from 255 to 0.
   (low, high) = (@low >> shift, @high >> shift)
-  prove every pattern: u64 {
-    if @low <= pattern <= @high { low <= pattern >> shift <= high }
-  }
-
   u64(byte -% u8.wrap(low)) <= high - low
 }
 

@@ -63,7 +63,6 @@ pub fn find_candidates(
     allows_partial,
   }
 
-  prove every index in 0..layouts.size { search.plans[index].judges_as(layouts[index]) }
   prove every candidate: Candidate {
     search.wants(candidate) == is_candidate(candidate, layouts, capture, allows_partial)
   }
@@ -77,6 +76,7 @@ pub fn find_candidates(
 
   var found = List<Candidate>()
   for first in 0..chunk_count by chunks_at_once {
+    // The chunks so far have given every candidate that ends in them.
     invariant every candidate: Candidate {
       found.has(candidate) == (search.wants(candidate) and candidate.end() <= first * chunk_size)
     }
@@ -150,7 +150,7 @@ fn Search.try_offsets(
     run = @capture.run_at(start)
     count = min(run.end - size + 1, limit) - start
     if count <= 0 {
-      prove @capture.cell(start) is none or @capture.cell(run.end) is none
+      // The record crosses the run's end, and one side of that is missing.
       prove not @capture.window(start, size).is_complete()
       if @allows_partial { @try_offset(index, start, edit found) }
       start += 1
@@ -159,13 +159,14 @@ fn Search.try_offsets(
 
     if @capture.window(start, count + size - 1).all() is some(bytes) {
       sieve.sift(plan.probes, bytes, count, edit survivors)
+
+      // The sieve loses no candidate.
       prove every candidate: Candidate {
         if @wants_in(candidate, index, start, start + count) {
           sieve.gets_through(plan.probes, bytes, candidate.start - start)
         }
       } by {
         spec window = @capture.window(candidate.start, size)
-        prove every at in 0..size { window.cell(at) == bytes[candidate.start - start + at] }
         prove window.is_complete()
       }
 
@@ -178,10 +179,10 @@ fn Search.try_offsets(
                 and survivors[..done].has(candidate.start - start)))
         }
 
-        prove @capture.window(start + offset, size).is_complete()
         @try_offset(index, start + offset, edit found)
       }
     } else {
+      // These windows have no surviving byte.
       prove every candidate: Candidate { not @wants_in(candidate, index, start, start + count) }
     }
 

@@ -92,7 +92,6 @@ pub simd fn sift(probes: [Probe], bytes: [u8], count: Size, edit survivors: List
   survivors.clear()
   var start: Size = 0
   while start + block <= count {
-    invariant every survivor in survivors { survivor < start }
     invariant every offset in 0..start {
       survivors.has(offset) == gets_through(probes, bytes, offset)
     }

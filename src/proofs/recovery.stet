@@ -22,13 +22,9 @@ pub proof fn records_and_gaps_cover_once(records: [Candidate], offset: Int) {
     (record.start <= offset < record.end()) == (at == first and is_inside)
   }
 
+  // Unless it's inside the first record that ends after it, it's in the gap before that one.
   prove every index in 0..=records.size {
     is_in_gap(records, index, offset) == (index == first and not is_inside)
-  }
-
-  prove every n in 0..=records.size {
-    records[..n].count(record => record.start <= offset < record.end())
-      == if first < n and is_inside { 1 } else { 0 }
   }
 
   prove every n in 0..=records.size + 1 {
@@ -66,10 +62,6 @@ pub fn Recovery.stretches_before(self, index: Size, capture: Capture) -> List<St
   spec var reached = first
   @each_stretch_before(index, capture, visited => {
     invariant first <= reached <= max(first, limit)
-    invariant every offset: Int {
-      stretches.count(stretch => stretch.span.start <= offset < stretch.span.end)
-        == if first <= offset < reached { 1 } else { 0 }
-    }
 
     stretches.push(visited)
     spec reached = visited.span.end

@@ -78,6 +78,8 @@ pub proof fn no_relation_guesses(relation: Relation, damaged: Window, whole: Win
       or comparison.meaning(damaged) == comparison.meaning(whole)
   } by {
     no_term_guesses(comparison.left, damaged, whole)
+
+    // The same goes for the other side.
     no_term_guesses(comparison.right, damaged, whole)
   }
 }
