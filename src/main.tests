@@ -128,6 +128,27 @@ test "bytes that are declared missing aren't used, even if they look right" with
   })
 }
 
+test "a record isn't recovered if what's left of a number is out of range" with scenarios {
+  with_tool(() => {
+    // No legal time begins 00 01 00, and the beat that it overlaps is whole.
+    write_file("cut", [u8(0xa5), 0x5a, 0, 1, 0])
+    write_file(
+      "timed",
+      """
+        record reading
+          sync: marker a5 5a
+          time: u32be in 1700000000..1900000000
+
+        record beat
+          sync: marker 5a
+          count: u16be in 0..999
+        """,
+    )
+    report = run_command("timed cut").stdout
+    expect not report.contains("reading") and report.contains("0x00000001  beat, 3 bytes")
+  })
+}
+
 test "a missing range has to be well formed, and inside the capture" with scenarios {
   with_tool(() => {
     expect run_command("layouts memory --missing 0+24").stdout == "0x00000000  missing, 24 bytes\n"
