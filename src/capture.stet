@@ -109,6 +109,10 @@ pub spec fn Window.cell(self, at: Int) -> u8? {
   if is_there { @capture_bytes[offset] } else { none }
 }
 
+pub spec fn Window.cells(self, at: Int, size: Int) -> [u8?] {
+  range_list(at, at + size).map(place => @cell(place))
+}
+
 // Whether all of these bytes are there.
 pub spec fn Window.has(self, at: Int, size: Int) -> Bool {
   every place in at..at + size { @cell(place) is not none }

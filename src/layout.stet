@@ -89,6 +89,11 @@ pub fn Test.verdict(self, window: Window) -> Verdict {
   claim result == @meaning(window)
   claim if window.is_complete() { result != :untested }
 
+  // A range lets no record through unless some legal value has all the bytes that are left.
+  claim if self is :range(at, legal) and result != :failed {
+    legal.could_leave(window.cells(at, legal.number.size))
+  }
+
   match self {
     :marker(at, expected) => marker_verdict(window, at, expected)
     :text(at, size) => text_verdict(window, at, size)

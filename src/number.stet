@@ -139,6 +139,19 @@ pub spec fn Legal.has(self, pattern: Int) -> Bool {
   any interval in @intervals { interval.low <= pattern <= interval.high }
 }
 
+// Whether these could be what's left of a legal value's bytes, with none for each that's missing.
+pub spec fn Legal.could_leave(self, cells: [u8?]) -> Bool {
+  digits = if @number.is_big_endian { cells.reversed() } else { cells }
+  any pattern: Int { @has(pattern) and has_digits(pattern, digits) }
+}
+
+// Whether the number has these bytes, from its lowest up. A none stands for any byte.
+spec fn has_digits(number: Int, digits: [u8?]) -> Bool {
+  every index in 0..digits.size {
+    digits[index] is none or (digits[index] is some(byte) and byte == (number >> (8 * index)) % 256)
+  }
+}
+
 pub inline fn Legal.accepts(self, bytes: [u8]) -> Bool {
   claim result == @has(@number.pattern(bytes))
 
