@@ -16,7 +16,6 @@
 ## Other rules
 - Where two choices have the same total, the one whose last record ends sooner wins, and then the layout that's listed first. The report shows a tie between two records as a rival with the same score.
 - A record keeps its whole size where bytes are missing, so two records can't share even a missing byte.
-- What's left of a marker or a text can rule a partial record out. What's left of a number can't.
 - A partial record whose surviving bytes all have one value, or that has none, is taken for blank memory, and isn't a candidate.
 - Arithmetic on whole numbers is exact, and `/` and `%` round down. A relationship that could need more than 126 bits is refused. With a float on either side, both sides are 64-bit floats.
 - A comparison fails if it divides by zero, shifts by a negative count or meets a NaN. No range has a NaN or an infinity.

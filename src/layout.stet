@@ -58,9 +58,12 @@ pub spec fn Test.meaning(self, window: Window) -> Verdict {
       verdict_of(is_wrong, window.has(at, size))
     }
     :range(at, legal) => {
-      is_there = window.has(at, legal.number.size)
-      pattern = legal.number.pattern(window.bytes(at, legal.number.size))
-      verdict_of(is_there and not legal.has(pattern), is_there)
+      size = legal.number.size
+      if not window.has(at, size) {
+        return verdict_of(not legal.could_leave(window.cells(at, size)), false)
+      }
+
+      verdict_of(not legal.has(legal.number.pattern(window.bytes(at, size))), true)
     }
     :relation(condition) => condition.meaning(window)
   }
@@ -83,6 +86,15 @@ pub proof fn no_test_guesses(test: Test, damaged: Window, whole: Window) {
   claim test.meaning(damaged) == :untested or test.meaning(damaged) == test.meaning(whole)
 
   if test is :relation(condition) { relation.no_relation_guesses(condition, damaged, whole) }
+  if test is :range(at, legal) {
+    size = legal.number.size
+    capture.same_bytes(damaged, whole, at, size)
+    if whole.has(at, size) {
+      number.value_leaves_its_bytes(legal, whole.bytes(at, size), damaged.cells(at, size))
+    } else if not damaged.has(at, size) {
+      number.fewer_bytes_rule_out_less(legal, whole.cells(at, size), damaged.cells(at, size))
+    }
+  }
 }
 
 pub fn Test.verdict(self, window: Window) -> Verdict {
@@ -92,6 +104,11 @@ pub fn Test.verdict(self, window: Window) -> Verdict {
   // A range lets no record through unless some legal value has all the bytes that are left.
   claim if self is :range(at, legal) and result != :failed {
     legal.could_leave(window.cells(at, legal.number.size))
+  } by {
+    if self is :range(at, legal) and window.has(at, legal.number.size) {
+      size = legal.number.size
+      number.value_leaves_its_bytes(legal, window.bytes(at, size), window.cells(at, size))
+    }
   }
 
   match self {
@@ -99,10 +116,19 @@ pub fn Test.verdict(self, window: Window) -> Verdict {
     :text(at, size) => text_verdict(window, at, size)
     :relation(condition) => condition.verdict(window)
     :range(at, legal) => {
-      bytes = window.read(at, legal.number.size) else return :untested
+      bytes = window.read(at, legal.number.size) else return cut_verdict(window, at, legal)
       if legal.accepts(bytes) { :passed } else { :failed }
     }
   }
+}
+
+// The verdict on a number that lacks some of its bytes.
+fn cut_verdict(window: Window, at: u16, legal: Legal) -> Verdict {
+  claim result == verdict_of(not legal.could_leave(window.cells(at, legal.number.size)), false)
+
+  cells = List.filled_by(legal.number.size, index => window.byte(Int(at) + index))
+  prove cells == window.cells(at, legal.number.size)
+  if legal.accepts_remnant(cells) { :untested } else { :failed }
 }
 
 fn marker_verdict(window: Window, at: u16, expected: [u8]) -> Verdict {

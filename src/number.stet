@@ -142,14 +142,14 @@ pub spec fn Legal.has(self, pattern: Int) -> Bool {
 // Whether these could be what's left of a legal value's bytes, with none for each that's missing.
 pub spec fn Legal.could_leave(self, cells: [u8?]) -> Bool {
   digits = if @number.is_big_endian { cells.reversed() } else { cells }
-  any pattern: Int { @has(pattern) and has_digits(pattern, digits) }
+  any pattern: u64 { @has(pattern) and has_digits(pattern, digits) }
 }
 
 // Whether the number has these bytes, from its lowest up. A none stands for any byte.
 spec fn has_digits(number: Int, digits: [u8?]) -> Bool {
-  every index in 0..digits.size {
-    digits[index] is none or (digits[index] is some(byte) and byte == (number >> (8 * index)) % 256)
-  }
+  if digits.is_empty() { return true }
+  is_same = if digits[0] is some(byte) { byte == number % 256 } else { true }
+  is_same and has_digits(number / 256, digits[1..])
 }
 
 pub inline fn Legal.accepts(self, bytes: [u8]) -> Bool {
@@ -157,6 +157,31 @@ pub inline fn Legal.accepts(self, bytes: [u8]) -> Bool {
 
   pattern = @number.load(bytes)
   @intervals.any(interval => interval.low <= pattern <= interval.high)
+}
+
+pub fn Legal.accepts_remnant(self, cells: [u8?]) -> Bool {
+  require cells.size == @number.size
+  claim result == @could_leave(cells)
+
+  digits = if @number.is_big_endian { cells.reversed() } else { copy cells }
+  for interval in @intervals {
+    if next_with_digits(i128(interval.low), digits) <= i128(interval.high) { return true }
+  }
+
+  false
+}
+
+// Returns the least number from `from` up that has these digits.
+fn next_with_digits(from: i128, digits: [u8?]) -> i128 {
+  require from >= 0
+  claim result >= from and has_digits(result, digits)
+  claim every number in Int(from)..Int(result) { not has_digits(number, digits) }
+
+  if digits.is_empty() { return from }
+  (upper, lowest) = (from / 256, from % 256)
+  byte = digits[0] else return max(256 * next_with_digits(upper, digits[1..]), from)
+  carried = if i128(byte) < lowest { upper + 1 } else { upper }
+  256 * next_with_digits(carried, digits[1..]) + i128(byte)
 }
 
 // Whether any legal value has this byte, at this index of its field.

@@ -82,7 +82,35 @@ def judge_text(field, cells):
 
 def judge_ranges(field, ranges, cells):
     value = value_of(field, cells)
-    return None if value is None else any(low <= value <= high for low, high in ranges)
+    if value is not None:
+        return any(low <= value <= high for low, high in ranges)
+    return None if any(could_be_within(field, low, high, cells) for low, high in ranges) else False
+
+
+# Takes the missing bytes together as one number, and bisects that. In each half of its values the
+# field keeps its sign, and so only rises or only falls.
+def could_be_within(field, low, high, cells):
+    lost = [at for at in range(field.at, field.at + field.size) if cells[at] is None]
+    if len(lost) == field.size:
+        return True
+
+    def value_with(filling):
+        mended = list(cells)
+        for at, byte in zip(lost, filling.to_bytes(len(lost), "big" if field.type.endswith("be") else "little")):
+            mended[at] = byte
+        value = value_of(field, mended)
+        return value if value == value else math.copysign(math.inf, value)
+
+    half = 256 ** len(lost) // 2
+    for first, last in [(0, half - 1), (half, 2 * half - 1)]:
+        is_rising = value_with(first) <= value_with(last)
+        while first <= last:
+            middle = (first + last) // 2
+            value = value_with(middle)
+            if low <= value <= high:
+                return True
+            first, last = (middle + 1, last) if (value < low) == is_rising else (first, middle - 1)
+    return False
 
 
 OPERATORS = {
