@@ -35,3 +35,12 @@ test "a large layout keeps every rule, down to its checksum and its preferences"
   expect plan.layout.rules.map(rule => rule.wording).sorted()
     == layout.rules.map(rule => rule.wording).sorted()
 }
+
+fn first_rule(text: Str, bytes: [u8]) -> Text {
+  Plan.new(layout_file.parse(text)[0], Capture.new(bytes, [])).layout.rules[0].wording
+}
+
+test "a relationship that zeros fail comes before a long text that they pass" {
+  text = "record r\nmagic: u32le\nnote: text 1024\nrequire magic == 0x12345678"
+  expect first_rule(text, List.filled(10_000, u8(0))) == "magic == 0x12345678"
+}
