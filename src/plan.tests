@@ -1,3 +1,4 @@
+import random
 import ./layout_file
 
 const layouts = """
@@ -43,4 +44,29 @@ fn first_rule(text: Str, bytes: [u8]) -> Text {
 test "a relationship that zeros fail comes before a long text that they pass" {
   text = "record r\nmagic: u32le\nnote: text 1024\nrequire magic == 0x12345678"
   expect first_rule(text, List.filled(10_000, u8(0))) == "magic == 0x12345678"
+}
+
+test "a quick rule that blank memory fails comes before any slow one" {
+  (slow_field, slow_rule) = each(
+    ("text 1000", ""),
+    ("marker {"00".repeat(1000)}", ""),
+    ("bytes 1000", "require sum == crc16_xmodem(slow)"),
+    ("bytes 1000", "require sum == crc32(slow)"),
+    ("bytes 1000", "require sum == 0{" + sum".repeat(300)}"),
+  )
+
+  (quick_field, quick_rule) = each(
+    ("marker a5", ""),
+    ("u32le in 1..0xfffffffe", ""),
+    ("u8", "require quick == 0x5a"),
+    ("u16le", "require quick != 0"),
+  )
+
+  (slow, quick) = ("slow: {slow_field}\n{slow_rule}\n", "quick: {quick_field}\n{quick_rule}\n")
+  text = "record r\nsum: u32le\n" + each(slow + quick, quick + slow)
+
+  // The rest is noise, where the slow rule rejects the most.
+  var rng = random.new(1), blank = each(4000, 20_000, 40_000)
+  bytes = List.filled_by(40_000, at => if at < blank { u8(0) } else { u8(rng.below(256)) })
+  expect first_rule(text, bytes).starts_with("quick")
 }
