@@ -1,9 +1,11 @@
-// Orders a layout's tests, so that those which reject the most offsets run first. That's measured
-// on a sample of the capture, since a marker of ff ff rejects nothing in erased flash.
+// Orders a layout's tests, so that those which reject the most offsets for their cost run first.
+// That's measured on a sample of the capture, since a marker of ff ff rejects nothing in erased
+// flash.
 
 import random
 import ./capture { Capture, Window }
-import ./layout { Layout, Rule }
+import ./layout { Layout, Rule, Test }
+import ./relation { Term }
 import ./sieve { Probe }
 
 const max_samples = 1024
@@ -27,11 +29,8 @@ pub fn Plan.new(layout: Layout, capture: Capture) -> Plan {
   claim every probe in result.probes { probe.spares(layout) }
 
   windows = sample(capture, layout.size)
-  ranked = layout.rules.map(rule => {
-    (stage(rule), windows.count(window => rule.test.verdict(window) is :passed), rule)
-  })
-
-  rules = ranked.sorted_by(entry => (entry.0, entry.1)).map(entry => entry.2)
+  ranked = layout.rules.map(rule => (rejections_per_step(rule, windows), rule))
+  rules = ranked.sorted_by(entry => -entry.0).map(entry => entry.1)
   Plan { layout: Layout { ..layout, rules }, probes: best_probes(layout, windows) }
 }
 
@@ -46,10 +45,35 @@ fn sample(capture: Capture, size: Size) -> List<Window> {
   windows
 }
 
-// A single field is much cheaper to test than a relationship, and a preference rejects nothing.
-fn stage(rule: Rule) -> Int {
-  if not rule.is_required { 2 } else if rule.test is :relation(_) { 1 } else { 0 }
+// A required rule starts with one rejection, so that where the sample is silent the quicker wins.
+fn rejections_per_step(rule: Rule, windows: [Window]) -> F64 {
+  if not rule.is_required { return 0.0 }
+  rejections = 1 + windows.count(window => rule.test.verdict(window) is :failed)
+  F64(rejections) / F64(steps(rule.test))
 }
+
+// Roughly the most work that a test can take, in reads of one number.
+fn steps(test: Test) -> Int {
+  match test {
+    :range(_, _) => 1
+    :marker(_, expected) => steps_to_read(expected.size)
+    :text(_, size) => steps_to_read(size)
+    :relation(condition) => condition.alternatives.sum(comparisons => {
+      comparisons.sum(comparison => term_steps(comparison.left) + term_steps(comparison.right))
+    })
+  }
+}
+
+fn term_steps(term: Term) -> Int {
+  match term {
+    :constant(_) | :field(_, _) => 1
+    :checksum(_, _, size) => 1 + steps_to_read(size)
+    :absolute(inner) => 1 + term_steps(inner)
+    :operation(_, left, right) => 1 + term_steps(left) + term_steps(right)
+  }
+}
+
+fn steps_to_read(size: Size) -> Int { size.ceil_div(8) }
 
 fn best_probes(layout: Layout, windows: [Window]) -> List<Probe> {
   claim every probe in result { probe.spares(layout) }

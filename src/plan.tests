@@ -18,7 +18,7 @@ fn plan_for(common: u8) -> Plan {
 
 test "what's rare in this capture is tested first" {
   expect plan_for(0xff).layout.rules.map(rule => rule.wording)
-    == ["low is 00", "high is ff", "wide in 0..255", "any == 77", "any in 1"]
+    == ["low is 00", "any == 77", "high is ff", "wide in 0..255", "any in 1"]
   expect plan_for(0).layout.rules[0].wording == "high is ff"
 }
 
@@ -52,7 +52,7 @@ test "a quick rule that blank memory fails comes before any slow one" {
     ("marker {"00".repeat(1000)}", ""),
     ("bytes 1000", "require sum == crc16_xmodem(slow)"),
     ("bytes 1000", "require sum == crc32(slow)"),
-    ("bytes 1000", "require sum == 0{" + sum".repeat(300)}"),
+    ("bytes 1000", "require sum == 0{" + sum".repeat(60)}"),
   )
 
   (quick_field, quick_rule) = each(
