@@ -103,3 +103,11 @@ test "no accepted arithmetic overflows" (steps: List<(Operator, Operand)>) {
 
   if problem("{text} == 0") == "accepted" { expect judged("{text} == 0") != :untested }
 }
+
+test "a checksum can be written as a sum of many words" {
+  names = List.filled_by(128, index => "w{index}")
+  words = names.map(name => "{name}: u16le").join("\n")
+  text = "record r\n{words}\nsum: u16le\nrequire sum == ({names.join(" + ")}) & 0xffff"
+  bytes = List.filled(256, u8(0xff)) + [0x80, 0xff]
+  expect layout_file.parse(text)[0].score(Capture.new(bytes, []).window(0, 258)) == 16
+}
