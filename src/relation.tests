@@ -95,10 +95,14 @@ test "the deepest rule that's accepted can be evaluated" {
 
 type Operand = a | b | big | huge
 
+fn Operand.spelling(self) -> Str {
+  if self is :huge { "-0x3fffffffffffffff" } else { @name }
+}
+
 test "no accepted arithmetic overflows" (steps: List<(Operator, Operand)>) {
   var text = "big"
   for (operator, operand) in steps.first_items(8) {
-    text = "({text} {operator.symbol} {if operand is :huge { "-0x3fffffffffffffff" } else { operand.name }})"
+    text = "({text} {operator.symbol} {operand.spelling()})"
   }
 
   if problem("{text} == 0") == "accepted" { expect judged("{text} == 0") != :untested }
@@ -110,4 +114,15 @@ test "a checksum can be written as a sum of many words" {
   text = "record r\n{words}\nsum: u16le\nrequire sum == ({names.join(" + ")}) & 0xffff"
   bytes = List.filled(256, u8(0xff)) + [0x80, 0xff]
   expect layout_file.parse(text)[0].score(Capture.new(bytes, []).window(0, 258)) == 16
+}
+
+type Gentle = Operator where it != :multiply
+
+// Only a product can outgrow 126 bits within the limit on tokens.
+test "arithmetic without a product is accepted at any length" (steps: List<(Gentle, Operand)>) {
+  cycle =
+    steps.first_items(6).map(((operator, operand)) => " {operator.symbol} {operand.spelling()}")
+  text = "big{cycle.join("").repeat(300 / max(cycle.size, 1))} == 0"
+  expect problem(text) == "accepted"
+  expect judged(text) != :untested
 }
