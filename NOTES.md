@@ -17,7 +17,7 @@
 - Where two choices have the same total, the one whose last record ends sooner wins, and then the layout that's listed first. The report shows a tie between two records as a rival with the same score.
 - A record keeps its whole size where bytes are missing, so two records can't share even a missing byte.
 - A partial record whose surviving bytes all have one value, or that has none, is taken for blank memory, and isn't a candidate.
-- Arithmetic on whole numbers is exact, and `/` and `%` round down. A relationship that could need more than 126 bits is refused. With a float on either side, both sides are 64-bit floats.
+- Arithmetic on whole numbers is exact, and `/` and `%` round down. A relationship is refused if the types of its fields would let a term need more than 126 bits. With a float on either side, both sides are 64-bit floats.
 - A comparison fails if it divides by zero, shifts by a negative count or meets a NaN. No range has a NaN or an infinity.
 - An f32 is taken as the shortest decimal that identifies it (of two that are equally near, the one farther from zero), and a range's ends are rounded to its field's type. The export writes a NaN or an infinity as a string. A negative zero is written as 0.
 - A `--missing` range that goes past the end of the capture is refused.

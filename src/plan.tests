@@ -52,7 +52,7 @@ test "a quick rule that blank memory fails comes before any slow one" {
     ("marker {"00".repeat(1000)}", ""),
     ("bytes 1000", "require sum == crc16_xmodem(slow)"),
     ("bytes 1000", "require sum == crc32(slow)"),
-    ("bytes 1000", "require sum == 0{" + sum".repeat(60)}"),
+    ("bytes 1000", "require sum == 0{" + sum".repeat(300)}"),
   )
 
   (quick_field, quick_rule) = each(

@@ -1,3 +1,4 @@
+import ./bounds { Bounds }
 import ./capture { Capture }
 import ./layout { Rule }
 import ./layout_file { LayoutError }
@@ -75,16 +76,21 @@ fn problem(text: Str) -> Text {
 }
 
 test problem {
-  "a + 1"                    => "expected a comparison, such as == or <, but the line ends"
-  "(a < 1)"                  => "expected ')', but found '<'"
-  "1 < 2"                    => "the rule names no field"
-  "z < 2"                    => "no field z is declared above"
-  "m < 2"                    => "m isn't a number"
-  "f & 1 == 0"               => "'&' needs whole numbers"
-  "big * big > 0"            => "'*' could give more than 126 bits"
-  "a < 1x"                   => "1x isn't a number"
-  "a < 18446744073709551616" => "18446744073709551616 has more than 64 bits"
-  "root(a) < 2"              => "there's no function root"
+  "a + 1"                              => "expected a comparison, such as == or <, but the line ends"
+  "(a < 1)"                            => "expected ')', but found '<'"
+  "1 < 2"                              => "the rule names no field"
+  "z < 2"                              => "no field z is declared above"
+  "m < 2"                              => "m isn't a number"
+  "f & 1 == 0"                         => "'&' needs whole numbers"
+  "(big >> 2) * big > 0"               => "accepted"
+  "(big >> 1) * big > 0"               => "'*' could give more than 126 bits"
+  "big / 4 * big > 0"                  => "accepted"
+  "(big & 0xff) * big * (big % 7) > 0" => "accepted"
+  "-big * abs(-big) > 0"               => "'*' could give more than 126 bits"
+  "big * big > 0"                      => "'*' could give more than 126 bits"
+  "a < 1x"                             => "1x isn't a number"
+  "a < 18446744073709551616"           => "18446744073709551616 has more than 64 bits"
+  "root(a) < 2"                        => "there's no function root"
 }
 
 test "the deepest rule that's accepted can be evaluated" {
@@ -118,11 +124,31 @@ test "a checksum can be written as a sum of many words" {
 
 type Gentle = Operator where it != :multiply
 
-// Only a product can outgrow 126 bits within the limit on tokens.
 test "arithmetic without a product is accepted at any length" (steps: List<(Gentle, Operand)>) {
   cycle =
     steps.first_items(6).map(((operator, operand)) => " {operator.symbol} {operand.spelling()}")
   text = "big{cycle.join("").repeat(300 / max(cycle.size, 1))} == 0"
   expect problem(text) == "accepted"
   expect judged(text) != :untested
+}
+
+// Bounds of any size, with the values at and near their ends, their middle and zero.
+fn spread(drawn: (i8, i8, u8)) -> (Bounds, List<i128>) {
+  scale = i128(1) << if drawn.2 < 120 { Int(drawn.2) } else { 0 }
+  (low, high) = (i128(min(drawn.0, drawn.1)) * scale, i128(max(drawn.0, drawn.1)) * scale)
+  values: List<i128> = [low, low + 1, low / 2 + high / 2, -1, 0, 1, high - 1, high]
+  (Bounds { low, high }, values.filter(value => low <= value <= high))
+}
+
+test "an operation's result is within its bounds" (left: (i8, i8, u8), right: (i8, i8, u8)) {
+  ((a, xs), (b, ys)) = (spread(left), spread(right))
+  for operator in Operator.all {
+    within = bounds.of_operation(operator, a, b) else continue
+    for x in xs {
+      for y in ys {
+        :known(:whole(value)) = operator.on_wholes(x, y) else continue
+        expect within.low <= value <= within.high
+      }
+    }
+  }
 }

@@ -4,6 +4,7 @@
 //   alternative = chain { "and" chain }
 //   chain       = term comparator term { comparator term }
 
+import ./bounds { Bounds }
 import ./checksum { Checksum }
 import ./layout { Field }
 import ./number
@@ -14,11 +15,8 @@ import ./tokens { Tokens, mistake }
 // This bounds the depth of a term, and so the stack that reads and evaluates it.
 const max_tokens = 1000
 
-// The most that a whole number's magnitude may be is 2 to this power, which fits in an i128.
-const max_bits = 126
-
-// A whole term's magnitude is at most 2^bits. A float has none.
-data Typed { term: Term, bits: Int? }
+// A float has no bounds.
+data Typed { term: Term, bounds: Bounds? }
 
 // `narrowest` is the size in bits of the smallest field or checksum that has been named so far.
 type Parser { fields: List<Field>, narrowest: Int? = none }
@@ -67,29 +65,23 @@ fn Parser.read_term(edit self, edit words: Tokens, above: Int = 0) -> Typed {
 
 fn combine(operator: Operator, take left: Typed, take right: Typed) -> Typed {
   term = Term.operation(operator, left.term, right.term)
-  (some(a), some(b)) = (left.bits, right.bits) else {
+  (some(a), some(b)) = (left.bounds, right.bounds) else {
     if not operator.takes_floats { fail mistake("'{operator.symbol}' needs whole numbers") }
-    return Typed { term, bits: none }
+    return Typed { term, bounds: none }
   }
 
-  bits = match operator {
-    :add | :subtract | :bit_or | :bit_xor | :bit_and => max(a, b) + 1
-    :multiply => a + b
-    :divide | :shift_right => a
-    :remainder => b
-  }
-
-  if bits > max_bits {
-    fail mistake("'{operator.symbol}' could give more than {max_bits} bits")
-  }
-
-  Typed { term, bits }
+  within = bounds.of_operation(operator, a, b)
+    else fail mistake("'{operator.symbol}' could give more than {bounds.max_bits} bits")
+  Typed { term, bounds: within }
 }
 
 fn Parser.read_operand(edit self, edit words: Tokens) -> Typed {
   if words.eat("-") {
     inner = @read_operand(edit words)
-    return Typed { ..inner, term: :operation(:subtract, :constant(:whole(0)), inner.term) }
+    return Typed {
+      term: :operation(:subtract, :constant(:whole(0)), inner.term),
+      bounds: inner.bounds?.negated(),
+    }
   }
 
   if words.eat("(") {
@@ -104,17 +96,16 @@ fn Parser.read_operand(edit self, edit words: Tokens) -> Typed {
   field = @read_field(edit words)
   :number(stored) = field.kind else fail mistake("{field.name} isn't a number")
   @note_width(stored.bits())
-  Typed {
-    term: :field(field.at, stored),
-    bits: if stored.encoding is :float { none } else { stored.bits() },
-  }
+  term = Term.field(field.at, stored)
+  if stored.encoding is :float { return Typed { term, bounds: none } }
+  Typed { term, bounds: Bounds.of_bits(stored.bits(), is_signed: stored.encoding is :signed) }
 }
 
 fn Parser.read_call(edit self, edit words: Tokens) -> Typed {
   name = words.name()
   if name == "abs" {
     inner = @read_operand(edit words)
-    return Typed { ..inner, term: :absolute(inner.term) }
+    return Typed { term: :absolute(inner.term), bounds: inner.bounds?.absolute() }
   }
 
   kind = Checksum.from_name(name) else fail mistake("there's no function {name}")
@@ -126,18 +117,21 @@ fn Parser.read_call(edit self, edit words: Tokens) -> Typed {
 
   @note_width(kind.bits)
   size = RecordSize(last.at + last.size - first.at)
-  Typed { term: :checksum(kind, first.at, size), bits: kind.bits }
+  Typed {
+    term: :checksum(kind, first.at, size),
+    bounds: Bounds.of_bits(kind.bits, is_signed: false),
+  }
 }
 
 fn read_constant(edit words: Tokens) -> Typed {
   text = words.next("a number")
   if number.parse_whole(text) is some(whole) {
-    return Typed { term: :constant(:whole(whole)), bits: u64(whole).bit_width() }
+    return Typed { term: :constant(:whole(whole)), bounds: Bounds { low: whole, high: whole } }
   }
 
   if text.bytes.all(byte => byte.is_digit()) { fail mistake("{text} has more than 64 bits") }
   real = text.to_float() else fail mistake("{text} isn't a number")
-  Typed { term: :constant(:real(real)), bits: none }
+  Typed { term: :constant(:real(real)), bounds: none }
 }
 
 fn Parser.read_field(self, edit words: Tokens) -> Field {
