@@ -1,7 +1,7 @@
 #!/usr/bin/env python3
 # Checks that the built program's work doesn't grow faster than its input. Each case is timed against
 # a plain one that should take about as long, so that the machine's own speed doesn't count.
-import os, resource, subprocess
+import itertools, os, random, resource, subprocess
 
 failures = []
 
@@ -30,5 +30,22 @@ def test_long_rivals():
     compare("rivals of 16 KB", seconds(16_384), seconds(16))
 
 
+# Bytes that no rule reads should cost little, whatever the memory holds and wherever it's missing.
+def test_long_records():
+    size, rng = 1 << 20, random.Random(1)
+    captures = {"zeros": bytes(size), "erased": b"\xff" * size, "noise": rng.randbytes(size)}
+    holes = [f"--missing={at}+8" for at in range(0, size, 1 << 16)]
+    for (name, capture), options in itertools.product(captures.items(), [[], holes]):
+        def seconds(body_size):
+            layouts = "record short\nx: u32le in 0..999\n" + "".join(
+                f"record long{index}\nx: {field}\ny: bytes {body_size}\n"
+                for index, field in enumerate(["i8 in -1..3", "marker ff ff"])
+            )
+            return processor_seconds(layouts, capture, *options)
+
+        compare(f"8 KB records in {name}, with {len(options)} holes", seconds(8192), seconds(16))
+
+
 test_long_rivals()
+test_long_records()
 assert not failures, f"too slow: {failures}"
