@@ -4,6 +4,7 @@ part proofs/recovery
 
 import ./capture { Capture, Span }
 import ./layout { Layout }
+import ./peaks { Peaks }
 import ./schedule { Candidate }
 import ./search
 
@@ -75,17 +76,28 @@ pub fn recover(layouts: [Layout], capture: Capture, allows_partial: Bool) -> Rec
   Recovery { records, rivals, candidate_count: candidates.size }
 }
 
-// Both lists are in order of their ends.
+// Both lists are in order of their ends. A long candidate can overlap thousands of records, so it's
+// noted for their whole range at once. Until the last loop, a count is only the change from the one
+// before.
 fn rivals_of(records: [Candidate], candidates: [Candidate]) -> List<Rivals> {
-  var rivals = List.filled(records.size, Rivals {}), started = 0
+  var rivals = List.filled(records.size, Rivals {}), scores = Peaks.new(records.size), started = 0
   for candidate in candidates {
     while started < records.size and records[started].start < candidate.end() { started += 1 }
-    for index in reverse 0..started {
-      if records[index].end() <= candidate.start or records[index] == candidate { break }
-      edit found = rivals[index]
-      found.count += 1
-      found.best_score = max(found.best_score, candidate.score)
-    }
+    if started == 0 or records[started - 1] == candidate { continue }
+
+    // It can't overlap more records than it has bytes.
+    nearest = max(started - Int(candidate.size), 0)
+    first =
+      nearest + records[nearest..started].partition_point(record => record.end() <= candidate.start)
+    if first < records.size { rivals[first].count += 1 }
+    if started < records.size { rivals[started].count -= 1 }
+    scores.raise(first, started, candidate.score)
+  }
+
+  var count = 0
+  for index, best_score in scores.settle() {
+    count += rivals[index].count
+    rivals[index] = Rivals { count, best_score }
   }
 
   rivals
