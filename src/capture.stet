@@ -206,17 +206,51 @@ pub fn Window.fill(self) -> u8? {
         and every at in 0..@span.size() { @cell(at) is none or @cell(at) == value })
   }
 
-  var first: u8? = none
-  for at in 0..@span.size() {
+  var first: u8? = none, at: Size = 0
+  while at < @span.size() {
+    invariant at <= @span.size()
     invariant every done in 0..at { @cell(done) is none or @cell(done) == first }
     invariant first is none or any done in 0..at { @cell(done) == first }
 
-    byte = @byte(at) else continue
-    if first is none { first = byte }
-    if first != byte { return none }
+    end = @run_end(at)
+    if @read(at, end - at) is some(bytes) {
+      prove every place in at..end { @cell(place) == bytes[place - at] }
+      if first is none { first = bytes[0] }
+      if first != bytes[0] or not is_uniform(bytes) { return none }
+    }
+
+    at = end
   }
 
   first
+}
+
+// Returns where a stretch that's all there, or all missing, ends.
+fn Window.run_end(self, at: Size) -> Size {
+  require at < @span.size()
+  claim at < result <= @span.size()
+  claim every place in at..result { (@cell(place) is none) == (@cell(at) is none) }
+
+  offset = @span.start + at
+  var end = @span.end
+  for index, hole in @holes {
+    invariant offset < end <= @span.end
+    invariant every done in @holes[..index] { done.end <= offset or end <= done.start }
+
+    if hole.end <= offset { continue }
+    if hole.start <= offset { return min(hole.end, @span.end) - @span.start }
+    end = min(end, hole.start)
+  }
+
+  end - @span.start
+}
+
+// Comparing each byte with the next lets them be taken many at a time.
+fn is_uniform(bytes: [u8]) -> Bool {
+  require bytes.size > 0
+  claim result == every byte in bytes { byte == bytes[0] }
+
+  bytes[1..] == bytes[..bytes.size - 1]
 }
 
 // Whether two of the bytes that are there differ.
@@ -230,8 +264,12 @@ pub spec fn Window.is_varied(self) -> Bool {
 pub fn Window.is_blank(self) -> Bool {
   claim result != @is_varied()
 
-  for at in 0..@span.size() {
+  var at: Size = 0
+  while at < @span.size() {
+    invariant every done in 0..at { @cell(done) is none }
+
     if @byte(at) is not none { return @fill() is not none }
+    at = @run_end(at)
   }
 
   true
