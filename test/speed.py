@@ -46,6 +46,16 @@ def test_long_records():
         compare(f"8 KB records in {name}, with {len(options)} holes", seconds(8192), seconds(16))
 
 
+def serial_numbers(count):
+    return "record r\nid: u32le in " + ", ".join(map(str, random.Random(1).sample(range(1 << 32), count)))
+
+
+def test_long_list_of_values():
+    noise = random.Random(2).randbytes(2 << 20)
+    compare("5,000 values", *(processor_seconds(serial_numbers(count), noise) for count in [5000, 500]))
+
+
 test_long_rivals()
 test_long_records()
+test_long_list_of_values()
 assert not failures, f"too slow: {failures}"
