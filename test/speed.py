@@ -55,7 +55,25 @@ def test_long_list_of_values():
     compare("5,000 values", *(processor_seconds(serial_numbers(count), noise) for count in [5000, 500]))
 
 
+# Whatever a file can have many of, one long file should take as long as 32 short ones.
+def test_long_files():
+    def lines(line, count):
+        return "".join(line.format(index=index, half=index // 2) + "\n" for index in range(count))
+
+    makers = {
+        "layouts": lambda count: lines("record r{index}\nm: marker {index:04x}", count),
+        "fields": lambda count: "record r\nm: marker a5\n" + lines("f{index}: u8", count),
+        "rules": lambda count: "record r\nf: u16le\n" + lines("require f != {index}", count),
+        "fields with rules": lambda count: "record r\n" + lines("f{index}: u8\nrequire f{half} <= f{index}", count // 4),
+        "values": serial_numbers,
+    }
+    for name, make in makers.items():
+        short = sum(processor_seconds(make(2000), b"") for _ in range(32))
+        compare(f"a long file of {name}", processor_seconds(make(64_000), b""), short)
+
+
 test_long_rivals()
 test_long_records()
 test_long_list_of_values()
+test_long_files()
 assert not failures, f"too slow: {failures}"
