@@ -5,9 +5,8 @@ import ./layout_file
 // A marker, then a byte that has to be from 0 to 9 and is better at 5, and three of text.
 fn sample() -> Layout {
   byte = NumberType { encoding: :unsigned, size: 1, is_big_endian: false }
-  var digit = Legal.new(byte), five = Legal.new(byte)
-  digit.allow("0", "9")
-  five.allow("5", "5")
+  digit = Legal.new(byte, byte.intervals("0", "9"))
+  five = Legal.new(byte, byte.intervals("5", "5"))
   rules: List<Rule> = [
     Rule { wording: "", test: :marker(0, [0xa5, 0x5a]), is_required: true, points: 16 },
     Rule { wording: "", test: :range(2, digit), is_required: true, points: 4 },

@@ -2,7 +2,7 @@
 
 import codec
 import ./layout { Field, FieldKind, Layout, Rule, Test }
-import ./number { Legal, NumberType }
+import ./number { Interval, Legal, NumberType }
 import ./relation_parser
 import ./schedule { RecordSize }
 import ./tokens { Mistake, Tokens, mistake }
@@ -142,20 +142,22 @@ fn Draft.read_ranges(edit self, edit words: Tokens, name: Str, is_required: Bool
 
   from = words.position
   words.insist("in")
-  var legal = Legal.new(number_type)
+  var allowed = List<Interval>()
   loop {
     low = read_bound(edit words)
     high = if words.eat("..") { read_bound(edit words) } else { low }
-    legal.allow(low, high) catch problem {
+    intervals = number_type.intervals(low, high) catch problem {
       fail match problem {
         :not_a_value(bound) => mistake("{name} can't hold {bound}")
         :backwards => mistake("the range {low}..{high} runs backwards")
       }
     }
 
+    allowed.append(intervals)
     if not words.eat(",") { break }
   }
 
+  legal = Legal.new(number_type, allowed)
   points = max(legal.bits_of_evidence(), 1)
   @add_rule(edit words, "{name} {words.since(from)}", :range(field.at, legal), points, is_required)
 }

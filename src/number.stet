@@ -84,27 +84,65 @@ pub fn parse_whole(text: Str) -> i128? {
 pub data Interval { low: u64, high: u64 } where low <= high
 
 // The legal values of a field. They're kept as bit patterns, so that signed numbers and floats are
-// tested and counted as unsigned numbers are. The intervals are in order and don't overlap.
+// tested and counted as unsigned numbers are.
 pub type Legal { pub readonly number: NumberType, pub readonly intervals: List<Interval> }
+  claim are_separate(@intervals)
+
+spec fn are_separate(intervals: [Interval]) -> Bool {
+  every j in 0..intervals.size {
+    every i in 0..j { intervals[i].high < intervals[j].low }
+  }
+}
+
+spec fn covers(intervals: [Interval], pattern: Int) -> Bool {
+  any interval in intervals { interval.low <= pattern <= interval.high }
+}
+
+// The intervals may overlap, and come in any order.
+pub fn Legal.new(number: NumberType, allowed: [Interval]) -> Legal {
+  claim result.number == number
+  claim every pattern: u64 { result.has(pattern) == covers(allowed, pattern) }
+
+  var intervals = List<Interval>()
+  sorted = allowed.sorted_by(interval => interval.low)
+  for index, interval in sorted {
+    invariant every pattern: u64 {
+      covers(intervals, pattern) == covers(sorted[..index], pattern)
+    }
+
+    invariant every done in intervals {
+      every later in sorted[index..] { done.low <= later.low }
+    }
+
+    if edit intervals.last() is some(last) and interval.low <= last.high {
+      last.high = max(last.high, interval.high)
+    } else {
+      intervals.push(interval)
+    }
+  }
+
+  Legal { number, intervals }
+}
 
 pub type BadRange = not_a_value(Text) | backwards
 
-pub fn Legal.new(number: NumberType) -> Legal { Legal { number, intervals: [] } }
-
-// Adds the values from `low` to `high`, as they're written in a layout.
-pub fn Legal.allow(edit self, low: Str, high: Str) {
-  from = @number.rank(low) else fail BadRange.not_a_value(low)
-  to = @number.rank(high) else fail BadRange.not_a_value(high)
+// Returns the bit patterns of the values from `low` to `high`, as they're written in a layout.
+pub fn NumberType.intervals(self, low: Str, high: Str) -> List<Interval> {
+  from = @rank(low) else fail BadRange.not_a_value(low)
+  to = @rank(high) else fail BadRange.not_a_value(high)
   if from > to { fail BadRange.backwards }
 
-  if to >= 0 { @add(max(from, 0), to) }
-  if @number.encoding is :float {
+  var ends = List<(i128, i128)>()
+  if to >= 0 { ends.push((max(from, 0), to)) }
+  if @encoding is :float {
     // A float has a sign and a magnitude, and so a second zero.
-    sign = i128(@number.sign_bit())
-    if from <= 0 { @add(sign - min(to, 0), sign - from) }
+    sign = i128(@sign_bit())
+    if from <= 0 { ends.push((sign - min(to, 0), sign - from)) }
   } else if from < 0 {
-    @add(@number.pattern_count() + from, @number.pattern_count() + min(to, -1))
+    ends.push((@pattern_count() + from, @pattern_count() + min(to, -1)))
   }
+
+  ends.map(((first, last)) => Interval { low: u64(first), high: u64(last) })
 }
 
 // Returns how many of the type's values this one is above zero, or none if it isn't one of them.
@@ -121,23 +159,7 @@ fn NumberType.rank(self, text: Str) -> i128? {
   if lowest <= rank < lowest + @pattern_count() { rank } else { none }
 }
 
-fn Legal.add(edit self, low: i128, high: i128) {
-  var merged = Interval { low: u64(low), high: u64(high) }, kept = List<Interval>()
-  for other in @intervals {
-    if other.high < merged.low or merged.high < other.low {
-      kept.push(other)
-    } else {
-      merged = Interval { low: min(merged.low, other.low), high: max(merged.high, other.high) }
-    }
-  }
-
-  kept.push(merged)
-  @intervals = kept.sorted_by(interval => interval.low)
-}
-
-pub spec fn Legal.has(self, pattern: Int) -> Bool {
-  any interval in @intervals { interval.low <= pattern <= interval.high }
-}
+pub spec fn Legal.has(self, pattern: Int) -> Bool { covers(@intervals, pattern) }
 
 // Whether these could be what's left of a legal value's bytes, with none for each that's missing.
 pub spec fn Legal.could_leave(self, cells: [u8?]) -> Bool {
@@ -156,7 +178,8 @@ pub inline fn Legal.accepts(self, bytes: [u8]) -> Bool {
   claim result == @has(@number.pattern(bytes))
 
   pattern = @number.load(bytes)
-  @intervals.any(interval => interval.low <= pattern <= interval.high)
+  nearest = @intervals.partition_point(interval => interval.high < pattern)
+  nearest < @intervals.size and @intervals[nearest].low <= pattern
 }
 
 pub fn Legal.accepts_remnant(self, cells: [u8?]) -> Bool {

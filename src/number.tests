@@ -1,9 +1,7 @@
 fn named(name: Str) -> NumberType { NumberType.from_name(name) else panic("not a type") }
 
 fn legal(name: Str, ranges: [(Str, Str)]) -> Legal {
-  var result = Legal.new(named(name))
-  for (low, high) in ranges { result.allow(low, high) }
-  result
+  Legal.new(named(name), ranges.flat_map(((low, high)) => named(name).intervals(low, high)))
 }
 
 test "numbers are decoded by their type" {
@@ -23,8 +21,9 @@ test "other names aren't types" {
 }
 
 test "signed ranges accept just their values" (ends: List<(i8, i8)>) {
-  var values = Legal.new(named("i8"))
-  for (a, b) in ends { values.allow("{min(a, b)}", "{max(a, b)}") }
+  number = named("i8")
+  values =
+    Legal.new(number, ends.flat_map(((a, b)) => number.intervals("{min(a, b)}", "{max(a, b)}")))
   for value in -128..128 {
     is_legal = ends.any(((a, b)) => min(a, b) <= value <= max(a, b))
     expect values.accepts([u8.wrap(value)]) == is_legal
@@ -54,8 +53,7 @@ test "ranges of every width accept just their values" (
     (min(narrowed(number, a), narrowed(number, b)), max(narrowed(number, a), narrowed(number, b)))
   })
 
-  var values = Legal.new(number)
-  for (low, high) in ranges { values.allow("{low}", "{high}") }
+  values = Legal.new(number, ranges.flat_map(((low, high)) => number.intervals("{low}", "{high}")))
   for (low, high) in ranges {
     for near in [low - 1, low, (low + high) / 2, high, high + 1] {
       value = narrowed(number, u64.wrap(near))
