@@ -9,10 +9,6 @@ import ./verdict { Verdict }
 pub type FieldKind = number(NumberType) | marker | text | bytes
 pub data Field { name: Text, at: u16, size: RecordSize, kind: FieldKind }
 
-pub fn field_named(fields: [Field], name: Str) -> Field? {
-  fields.first_where(field => field.name == name)
-}
-
 pub type Value = number(Number) | text(Str) | bytes([u8])
 
 // Returns none if any of the field's bytes is missing. A text has to have passed its test.

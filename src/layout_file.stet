@@ -22,15 +22,16 @@ data Draft {
   name: Text,
   line: Int,
   size: u16 = 0,
-  fields: List<Field> = [],
+  fields: Map<Text, Field> = Map(),
   rules: List<Rule> = [],
+  total_points: u32 = 0,
   partial_needs: u32? = none,
 }
 
 pub fn parse(text: Str) -> List<Layout> {
-  var drafts = List<Draft>()
+  var drafts = List<Draft>(), names = Set<Text>()
   for index, line in text.trim_prefix("\u{feff}").lines() {
-    read_line(line, index + 1, edit drafts) catch Mistake { message } {
+    read_line(line, index + 1, edit drafts, edit names) catch Mistake { message } {
       fail LayoutError { line: index + 1, message }
     }
   }
@@ -44,15 +45,16 @@ pub fn parse(text: Str) -> List<Layout> {
   })
 }
 
-fn read_line(line: Str, line_number: Int, edit drafts: List<Draft>) {
+fn read_line(line: Str, line_number: Int, edit drafts: List<Draft>, edit names: Set<Text>) {
   var words = Tokens.new(line)
   if words.remaining() == 0 { return }
 
   is_field = words.peek(1) == ":"
   if not is_field and words.eat("record") {
     name = words.name()
-    if drafts.any(draft => draft.name == name) { fail mistake("there's already a record {name}") }
+    if names.has(name) { fail mistake("there's already a record {name}") }
     if drafts.size == max_layouts { fail mistake("there are more than {max_layouts} layouts") }
+    names.add(name)
     drafts.push(Draft { name, line: line_number })
   } else {
     edit draft = drafts.last() else fail words.unexpected("'record NAME'")
@@ -64,7 +66,7 @@ fn read_line(line: Str, line_number: Int, edit drafts: List<Draft>) {
 
 fn Draft.read_field(edit self, edit words: Tokens) {
   name = words.name()
-  if @fields.any(field => field.name == name) { fail mistake("there's already a field {name}") }
+  if @fields.has(name) { fail mistake("there's already a field {name}") }
   words.insist(":")
 
   at = @size
@@ -91,7 +93,7 @@ fn Draft.read_field(edit self, edit words: Tokens) {
 fn Draft.add_field(edit self, name: Str, kind: FieldKind, size: Int) {
   at = @size
   @size = u16.of(Int(at) + size) else fail mistake("a record has at most {max_record_size} bytes")
-  @fields.push(Field { name, at, size: RecordSize(size), kind })
+  @fields[name] = Field { name, at, size: RecordSize(size), kind }
 }
 
 // A marker is written as bytes in hex, quoted texts or both.
@@ -137,7 +139,7 @@ fn Draft.read_statement(edit self, edit words: Tokens) {
 }
 
 fn Draft.read_ranges(edit self, edit words: Tokens, name: Str, is_required: Bool) {
-  field = layout.field_named(@fields, name) else fail mistake("no field {name} is declared above")
+  field = @fields.get(name) else fail mistake("no field {name} is declared above")
   :number(number_type) = field.kind else fail mistake("{name} isn't a number")
 
   from = words.position
@@ -177,10 +179,8 @@ fn Draft.add_rule(
   is_required: Bool = true,
 ) {
   points = if words.eat("score") { words.count("a score", max_points) } else { usual_points }
-  if points + @rules.sum(rule => Int(rule.points)) > max_points {
-    fail mistake("a record's scores add up to more than {max_points}")
-  }
-
+  @total_points = u32.of(Int(@total_points) + points)
+    else fail mistake("a record's scores add up to more than {max_points}")
   @rules.push(Rule { wording, test, is_required, points: u32(points) })
 }
 
@@ -192,5 +192,5 @@ fn Draft.finish(self) -> Layout {
   }
 
   partial_needs = @partial_needs else u32(min(usual_partial_needs, required.ceil_div(2)))
-  Layout { name: @name, size, fields: @fields, rules: @rules, partial_needs }
+  Layout { name: @name, size, fields: @fields.values(), rules: @rules, partial_needs }
 }

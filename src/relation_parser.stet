@@ -19,10 +19,10 @@ const max_tokens = 1000
 data Typed { term: Term, bounds: Bounds? }
 
 // `narrowest` is the size in bits of the smallest field or checksum that has been named so far.
-type Parser { fields: List<Field>, narrowest: Int? = none }
+type Parser { fields: read Map<Text, Field>, narrowest: Int? = none }
 
 // Returns the relation and its usual points.
-pub fn parse(edit words: Tokens, fields: [Field]) -> (Relation, Int) {
+pub fn parse(edit words: Tokens, fields: Map<Text, Field>) -> (Relation, Int) {
   if words.remaining() > max_tokens { fail mistake("a rule has at most {max_tokens} tokens") }
 
   var parser = Parser { fields }, alternatives = List<List<Comparison>>()
@@ -39,6 +39,8 @@ pub fn parse(edit words: Tokens, fields: [Field]) -> (Relation, Int) {
 }
 
 fn Parser.read_chain(edit self, edit words: Tokens) -> List<Comparison> {
+  from constants
+
   var comparisons = List<Comparison>(), left = @read_term(edit words).term
   while Comparator.all.first_where(each_one => each_one.symbol == words.peek()) is some(found) {
     words.insist(found.symbol)
@@ -53,6 +55,8 @@ fn Parser.read_chain(edit self, edit words: Tokens) -> List<Comparison> {
 
 // Reads a term whose operators, outside parentheses, are all above this level.
 fn Parser.read_term(edit self, edit words: Tokens, above: Int = 0) -> Typed {
+  from constants
+
   var left = @read_operand(edit words)
   while Operator.all.first_where(each_one => each_one.symbol == words.peek()) is some(operator)
       and operator.level > above {
@@ -76,6 +80,8 @@ fn combine(operator: Operator, take left: Typed, take right: Typed) -> Typed {
 }
 
 fn Parser.read_operand(edit self, edit words: Tokens) -> Typed {
+  from constants
+
   if words.eat("-") {
     inner = @read_operand(edit words)
     return Typed {
@@ -102,6 +108,8 @@ fn Parser.read_operand(edit self, edit words: Tokens) -> Typed {
 }
 
 fn Parser.read_call(edit self, edit words: Tokens) -> Typed {
+  from constants
+
   name = words.name()
   if name == "abs" {
     inner = @read_operand(edit words)
@@ -136,7 +144,7 @@ fn read_constant(edit words: Tokens) -> Typed {
 
 fn Parser.read_field(self, edit words: Tokens) -> Field {
   name = words.name()
-  layout.field_named(@fields, name) else fail mistake("no field {name} is declared above")
+  @fields.get(name) else fail mistake("no field {name} is declared above")
 }
 
 fn Parser.note_width(edit self, bits: Int) { @narrowest = min(@narrowest else bits, bits) }
