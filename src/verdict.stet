@@ -1,3 +1,3 @@
-// What became of a test. One that needs a missing byte is untested, unless the bytes that are there
-// already decide it.
+// What became of a test. One that needs a missing byte is untested, unless what's left of a field
+// rules it out, or a relationship's other comparisons decide it.
 pub type Verdict = passed | failed | untested
