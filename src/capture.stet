@@ -208,13 +208,11 @@ pub fn Window.fill(self) -> u8? {
 
   var first: u8? = none, at: Size = 0
   while at < @span.size() {
-    invariant at <= @span.size()
     invariant every done in 0..at { @cell(done) is none or @cell(done) == first }
     invariant first is none or any done in 0..at { @cell(done) == first }
 
     end = @run_end(at)
     if @read(at, end - at) is some(bytes) {
-      prove every place in at..end { @cell(place) == bytes[place - at] }
       if first is none { first = bytes[0] }
       if first != bytes[0] or not is_uniform(bytes) { return none }
     }
@@ -234,7 +232,6 @@ fn Window.run_end(self, at: Size) -> Size {
   offset = @span.start + at
   var end = @span.end
   for index, hole in @holes {
-    invariant offset < end <= @span.end
     invariant every done in @holes[..index] { done.end <= offset or end <= done.start }
 
     if hole.end <= offset { continue }
@@ -266,8 +263,6 @@ pub fn Window.is_blank(self) -> Bool {
 
   var at: Size = 0
   while at < @span.size() {
-    invariant every done in 0..at { @cell(done) is none }
-
     if @byte(at) is not none { return @fill() is not none }
     at = @run_end(at)
   }

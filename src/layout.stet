@@ -84,7 +84,6 @@ pub proof fn no_test_guesses(test: Test, damaged: Window, whole: Window) {
   if test is :relation(condition) { relation.no_relation_guesses(condition, damaged, whole) }
   if test is :range(at, legal) {
     size = legal.number.size
-    capture.same_bytes(damaged, whole, at, size)
     if whole.has(at, size) {
       number.value_leaves_its_bytes(legal, whole.bytes(at, size), damaged.cells(at, size))
     } else if not damaged.has(at, size) {
@@ -123,7 +122,6 @@ fn cut_verdict(window: Window, at: u16, legal: Legal) -> Verdict {
   claim result == verdict_of(not legal.could_leave(window.cells(at, legal.number.size)), false)
 
   cells = List.filled_by(legal.number.size, index => window.byte(Int(at) + index))
-  prove cells == window.cells(at, legal.number.size)
   if legal.accepts_remnant(cells) { :untested } else { :failed }
 }
 

@@ -18,6 +18,8 @@ pub proof fn records_and_gaps_cover_once(records: [Candidate], offset: Int) {
 
   first = records.find_where(record => offset < record.end()) else records.size
   is_inside = first < records.size and records[first].start <= offset
+
+  // Only the first record that ends after it can have it.
   prove every at, record in records {
     (record.start <= offset < record.end()) == (at == first and is_inside)
   }
