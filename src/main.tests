@@ -166,3 +166,87 @@ test "a reader that goes away ends the tool with 141" with scenarios {
     expect process.wait_for_exit(1m) == 141
   })
 }
+
+// Checks the lines that are exported for these layouts and this capture.
+fn expect_export(layout_text: Str, bytes: [u8], lines: [Text], options: Str = "") {
+  with_tool(() => {
+    write_file("log.layouts", layout_text)
+    write_file("log.bin", bytes)
+    result = run_command("log.layouts log.bin --format jsonl {options}")
+    expect result.exit_code == 0
+    expect result.stdout == lines.join("\n") + "\n"
+  })
+}
+
+const unchecked = "record reading\nsync: marker \"RD\"\nvalue: u32le"
+
+test "a torn write doesn't cost the reading that follows it" with scenarios {
+  lines: List<Text> = [
+    `{"kind":"unexplained","offset":0,"size":3}`,
+    `{"kind":"record","offset":3,"size":6,"layout":"reading","partial":false,"score":16,`
+      + `"fields":{"sync":"5244","value":892613426},`
+      + `"reasons":[{"rule":"sync is \"RD\"","required":true,"verdict":"passed","points":16}],`
+      + `"rivals":1,"best_rival_score":16,"bytes":"524432333435"}`,
+  ]
+
+  expect_export(unchecked, "RD1RD2345", lines)
+}
+
+test "a complete record wins a tie with a partial one that starts later" with scenarios {
+  lines: List<Text> = [
+    `{"kind":"record","offset":0,"size":6,"layout":"reading","partial":false,"score":16,`
+      + `"fields":{"sync":"5244","value":843338289},`
+      + `"reasons":[{"rule":"sync is \"RD\"","required":true,"verdict":"passed","points":16}],`
+      + `"rivals":1,"best_rival_score":16,"bytes":"524431524432"}`,
+    `{"kind":"missing","offset":6,"size":2}`,
+    `{"kind":"record","offset":8,"size":6,"layout":"reading","partial":false,"score":16,`
+      + `"fields":{"sync":"5244","value":876892723},`
+      + `"reasons":[{"rule":"sync is \"RD\"","required":true,"verdict":"passed","points":16}],`
+      + `"rivals":2,"best_rival_score":16,"bytes":"524433524434"}`,
+  ]
+
+  expect_export(unchecked, "RD1RD2..RD3RD4", lines, "--missing 6+2")
+}
+
+test "of records that start together, the shorter wins a tie, and then the first" with scenarios {
+  layout_text = """
+    record long
+      sync: marker "RD"
+      rest: bytes 6
+    record short
+      sync: marker "RD"
+      rest: bytes 2
+    record twin
+      sync: marker "RD"
+      rest: bytes 2
+    """
+  lines: List<Text> = [
+    `{"kind":"record","offset":0,"size":4,"layout":"short","partial":false,"score":16,`
+      + `"fields":{"sync":"5244","rest":"6162"},`
+      + `"reasons":[{"rule":"sync is \"RD\"","required":true,"verdict":"passed","points":16}],`
+      + `"rivals":2,"best_rival_score":16,"bytes":"52446162"}`,
+    `{"kind":"unexplained","offset":4,"size":4}`,
+  ]
+
+  expect_export(layout_text, "RDabcdef", lines)
+}
+
+test "a torn record that scores more is still reported as complete" with scenarios {
+  layout_text = """
+    record reading
+      sync:  marker "RD"
+      unit:  u8
+      value: u24le
+      prefer unit in 49
+    """
+  lines: List<Text> = [
+    `{"kind":"record","offset":0,"size":6,"layout":"reading","partial":false,"score":24,`
+      + `"fields":{"sync":"5244","unit":49,"value":3294290},`
+      + `"reasons":[{"rule":"sync is \"RD\"","required":true,"verdict":"passed","points":16},`
+      + `{"rule":"unit in 49","required":false,"verdict":"passed","points":8}],`
+      + `"rivals":1,"best_rival_score":16,"bytes":"524431524432"}`,
+    `{"kind":"unexplained","offset":6,"size":3}`,
+  ]
+
+  expect_export(layout_text, "RD1RD2345", lines)
+}
