@@ -26,7 +26,8 @@ spec fn are_consistent(
   }
 }
 
-// Whether the records are consistent, and no other consistent ones score more.
+// Whether the records are consistent, and no other consistent ones score more, or score the same
+// and win the tie.
 pub spec fn Recovery.is_best(
   self,
   layouts: [Layout],
@@ -35,7 +36,9 @@ pub spec fn Recovery.is_best(
 ) -> Bool {
   are_consistent(@records, layouts, capture, allows_partial) and every other: List<Candidate> {
     if are_consistent(other, layouts, capture, allows_partial) {
-      schedule.total(other) <= schedule.total(@records)
+      schedule.total(other) < schedule.total(@records)
+        or (schedule.total(other) == schedule.total(@records)
+          and not schedule.wins_tie(other, @records, capture))
     }
   }
 }

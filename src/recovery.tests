@@ -41,6 +41,67 @@ test "a record's rivals are all the other candidates that overlap it" (drawn: Li
   expect rivals_of(records, candidates) == expected
 }
 
+// Every set of the candidates in which no two overlap, with its last record first.
+fn all_choices(candidates: [Candidate]) -> List<List<Candidate>> {
+  var choices: List<List<Candidate>> = [[]]
+  for added in candidates.sorted_by(candidate => candidate.start) {
+    open = choices.filter(choice => choice.all(record => record.end() <= added.start))
+    choices.append(open.map(choice => [added] + choice))
+  }
+
+  choices
+}
+
+type Tiny = u8 where it < 3
+
+// A layout of a marker with some bytes on each side. With so few values, most draws have a tie.
+data Shape { before: Tiny, after: Tiny, score: Tiny }
+
+fn Shape.text(self, index: Int) -> Text {
+  before = if @before == 0 { "" } else { "before: bytes {@before}" }
+  marker = "sync: marker 00 score {1 + @score % 2}"
+  "record r{index}\n{before}\n{marker}\nafter: bytes {1 + @after}\npartial needs 1\n"
+}
+
+test "of all the choices with the highest total, the tie rule's is recovered" (
+  shapes: [Shape; 3],
+  bytes: [Tiny; 10],
+  hole: (u8, Tiny),
+) {
+  parsed = layout_file.parse(List.filled_by(3, index => shapes[index].text(index)).join(""))
+  (memory, start) = (bytes.map(byte => u8(byte)), Int(hole.0 % 9))
+  end = start + Int(hole.1)
+  capture = Capture.new(memory, [Span { start, end }])
+
+  // Lists and tuples are compared an item at a time.
+  expected = all_choices(search.find_candidates(parsed, capture, true)).max_by(choice => {
+    ranks = choice.map(record => {
+      is_complete = record.start >= 0
+        and record.end() <= memory.size
+        and max(record.start, start) >= min(record.end(), end)
+      (is_complete, Int(record.start), -Int(record.size), -Int(record.layout))
+    })
+
+    (choice.sum(record => Int(record.score)), ranks)
+  })
+
+  expect recover(parsed, capture, true).records.reversed() == expected
+}
+
+type Write = whole | torn(kept: u8)
+
+test "torn writes cost no whole reading, if no value looks like a marker" (writes: List<Write>) {
+  var bytes = List<u8>(), whole = List<Int>()
+  for write in writes {
+    if write is :whole { whole.push(bytes.size) }
+    bytes.extend("RD1234".bytes[..if write is :torn(kept) { Int(kept % 6) } else { 6 }])
+  }
+
+  parsed = layout_file.parse("record reading\nsync: marker \"RD\"\nvalue: u32le")
+  starts = recover(parsed, Capture.new(bytes, []), true).records.map(record => Int(record.start))
+  expect whole.filter(start => not starts.has(start)) == []
+}
+
 test "what lies between records is split into unexplained and missing stretches" {
   bytes: List<u8> = [1, 2, 3, 0xaa, 4, 5, 6, 7, 8]
   capture = Capture.new(bytes, [Span { start: 1, end: 2 }, Span { start: 6, end: 8 }])

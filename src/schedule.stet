@@ -3,6 +3,8 @@
 
 part proofs/schedule
 
+import ./capture { Capture }
+
 // A place where a layout fits. It starts before offset 0 if the capture begins inside it. A capture
 // can have a candidate at every byte, so this is kept to 16 bytes.
 pub data Candidate { start: Offset, size: RecordSize, layout: u16, score: u32 }
@@ -25,6 +27,26 @@ pub spec fn overlaps_any(candidate: Candidate, records: [Candidate]) -> Bool {
   any record in records {
     record.start < candidate.end() and candidate.start < record.end()
   }
+}
+
+// The owner's rule for two choices with the same total. Their records are compared from the last
+// one backwards, and the first two that differ decide.
+pub spec fn wins_tie(records: [Candidate], other: [Candidate], capture: Capture) -> Bool {
+  any shared in 0..min(records.size, other.size) {
+    records[records.size - shared..] == other[other.size - shared..]
+      and is_preferred(records[records.size - shared - 1], other[other.size - shared - 1], capture)
+  }
+}
+
+spec fn is_preferred(a: Candidate, b: Candidate, capture: Capture) -> Bool {
+  if is_all_there(a, capture) != is_all_there(b, capture) { return is_all_there(a, capture) }
+  if a.start != b.start { return a.start > b.start }
+  if a.size != b.size { return a.size < b.size }
+  a.layout < b.layout
+}
+
+spec fn is_all_there(record: Candidate, capture: Capture) -> Bool {
+  every offset in record.start..record.end() { capture.cell(offset) is not none }
 }
 
 // Returns the chosen candidates in order. Of two sets with the same total, it takes the one whose

@@ -196,14 +196,16 @@ def find_candidates(layouts, memory, allows_partial):
     return sorted(found)
 
 
-# Each choice is the best that ends with its candidate. Of equal ones, max takes the first.
-def choose(candidates):
-    choices = [(0, [])]
+# Each choice is the best that ends with its candidate. It has its total, the ranks of its records
+# from the last one backwards, and the records, so that the better choice is the greater.
+def choose(candidates, memory):
+    choices = [(0, [], [])]
     for candidate in candidates:
-        before = [choice for choice in choices if not choice[1] or choice[1][-1].end <= candidate.start]
-        total, records = max(before, key=lambda choice: choice[0])
-        choices.append((total + candidate.score, records + [candidate]))
-    return max(choices, key=lambda choice: choice[0])[1]
+        size = candidate.end - candidate.start
+        rank = (None not in cells_at(memory, candidate.start, size), candidate.start, -size, -candidate.index)
+        total, ranks, records = max(choice for choice in choices if not choice[2] or choice[2][-1].end <= candidate.start)
+        choices.append((total + candidate.score, [rank] + ranks, records + [candidate]))
+    return max(choices)[2]
 
 
 def stretches(memory, start, limit):
@@ -238,7 +240,7 @@ def record_entry(layout, record, cells, candidates):
 def export(layouts, memory, allows_partial):
     candidates = find_candidates(layouts, memory, allows_partial)
     entries, start = [], 0
-    for record in choose(candidates):
+    for record in choose(candidates, memory):
         layout = layouts[record.index]
         entries += stretches(memory, start, record.start)
         entries.append(record_entry(layout, record, cells_at(memory, record.start, layout.size), candidates))
