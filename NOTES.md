@@ -3,7 +3,6 @@
 ## Open questions about the spec
 - **Can a partial record satisfy "all its required constraints"?** One that has lost its checksum can't be shown to, and yet the spec wants it labeled and not dropped. So a partial record has to pass every required rule that can still be tested. The others are listed as untested and score nothing. `--complete-only` gives the strict reading.
 - **What cuts a record short?** Either end of the capture, or a range that the owner declares missing. A record whose tail was overwritten can't be told from a corrupt one, so it's left unexplained if it fails a rule. If no rule covers its tail, it's reported as complete, with the wrong bytes as its values.
-- **Which of two equal records that overlap should win?** The one that ends sooner does. So if a write is torn and the next record begins inside it, and there's no checksum, the torn one is reported and the whole one is only its rival: `a5 5a 01 a5 5a 02 00 00 00`, for a marker and a u32. Taking the later one would be wrong where a value looks like a marker.
 - **Should a relationship rule out a partial record that could never meet it?** A comparison that lacks any byte is untested, so `require t == 1700000000` lets through a `t` that begins `00 00 00`, and `low <= high` a `low` that's above every legal `high`. Settling that in general means searching the missing bytes. `t in 1700000000` does rule it out.
 - **Should a short remnant be reported more readily?** What's left of a marker earns nothing, so seven bytes of an eight-byte marker aren't enough alone. And a remnant that's just the marker `aa aa` is taken for blank memory. Loosening either would report more false records.
 - **Should a masked equation earn less?** `flags & 1 == 0` earns all 32 points of a u32, though half of all bytes pass it, and that alone makes a partial record. `score 1` corrects it.
@@ -13,14 +12,14 @@
 ## Rules that must always hold
 1. No record that I get breaks a required rule, and a complete one passes them all.
 2. No two of my records overlap.
-3. No other choice among the candidates has a higher total score.
+3. No other choice among the candidates has a higher total score, and among those with the highest I get the one that the tie rule picks.
 4. No surviving record is overlooked: every offset that fits a layout is a candidate.
 5. Nothing that I'm told depends on a missing byte, and a record that lacks any byte is labeled partial.
 6. Every byte of my capture is accounted for once: in a record, as unexplained or as missing.
 7. My capture is never changed.
 
 ## Other rules
-- Where two choices have the same total, the one whose last record ends sooner wins, and then the layout that's listed first. The report shows a tie between two records as a rival with the same score.
+- The report shows a tie between two records as a rival with the same score.
 - A record keeps its whole size where bytes are missing, so two records can't share even a missing byte.
 - Arithmetic on whole numbers is exact, and `/` and `%` round down. A relationship is refused if the types of its fields would let a term need more than 126 bits. With a float on either side, both sides are 64-bit floats.
 - A comparison fails if it divides by zero, shifts by a negative count or meets a NaN. No range has a NaN or an infinity.

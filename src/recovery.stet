@@ -74,7 +74,7 @@ pub fn recover(layouts: [Layout], capture: Capture, allows_partial: Bool) -> Rec
   }
 
   candidates = search.find_candidates(layouts, capture, allows_partial)
-  records = schedule.choose(candidates)
+  records = schedule.choose(candidates, capture)
   rivals = rivals_of(records, candidates)
   Recovery { records, rivals, candidate_count: candidates.size }
 }

@@ -28,7 +28,7 @@ test "a record's rivals are all the other candidates that overlap it" (drawn: Li
     })
     .sorted_by(candidate => candidate.end())
 
-  records = schedule.choose(candidates)
+  records = schedule.choose(candidates, Capture.new(List.filled(40, u8(0)), []))
   expected = records.map(record => {
     scores = candidates
       .filter(

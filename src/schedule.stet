@@ -49,9 +49,8 @@ spec fn is_all_there(record: Candidate, capture: Capture) -> Bool {
   every offset in record.start..record.end() { capture.cell(offset) is not none }
 }
 
-// Returns the chosen candidates in order. Of two sets with the same total, it takes the one whose
-// last record comes first among the candidates.
-pub fn choose(candidates: [Candidate]) -> List<Candidate> {
+// Returns the chosen candidates in order. The capture only settles ties.
+pub fn choose(candidates: [Candidate], capture: Capture) -> List<Candidate> {
   require every i in 1..candidates.size { candidates[i - 1].end() <= candidates[i].end() }
 
   claim are_apart(result)
@@ -62,23 +61,26 @@ pub fn choose(candidates: [Candidate]) -> List<Candidate> {
     }
   }
 
+  claim every other: List<Candidate> {
+    if are_apart(other) and (every record in other { candidates.has(record) }) {
+      total(other) < total(result) or not wins_tie(other, result, capture)
+    }
+  }
+
   // A candidate that earns a point only loses to a record that overlaps it.
   claim every left in candidates { left.score == 0 or overlaps_any(left, result) }
 
   best = best_totals(candidates)
   var chosen = List<Candidate>(), count = candidates.size
-  while count > 0 {
+  while best[count] > 0 {
     invariant total(chosen) + best[count] == best[candidates.size]
     invariant every record in chosen {
       every i in 0..count { candidates[i].end() <= record.start }
     }
 
-    if best[count] == best[count - 1] {
-      count -= 1
-    } else {
-      chosen.push(candidates[count - 1])
-      count = count_before(candidates, count - 1)
-    }
+    last = last_chosen(candidates, best, count, capture)
+    chosen.push(candidates[last])
+    count = count_before(candidates, last)
   }
 
   prove every other: List<Candidate> {
@@ -97,6 +99,37 @@ pub fn choose(candidates: [Candidate]) -> List<Candidate> {
   }
 
   chosen
+}
+
+// Of the first `count` candidates, several may end a set that has their best total. Returns the
+// index of the one that the tie rule prefers.
+fn last_chosen(candidates: [Candidate], best: [Int], count: Size, capture: Capture) -> Size {
+  // The candidate that first raised the total this high is one of them, and none comes before it.
+  var first = count - 1
+  while best[first] == best[count] { first -= 1 }
+  if first == count - 1 { return first }
+
+  var winner = first, highest = candidates[first].rank(candidates[first].is_complete(capture))
+  for index in reverse first + 1..count {
+    // Most would lose even if they were complete, which saves looking for their missing bytes.
+    candidate = candidates[index]
+    if candidate.rank(is_complete: true) <= highest { continue }
+
+    rank = candidate.rank(candidate.is_complete(capture))
+    reached = best[count_before(candidates, index)] + Int(candidate.score)
+    if rank > highest and reached == best[count] { (winner, highest) = (index, rank) }
+  }
+
+  winner
+}
+
+// The higher rank wins a tie.
+fn Candidate.rank(self, is_complete: Bool) -> (Bool, Int, Int, Int) {
+  (is_complete, @start, -Int(@size), -Int(@layout))
+}
+
+fn Candidate.is_complete(self, capture: Capture) -> Bool {
+  capture.window(@start, @size).is_complete()
 }
 
 // Item n of the result is the highest total that the first n candidates allow.

@@ -2,21 +2,29 @@ fn candidate(start: Offset, size: RecordSize, score: u32) -> Candidate {
   Candidate { start, size, layout: 0, score }
 }
 
-test "two fair records beat one better record that overlaps both" {
-  (left, middle, right) = (candidate(0, 4, 6), candidate(2, 4, 10), candidate(4, 4, 6))
-  expect choose([left, middle, right]) == [left, right]
-  expect choose([left, middle]) == [middle]
-  expect choose([]) == []
+// Chooses in a capture of 500 bytes.
+fn chosen(candidates: [Candidate]) -> List<Candidate> {
+  choose(candidates, Capture.new(List.filled(500, u8(0)), []))
 }
 
-test "a tie goes to the candidate that comes first" {
-  expect choose([candidate(0, 4, 5), candidate(1, 4, 5)]) == [candidate(0, 4, 5)]
+test "two fair records beat one better record that overlaps both" {
+  (left, middle, right) = (candidate(0, 4, 6), candidate(2, 4, 10), candidate(4, 4, 6))
+  expect chosen([left, middle, right]) == [left, right]
+  expect chosen([left, middle]) == [middle]
+  expect chosen([]) == []
+}
+
+test "a tie goes to the candidate that starts later, unless only the other is complete" {
+  expect chosen([candidate(0, 4, 5), candidate(1, 4, 5)]) == [candidate(1, 4, 5)]
+  expect chosen([candidate(1, 2, 5), candidate(0, 4, 5)]) == [candidate(1, 2, 5)]
+  expect chosen([candidate(496, 4, 5), candidate(497, 4, 5)]) == [candidate(496, 4, 5)]
+  expect chosen([candidate(497, 4, 5), candidate(498, 4, 5)]) == [candidate(498, 4, 5)]
 }
 
 test "a long record can beat hundreds of short ones, and keep the one before it" {
   short = List.filled_by(500, at => candidate(at, 1, 1))
-  expect choose(short + [candidate(1, 499, 500)]) == [short[0], candidate(1, 499, 500)]
-  expect choose(short + [candidate(1, 499, 499)]) == short
+  expect chosen(short + [candidate(1, 499, 500)]) == [short[0], candidate(1, 499, 500)]
+  expect chosen(short + [candidate(1, 499, 499)]) == short
 }
 
 type Small = u8 where 1 <= it <= 12
@@ -42,5 +50,5 @@ test "no subset without an overlap scores more" (drawn: Few) {
     if not overlaps { highest = max(highest, sum) }
   }
 
-  expect choose(candidates).sum(record => Int(record.score)) == highest
+  expect chosen(candidates).sum(record => Int(record.score)) == highest
 }

@@ -30,6 +30,14 @@ def test_long_rivals():
     compare("rivals of 16 KB", seconds(16_384), seconds(16))
 
 
+# Zeros fit at every offset, and with a byte too few for the last record, each ties with all its rivals.
+def test_long_ties():
+    def seconds(size):
+        return processor_seconds(f"record r\nx: u8 in 0..3\ny: bytes {size - 1}", bytes((1 << 20) - 1), "--complete-only")
+
+    compare("ties of 16 KB", seconds(16_384), seconds(16))
+
+
 # Bytes that no rule reads should cost little, whatever the memory holds and wherever it's missing.
 def test_long_records():
     size, rng = 1 << 20, random.Random(1)
@@ -73,6 +81,7 @@ def test_long_files():
 
 
 test_long_rivals()
+test_long_ties()
 test_long_records()
 test_long_list_of_values()
 test_long_files()
