@@ -78,6 +78,11 @@ pub fn choose(candidates: [Candidate], capture: Capture) -> List<Candidate> {
       every i in 0..count { candidates[i].end() <= record.start }
     }
 
+    invariant every i in count..candidates.size { not can_come_next(candidates[i], chosen) }
+    invariant every shared in 0..chosen.size {
+      is_best_next(chosen[shared], chosen[..shared], candidates, best, capture)
+    }
+
     last = last_chosen(candidates, best, count, capture)
     chosen.push(candidates[last])
     count = count_before(candidates, last)
@@ -91,11 +96,22 @@ pub fn choose(candidates: [Candidate], capture: Capture) -> List<Candidate> {
     no_set_beats_the_table(candidates, best, other, candidates.size)
   }
 
+  spec backwards = chosen
   chosen.reverse()
   prove every left in candidates { left.score == 0 or overlaps_any(left, chosen) } by {
     if not overlaps_any(left, chosen) {
+      prove are_apart(chosen)
+      prove every record in chosen { candidates.has(record) }
       no_set_beats_the_table(candidates, best, with_added(chosen, left), candidates.size)
     }
+  }
+
+  prove every other: List<Candidate> {
+    if are_apart(other) and (every record in other { candidates.has(record) }) {
+      total(other) < best[candidates.size] or not wins_tie(other, chosen, capture)
+    }
+  } by {
+    no_set_wins_the_tie(candidates, best, capture, backwards, chosen, other)
   }
 
   chosen
@@ -104,13 +120,32 @@ pub fn choose(candidates: [Candidate], capture: Capture) -> List<Candidate> {
 // Of the first `count` candidates, several may end a set that has their best total. Returns the
 // index of the one that the tie rule prefers.
 fn last_chosen(candidates: [Candidate], best: [Int], count: Size, capture: Capture) -> Size {
+  proved require is_in_order(candidates), best.size == candidates.size + 1
+  proved require is_table(candidates, best), count < best.size and best[count] > 0
+  claim result < count and best_with(candidates, best, result) == best[count]
+  claim every i in 0..count {
+    best_with(candidates, best, i) < best[count]
+      or not is_preferred(candidates[i], candidates[result], capture)
+  }
+
+  proof totals_rise(candidates, best, count)
+
   // The candidate that first raised the total this high is one of them, and none comes before it.
   var first = count - 1
   while best[first] == best[count] { first -= 1 }
+  proof totals_rise(candidates, best, first)
   if first == count - 1 { return first }
 
   var winner = first, highest = candidates[first].rank(candidates[first].is_complete(capture))
   for index in reverse first + 1..count {
+    invariant first <= winner < count and best_with(candidates, best, winner) == best[count]
+    invariant highest == candidates[winner].rank(is_all_there(candidates[winner], capture))
+    invariant every i in 0..count {
+      first < i < index
+        or best_with(candidates, best, i) < best[count]
+        or not is_preferred(candidates[i], candidates[winner], capture)
+    }
+
     // Most would lose even if they were complete, which saves looking for their missing bytes.
     candidate = candidates[index]
     if candidate.rank(is_complete: true) <= highest { continue }
@@ -129,6 +164,8 @@ fn Candidate.rank(self, is_complete: Bool) -> (Bool, Int, Int, Int) {
 }
 
 fn Candidate.is_complete(self, capture: Capture) -> Bool {
+  claim result == is_all_there(self, capture)
+
   capture.window(@start, @size).is_complete()
 }
 
