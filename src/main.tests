@@ -250,3 +250,54 @@ test "a torn record that scores more is still reported as complete" with scenari
 
   expect_export(layout_text, "RD1RD2345", lines)
 }
+
+test "one bit of a field isn't evidence enough to displace a whole reading" with scenarios {
+  layout_text = """
+    record reading
+      sync:  marker "RD"
+      value: u16le
+    record status
+      flags: u32le
+      tag:   marker "ST"
+      require flags & 1 == 0
+    """
+  lines: List<Text> = [
+    `{"kind":"record","offset":0,"size":4,"layout":"reading","partial":false,"score":16,`
+      + `"fields":{"sync":"5244","value":12849},`
+      + `"reasons":[{"rule":"sync is \"RD\"","required":true,"verdict":"passed","points":16}],`
+      + `"rivals":0,"bytes":"52443132"}`,
+  ]
+
+  expect_export(layout_text, "RD12", lines)
+}
+
+test "a mask, a remainder or a shift limits an equation's points" with scenarios {
+  layout_text = """
+    record status
+      tag:   marker "ST"
+      flags: u16le
+      time:  u32le
+      require flags & 0x8081 == 0
+      require 2 == (3 & flags >> 4)
+      require time % 60 == 0
+      require flags >> 13 == 1
+      prefer flags & 0 == 0
+      prefer sum8(tag) & 0xffff == 167
+      prefer flags & 2 == 2 score 9
+    """
+  lines: List<Text> = [
+    `{"kind":"record","offset":0,"size":8,"layout":"status","partial":false,"score":47,`
+      + `"fields":{"tag":"5354","flags":12322,"time":60},`
+      + `"reasons":[{"rule":"tag is \"ST\"","required":true,"verdict":"passed","points":16},`
+      + `{"rule":"flags & 0x8081 == 0","required":true,"verdict":"passed","points":3},`
+      + `{"rule":"2 == (3 & flags >> 4)","required":true,"verdict":"passed","points":2},`
+      + `{"rule":"time % 60 == 0","required":true,"verdict":"passed","points":5},`
+      + `{"rule":"flags >> 13 == 1","required":true,"verdict":"passed","points":3},`
+      + `{"rule":"flags & 0 == 0","required":false,"verdict":"passed","points":1},`
+      + `{"rule":"sum8(tag) & 0xffff == 167","required":false,"verdict":"passed","points":8},`
+      + `{"rule":"flags & 2 == 2","required":false,"verdict":"passed","points":9}],`
+      + `"rivals":0,"bytes":"535422303c000000"}`,
+  ]
+
+  expect_export(layout_text, [u8('S'), 'T', 0x22, 0x30, 60, 0, 0, 0], lines)
+}
