@@ -70,6 +70,81 @@ test "an equation scores the bits of its narrowest field, and another relationsh
   expect rule("a < b score 9").points == 9 and rule("a < b score 9").wording == "a < b"
 }
 
+fn points(text: Str) -> Int { Int(rule(text).points) }
+
+test points {
+  "big & 0xffffffffffffffff == 0"  => 64
+  "big % 0xffffffffffffffff == 0"  => 63
+  "big >> 0xffffffffffffffff == 0" => 1
+  "((big) & (7)) == 0"             => 3
+  "0 == ((b) >> (5))"              => 3
+  "crc32(a..b) >> 20 == 0"         => 12
+  "(a + b) * 3 % 100 == 0"         => 6
+  "big & 0xffff == a"              => 8
+  "big & 15 == big % 4"            => 2
+  "big == 0xff & 7"                => 3
+  "big & 7 < 1"                    => 1
+  "big & 1 == 0 score 40"          => 40
+}
+
+test "an equation of any other form keeps its field's points" {
+  side = each(
+    "big & -2",
+    "big % -4",
+    "big >> - -60",
+    "big & 1 + 2",
+    "(big & 1) + 1",
+    "abs(big & 1)",
+    "1 & big & big",
+    "4 % big",
+    "4 >> big",
+    "(big + 1) >> 60",
+    "-big >> 60",
+    "big >> 30 >> 30",
+    "big / 0x10000",
+    "big | 1",
+  )
+
+  expect points("{side} == 0") == 64
+}
+
+type Reduction = mask(u8) | mask_first(u8) | remainder(u8) | shift(u8)
+
+// The side as it's written, and its value for each value of the field a.
+fn Reduction.side(self) -> (Text, List<u8?>) {
+  all = List.filled_by(256, a => u8(a))
+  match self {
+    :mask(mask) => ("a & {mask}", all.map(a => some(a & mask)))
+    :mask_first(mask) => ("0x{mask.hex(2)} & a", all.map(a => some(a & mask)))
+    :remainder(divisor) =>
+      ("a % {divisor}", all.map(a => if divisor == 0 { none } else { some(a % divisor) }))
+    :shift(count) => ("a >> {count % 10}", all.map(a => some(u8(Int(a) >> Int(count % 10)))))
+  }
+}
+
+test "an equation earns the bits that its side can vary in, and is judged by its arithmetic alone" (
+  reduction: Reduction,
+  wanted: u8,
+  is_on_left: Bool,
+) {
+  (side, values) = reduction.side()
+  target = values[wanted] else 0
+  text = if is_on_left { "{side} == {target}" } else { "{target} == ({side})" }
+  equation = rule(text)
+
+  // With n points, it has to tell at least 2^n values apart.
+  count = Set.of(values).size
+  expect (equation.points == 1 or 1 << equation.points <= count) and count < 2 << equation.points
+
+  for a, value in values {
+    verdict = equation.test.verdict(Capture.new([u8(a)], []).window(0, 20))
+    expect verdict == if value == target { Verdict.passed } else { Verdict.failed }
+  }
+
+  expect equation.test.verdict(Capture.new([], []).window(0, 20)) == :untested
+  expect rule("{text} score 99").test == equation.test
+}
+
 fn problem(text: Str) -> Text {
   _ = rule(text) catch LayoutError { message, .. } { return message }
   "accepted"

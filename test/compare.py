@@ -2,7 +2,7 @@
 # Makes up layouts and damaged captures, and compares the built program's output with reference.py's.
 # The proofs start after the layouts are read and stop before the report is written, and this covers
 # both of those ends. Set ROUNDS to try more.
-import ast, json, math, os, random, struct, subprocess
+import json, math, os, random, struct, subprocess
 from collections import Counter
 from functools import partial
 
@@ -20,7 +20,7 @@ class Draft:
         self.add_number(is_limited=True)
         adders = [self.add_number] * 4 + [self.add_marker, self.add_text, self.add_bytes]
         for _ in range(rng.choice([0, 1, 3, 6, 24])):
-            rng.choice(adders + [self.add_checksum, self.add_relation, self.add_relation])()
+            rng.choice(adders + [self.add_checksum, self.add_relation, self.add_relation, self.add_reduction])()
 
         required = sum(rule.points for rule in self.rules if rule.is_required)
         self.partial_needs = min(16, math.ceil(required / 2))
@@ -89,7 +89,7 @@ class Draft:
         call = f"{name}({names[first]}..{names[last]})" if first < last else f"{name}({names[first]})"
         value = reference.evaluate(reference.parse_relation(call), self.fields, self.sample)
         field = self.add_field("u32be", value.to_bytes(4, "big"))
-        self.add_statement(f"{field.name} == {call}", min(32, CHECKSUMS[name][0]))
+        self.add_statement(f"{field.name} == {call}")
 
     def add_relation(self):
         is_real = rng.random() < 0.3
@@ -101,12 +101,22 @@ class Draft:
         for _ in range(rng.choice([0, 0, 1, 2, 9])):
             joint = rng.choice(["", f" and {rng.choice(names)}", f" or {any_term(names, is_real, 1)}"])
             wording += f"{joint} {rng.choice(COMPARATORS)} {any_term(names, is_real, 2)}"
-        tree = reference.parse_relation(wording)
-        named = [self.fields[n.id] for n in ast.walk(tree) if isinstance(n, ast.Name) and n.id != "abs"]
-        is_equation = isinstance(tree, ast.Compare) and [type(op) for op in tree.ops] == [ast.Eq]
-        self.add_statement(wording, 8 * min(field.size for field in named) if is_equation else 1)
+        self.add_statement(wording)
 
-    def add_statement(self, wording, points):
+    # An equation with a mask, a remainder or a shift on one side, or something that's nearly one.
+    def add_reduction(self):
+        names = [f.name for f in self.fields.values() if f.type[0] in "ui"]
+        checksum = f"{rng.choice(list(CHECKSUMS))}({rng.choice(list(self.fields))})"
+        term = rng.choice([checksum] + ([rng.choice(names), f"({any_term(names, False, 2)})"] if names else []))
+        number = rng.getrandbits(rng.choice([1, 3, 5, 8, 64]))
+        operands = [term, rng.choice(["{}", "{:#x}", "({})", "-{}"]).format(number)]
+        side = rng.choice([" & ", " % ", " >> "]).join(rng.choice([operands, operands, operands[::-1]]))
+        value = reference.evaluate(reference.parse_relation(side), self.fields, self.sample)
+        target = value if abs(value) < 1 << 64 else 0
+        self.add_statement(rng.choice([f"{side} == {target}", f"{target} == ({side})"]))
+
+    def add_statement(self, wording):
+        points = reference.usual_points(reference.parse_relation(wording), self.fields)
         judge = partial(reference.evaluate, reference.parse_relation(wording), self.fields)
         is_required = judge(self.sample) and rng.random() < 0.7
         self.lines.append(f"{'require' if is_required else 'prefer'} {wording}")

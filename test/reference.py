@@ -167,6 +167,34 @@ def evaluate(node, fields, cells):
     return None if None in part else CHECKSUMS[node.func.id][1](bytes(part))
 
 
+# The bits of a field or a checksum. Any other term has no limit.
+def bits_of(node, fields):
+    if isinstance(node, ast.Name) and node.id in fields:
+        return 8 * fields[node.id].size
+    return CHECKSUMS[node.func.id][0] if isinstance(node, ast.Call) and node.func.id in CHECKSUMS else math.inf
+
+
+def narrowest(node, fields):
+    if bits_of(node, fields) < math.inf:
+        return bits_of(node, fields)
+    return min((narrowest(child, fields) for child in ast.iter_child_nodes(node)), default=math.inf)
+
+
+def usual_points(tree, fields):
+    if not isinstance(tree, ast.Compare) or [type(op) for op in tree.ops] != [ast.Eq]:
+        return 1
+    limits = [narrowest(tree, fields)]
+    for side in (side for side in [tree.left, *tree.comparators] if isinstance(side, ast.BinOp)):
+        left, right = (part.value if isinstance(part, ast.Constant) else None for part in [side.left, side.right])
+        if isinstance(side.op, ast.BitAnd):
+            limits += [bin(mask).count("1") for mask in [left, right] if mask is not None]
+        if isinstance(side.op, ast.Mod) and right is not None:
+            limits.append(max((n for n in range(65) if 2**n <= right), default=0))
+        if isinstance(side.op, ast.RShift) and right is not None:
+            limits.append(bits_of(side.left, fields) - right)
+    return max(min(limits), 1)
+
+
 def score_of(layout, cells):
     score = evidence = 0
     for rule in layout.rules:
