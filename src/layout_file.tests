@@ -32,6 +32,7 @@ test "fields follow one another, and each rule has its wording and points" {
 
 test "a partial record needs half of the required points, and at most 16" {
   expect parse("record a\nx: u8 in 0..7")[0].partial_needs == 3
+  expect parse("record a\nx: u32le\nrequire x & 0x1f == 0")[0].partial_needs == 3
   expect parse("\u{feff}record a\r\nx: marker 0102030405\r\n")[0].partial_needs == 16
 }
 

@@ -82,6 +82,7 @@ test points {
   "(a + b) * 3 % 100 == 0"         => 6
   "big & 0xffff == a"              => 8
   "big & 15 == big % 4"            => 2
+  "big == 7 & 0xff"                => 3
   "big == 0xff & 7"                => 3
   "big & 7 < 1"                    => 1
   "big & 1 == 0 score 40"          => 40

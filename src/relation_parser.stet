@@ -34,8 +34,40 @@ pub fn parse(edit words: Tokens, fields: Map<Text, Field>) -> (Relation, Int) {
   }
 
   narrowest = parser.narrowest else fail mistake("the rule names no field")
-  is_equation = alternatives is [[Comparison { comparator: :equal, .. }]]
-  (Relation { alternatives }, if is_equation { narrowest } else { 1 })
+  points = match alternatives {
+    [[Comparison { left, comparator: :equal, right }]] => {
+      max(min(bits_kept(left, narrowest), bits_kept(right, narrowest)), 1)
+    }
+    else => 1
+  }
+
+  (Relation { alternatives }, points)
+}
+
+// Returns `most`, or less if a mask, a remainder or a shift leaves this side of an equation fewer
+// bits than that.
+fn bits_kept(side: Term, most: Int) -> Int {
+  :operation(operator, left, right) = side else return most
+  kept = match (operator, left, written_whole(right)) {
+    (:bit_and, _, _) => min(mask_bits(left) else most, mask_bits(right) else most)
+    (:remainder, _, some(divisor)) => max(divisor.bit_width() - 1, 0)
+    (:shift_right, :field(_, stored), some(count)) => bits_left(stored.bits(), count)
+    (:shift_right, :checksum(kind, _, _), some(count)) => bits_left(kind.bits, count)
+    else => most
+  }
+
+  min(kept, most)
+}
+
+// A number with a minus sign has been read as a subtraction, so this leaves it out.
+fn written_whole(term: Term) -> u64? {
+  if term is :constant(:whole(whole)) { u64(whole) } else { none }
+}
+
+fn mask_bits(term: Term) -> Int? { written_whole(term)?.count_ones() }
+
+fn bits_left(bits: Int, shift: u64) -> Int {
+  if shift < bits { bits - Int(shift) } else { 0 }
 }
 
 fn Parser.read_chain(edit self, edit words: Tokens) -> List<Comparison> {

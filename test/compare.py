@@ -107,7 +107,9 @@ class Draft:
     def add_reduction(self):
         names = [f.name for f in self.fields.values() if f.type[0] in "ui"]
         checksum = f"{rng.choice(list(CHECKSUMS))}({rng.choice(list(self.fields))})"
-        term = rng.choice([checksum] + ([rng.choice(names), f"({any_term(names, False, 2)})"] if names else []))
+        term = rng.choice([checksum] + names)
+        if names and rng.random() < 0.3:
+            term = f"({term} - {any_term(names, False, 2)})"
         number = rng.getrandbits(rng.choice([1, 3, 5, 8, 64]))
         operands = [term, rng.choice(["{}", "{:#x}", "({})", "-{}"]).format(number)]
         side = rng.choice([" & ", " % ", " >> "]).join(rng.choice([operands, operands, operands[::-1]]))
