@@ -301,3 +301,24 @@ test "a mask, a remainder or a shift limits an equation's points" with scenarios
 
   expect_export(layout_text, [u8('S'), 'T', 0x22, 0x30, 60, 0, 0, 0], lines)
 }
+
+test "a backslash in a quoted marker is refused" with scenarios {
+  with_tool(() => {
+    write_file("bad", "record reply\n" + `sync: marker "OK\r\n"` + "\ncode: u8")
+    expect run_command("bad -", input: "OK\r\n1")
+      == refusal("bad:2: a quoted marker can't hold a backslash: write such bytes in hex, as 0d 0a")
+  })
+}
+
+test "a backslash can be written in hex, or in a comment" with scenarios {
+  layout_text = "record reply\n" + `sync: marker "OK" 0d 0a 5c  # "OK\r\n\\"` + "\ncode: u8"
+  lines: List<Text> = [
+    `{"kind":"record","offset":0,"size":6,"layout":"reply","partial":false,"score":40,`
+      + `"fields":{"sync":"4f4b0d0a5c","code":49},`
+      + `"reasons":[{"rule":"sync is \"OK\" 0d 0a 5c","required":true,"verdict":"passed",`
+      + `"points":40}],`
+      + `"rivals":0,"bytes":"4f4b0d0a5c31"}`,
+  ]
+
+  expect_export(layout_text, "OK\r\n\\1", lines)
+}
