@@ -66,3 +66,26 @@ test "other mistakes are refused too" {
   expect parse("record a\ny: u8 in 1\n{line}") fails LayoutError { line: 3, .. }
   expect problem("record a\nx: u8 in 1 score 4294967295\ny: u8 in 1").contains("add up")
 }
+
+table Piece   | written: Str {
+  letter      | "n"
+  space       | " "
+  hash        | "#"
+  accent      | "é"
+  backslash   | `\`
+  inner_quote | `\"`
+}
+
+test "a quoted marker is just its own bytes, or is refused for a backslash" (
+  quoted: List<Piece>,
+  comment: List<Piece>,
+) {
+  (text, remark) =
+    (quoted.map(piece => piece.written).join(""), comment.map(piece => piece.written).join(""))
+  file = "record r\n# {remark}\nm: marker 01 \"a\" \"{text}\" 02 # {remark}"
+  if text.contains(`\`) {
+    expect problem(file).starts_with("3: ") and problem(file).contains("write such bytes in hex")
+  } else {
+    expect parse(file)[0].rules[0].test == :marker(0, concat([[u8(1), 'a'], text, [u8(2)]]))
+  }
+}
