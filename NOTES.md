@@ -6,7 +6,6 @@
 - **Should a relationship rule out a partial record that could never meet it?** A comparison that lacks any byte is untested, so `require t == 1700000000` lets through a `t` that begins `00 00 00`, and `low <= high` a `low` that's above every legal `high`. Settling that in general means searching the missing bytes. `t in 1700000000` does rule it out.
 - **Should a short remnant be reported more readily?** What's left of a marker earns nothing, so seven bytes of an eight-byte marker aren't enough alone. And a remnant that's just the marker `aa aa` is taken for blank memory. Loosening either would report more false records.
 - **Should an f32 be its exact value?** It's the shortest decimal that identifies it, so that a stored 0.1 equals a written 0.1. But 2147483648 is then exported as 2147483600 and fails `== 2147483648`, and an f32 needn't equal its own copy in an f64. A negative zero is written as 0. The export's `bytes` has the exact bits.
-- **Should a quoted marker have escapes?** `marker "OK\r\n"` is six bytes with two backslashes, and finds nothing without a warning. Write `marker "OK" 0d 0a`.
 
 ## Rules that must always hold
 1. No record that I get breaks a required rule, and a complete one passes them all.

@@ -77,14 +77,14 @@ test "the export has a line of JSON for each record and stretch" with scenarios 
 
 test "odd values are still JSON" with scenarios {
   with_tool(() => {
-    write_file("odd", "record r\nm: marker \"\\\"\na: f32be\nb: f32be\nc: u64le\nd: text 2")
+    write_file("odd", "record r\nm: marker \"\t\"\na: f32be\nb: f32be\nc: u64le\nd: text 2")
     write_file(
       "values",
-      codec.from_hex("5c7fc000003dcccccdffffffffffffffff225c") else panic("not hex"),
+      codec.from_hex("097fc000003dcccccdffffffffffffffff225c") else panic("not hex"),
     )
     line = run_command("odd values --format jsonl").stdout
     expect json.parse(line).at("fields").json()
-      == `{"m":"5c","a":"NaN","b":0.1,"c":18446744073709551615,"d":"\"\\"}`
+      == `{"m":"09","a":"NaN","b":0.1,"c":18446744073709551615,"d":"\"\\"}`
   })
 }
 

@@ -28,7 +28,14 @@ pub fn Tokens.new(line: Str) -> Tokens {
 
 fn token_size(rest: [u8]) -> Size {
   if rest[0] == '"' {
-    return 2 + (rest[1..].find('"') else fail mistake("a quote isn't closed"))
+    size = 2 + (rest[1..].find('"') else fail mistake("a quote isn't closed"))
+
+    // Its author most likely meant an escape, and the marker would silently find nothing.
+    if rest[..size].has('\\') {
+      fail mistake("a quoted marker can't hold a backslash: write such bytes in hex, as 0d 0a")
+    }
+
+    return size
   }
 
   if rest[0].is_digit() { return number_size(rest) }

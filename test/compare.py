@@ -46,7 +46,7 @@ class Draft:
         self.rules.append(Rule(wording, judge, is_required, points))
 
     def add_marker(self):
-        data, quoted = rng.randbytes(any_size()), rng.choice(["", "", "a #\\", "é"])
+        data, quoted = rng.randbytes(any_size()), rng.choice(["", "", "a #\t", "é"])
         written = data.hex(" ", rng.choice([1, 4])) + (f' "{quoted}"' if quoted else "")
         data += quoted.encode()
         field = self.add_field("marker", data, written)
