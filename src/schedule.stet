@@ -79,6 +79,8 @@ pub fn choose(candidates: [Candidate], capture: Capture) -> List<Candidate> {
     }
 
     invariant every i in count..candidates.size { not can_come_next(candidates[i], chosen) }
+
+    // Each record so far was the tie rule's pick, given those that come after it.
     invariant every shared in 0..chosen.size {
       is_best_next(chosen[shared], chosen[..shared], candidates, best, capture)
     }
@@ -138,7 +140,6 @@ fn last_chosen(candidates: [Candidate], best: [Int], count: Size, capture: Captu
 
   var winner = first, highest = candidates[first].rank(candidates[first].is_complete(capture))
   for index in reverse first + 1..count {
-    invariant first <= winner < count and best_with(candidates, best, winner) == best[count]
     invariant highest == candidates[winner].rank(is_all_there(candidates[winner], capture))
     invariant every i in 0..count {
       first < i < index

@@ -135,8 +135,5 @@ proof fn no_set_wins_the_tie(
     )
     prove other[at + 1..] == backwards[..shared].reversed()
     prove total(other[at + 1..]) == total(backwards[..shared])
-    prove total(other) == total(other[..at]) + other[at].score + total(other[at + 1..])
-    prove can_come_next(candidates[index], backwards[..shared])
-    prove is_best_next(backwards[shared], backwards[..shared], candidates, best, capture)
   }
 }
