@@ -5,6 +5,7 @@ import codec
 import json
 import ./capture { Window }
 import ./layout { Layout, Value }
+import ./number { Number }
 import ./recovery { Rivals }
 
 pub fn add_record(edit out: Text, layout: Layout, window: Window, score: u32, rivals: Rivals) {
@@ -41,9 +42,16 @@ fn begin(edit out: Text, kind: Str, window: Window) {
 
 fn add_value(edit out: Text, value: Value?) {
   match value {
-    some(:number(:whole(number))) => out.add("{number}")
-    some(:number(:real(number))) if number.is_finite() => out.add("{number}")
-    some(:number(:real(number))) => out.add("\"{number}\"")  // JSON has no NaN or infinity.
+    some(:number(number)) => add_number(edit out, number)
+    some(:list(items)) => {
+      out.push('[')
+      for index, item in items {
+        if index > 0 { out.push(',') }
+        if item is some(number) { add_number(edit out, number) } else { out.add("null") }
+      }
+
+      out.push(']')
+    }
     some(:text(text)) => json.encode_to(text, edit out)
     some(:bytes(bytes)) => {
       out.push('"')
@@ -51,6 +59,14 @@ fn add_value(edit out: Text, value: Value?) {
       out.push('"')
     }
     none => out.add("null")
+  }
+}
+
+fn add_number(edit out: Text, number: Number) {
+  match number {
+    :whole(whole) => out.add("{whole}")
+    :real(real) if real.is_finite() => out.add("{real}")
+    :real(real) => out.add("\"{real}\"")  // JSON has no NaN or infinity.
   }
 }
 

@@ -6,24 +6,30 @@ import ./relation { Relation }
 import ./schedule { RecordSize }
 import ./verdict { Verdict }
 
-pub type FieldKind = number(NumberType) | marker | text | bytes
+pub type FieldKind = number(NumberType) | list(NumberType) | marker | text | bytes
 pub data Field { name: Text, at: u16, size: RecordSize, kind: FieldKind }
 
-pub type Value = number(Number) | text(Str) | bytes([u8])
+// A list has none for an item that lacks a byte.
+pub type Value = number(Number) | list(List<Number?>) | text(Str) | bytes([u8])
 
-// Returns none if any of the field's bytes is missing. A text has to have passed its test.
+// Returns none if any of the field's bytes is missing, unless it's a list. A text has to have
+// passed its test.
 pub fn Field.value(self, window: Window) -> Value? {
-  bytes = try window.read(@at, @size)
+  bytes = window.read(@at, @size)
   match @kind {
-    :number(number_type) => :number(number_type.decode(bytes))
-    :text => :text(bytes[..bytes.find_or_end(0)].utf8() else panic("a text field is ASCII"))
-    :marker | :bytes => :bytes(bytes)
+    :number(number_type) => :number(number_type.decode(try bytes))
+    :list(item) => :list(List.filled_by(@size / item.size, index => {
+      window.read(@at + index * item.size, item.size).map(stored => item.decode(stored))
+    }))
+    :text => :text((try bytes).cut(0).0.utf8() else panic("a text field is ASCII"))
+    :marker | :bytes => :bytes(try bytes)
   }
 }
 
 pub type Test =
   | marker(at: u16, expected: List<u8>)
   | range(at: u16, legal: Legal)
+  | list(at: u16, size: RecordSize, legal: Legal)  // Each item has to be legal.
   | text(at: u16, size: RecordSize)  // Printable ASCII, which may be padded with zeros.
   | relation(Relation)
 
@@ -53,16 +59,27 @@ pub spec fn Test.meaning(self, window: Window) -> Verdict {
       is_wrong = any index in 0..Int(size) { spoils_text(window, at, index) }
       verdict_of(is_wrong, window.has(at, size))
     }
-    :range(at, legal) => {
-      size = legal.number.size
-      if not window.has(at, size) {
-        return verdict_of(not legal.could_leave(window.cells(at, size)), false)
-      }
-
-      verdict_of(not legal.has(legal.number.pattern(window.bytes(at, size))), true)
-    }
+    :range(at, legal) => range_meaning(window, at, legal)
+    :list(at, size, legal) => list_meaning(window, at, size, legal)
     :relation(condition) => condition.meaning(window)
   }
+}
+
+spec fn range_meaning(window: Window, at: Int, legal: Legal) -> Verdict {
+  size = legal.number.size
+  if not window.has(at, size) {
+    return verdict_of(not legal.could_leave(window.cells(at, size)), false)
+  }
+
+  verdict_of(not legal.has(legal.number.pattern(window.bytes(at, size))), true)
+}
+
+spec fn list_meaning(window: Window, at: Int, size: Int, legal: Legal) -> Verdict {
+  width = legal.number.size
+  verdict_of(
+    any item in 0..size / width { range_meaning(window, at + item * width, legal) == :failed },
+    every item in 0..size / width { range_meaning(window, at + item * width, legal) != :untested },
+  )
 }
 
 spec fn verdict_of(is_wrong: Bool, is_all_there: Bool) -> Verdict {
@@ -110,18 +127,38 @@ pub fn Test.verdict(self, window: Window) -> Verdict {
     :marker(at, expected) => marker_verdict(window, at, expected)
     :text(at, size) => text_verdict(window, at, size)
     :relation(condition) => condition.verdict(window)
-    :range(at, legal) => {
-      bytes = window.read(at, legal.number.size) else return cut_verdict(window, at, legal)
-      if legal.accepts(bytes) { :passed } else { :failed }
-    }
+    :range(at, legal) => range_verdict(window, at, legal)
+    :list(at, size, legal) => list_verdict(window, at, size, legal)
   }
 }
 
+inline fn range_verdict(window: Window, at: Size, legal: Legal) -> Verdict {
+  claim result == range_meaning(window, at, legal)
+
+  bytes = window.read(at, legal.number.size) else return cut_verdict(window, at, legal)
+  if legal.accepts(bytes) { :passed } else { :failed }
+}
+
+fn list_verdict(window: Window, at: Size, size: Size, legal: Legal) -> Verdict {
+  claim result == list_meaning(window, at, size, legal)
+
+  var verdict = Verdict.passed
+  for item in 0..size / legal.number.size {
+    match range_verdict(window, at + item * legal.number.size, legal) {
+      :failed => return :failed
+      :untested => verdict = :untested
+      :passed => {}
+    }
+  }
+
+  verdict
+}
+
 // The verdict on a number that lacks some of its bytes.
-fn cut_verdict(window: Window, at: u16, legal: Legal) -> Verdict {
+fn cut_verdict(window: Window, at: Size, legal: Legal) -> Verdict {
   claim result == verdict_of(not legal.could_leave(window.cells(at, legal.number.size)), false)
 
-  cells = List.filled_by(legal.number.size, index => window.byte(Int(at) + index))
+  cells = List.filled_by(legal.number.size, index => window.byte(at + index))
   if legal.accepts_remnant(cells) { :untested } else { :failed }
 }
 

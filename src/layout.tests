@@ -120,3 +120,16 @@ test "a cut field fails exactly when nothing in its missing bytes could make it 
   expect verdict_on(test, bytes, holes)
     == if can_be_mended(test, bytes, places) { Verdict.untested } else { Verdict.failed }
 }
+
+test "a list fails if an item does, and is otherwise untested if one lacks a byte" (
+  bytes: [u8; 6],
+  lost: (u8, u8),
+) {
+  range = "in -20000..20000"
+  list = layout_file.parse("record r\nx: i16be[3] {range}")[0].rules[0].test
+  items = layout_file.parse("record r\na: i16be {range}\nb: i16be {range}\nc: i16be {range}")[0]
+  holes = [Span { start: lost.0 % 6, end: lost.0 % 6 + lost.1 % 4 }]
+  verdicts = items.rules.map(rule => verdict_on(rule.test, bytes, holes))
+  worst = [Verdict.failed, :untested, :passed].first_where(verdict => verdicts.has(verdict))
+  expect verdict_on(list, bytes, holes) == worst
+}

@@ -85,7 +85,17 @@ fn Draft.read_field(edit self, edit words: Tokens) {
     number_type = NumberType.from_name(words.peek())
       else fail words.unexpected("a type, such as u8, i16le, f32be, marker, text or bytes")
     _ = words.next("a type")
-    @add_field(name, :number(number_type), number_type.size)
+    if words.eat("[") {
+      @add_field(
+        name,
+        :list(number_type),
+        words.count("a size", max_record_size) * number_type.size,
+      )
+      words.insist("]")
+    } else {
+      @add_field(name, :number(number_type), number_type.size)
+    }
+
     if words.peek() == "in" { @read_ranges(edit words, name, is_required: true) }
   }
 }
@@ -140,7 +150,10 @@ fn Draft.read_statement(edit self, edit words: Tokens) {
 
 fn Draft.read_ranges(edit self, edit words: Tokens, name: Str, is_required: Bool) {
   field = @fields.get(name) else fail mistake("no field {name} is declared above")
-  :number(number_type) = field.kind else fail mistake("{name} isn't a number")
+  number_type = match field.kind {
+    :number(stored) | :list(stored) => stored
+    :marker | :text | :bytes => fail mistake("{name} isn't a number")
+  }
 
   from = words.position
   words.insist("in")
@@ -160,8 +173,14 @@ fn Draft.read_ranges(edit self, edit words: Tokens, name: Str, is_required: Bool
   }
 
   legal = Legal.new(number_type, allowed)
-  points = max(legal.bits_of_evidence(), 1)
-  @add_rule(edit words, "{name} {words.since(from)}", :range(field.at, legal), points, is_required)
+  points = max(legal.bits_of_evidence(), 1) * (field.size / number_type.size)
+  test: Test = if field.kind is :list(_) {
+    :list(field.at, field.size, legal)
+  } else {
+    :range(field.at, legal)
+  }
+
+  @add_rule(edit words, "{name} {words.since(from)}", test, points, is_required)
 }
 
 fn read_bound(edit words: Tokens) -> Text {

@@ -89,3 +89,24 @@ test "a quoted marker is just its own bytes, or is refused for a backslash" (
     expect parse(file)[0].rules[0].test == :marker(0, concat([[u8(1), 'a'], text, [u8(2)]]))
   }
 }
+
+test "a list's range is one rule, which earns its points for each item" {
+  layout =
+    parse("record a\nx: u16le[3] in 0..999\nprefer x in 1 score 5\nrequire x in 0..0x7fff")[0]
+  expect layout.size == 6 and layout.partial_needs == 11
+  expect layout.rules.map(rule => "{rule.wording}: {rule.points}")
+    == ["x in 0..999: 18", "x in 1: 5", "x in 0..0x7fff: 3"]
+}
+
+test "a list needs a size that a record can hold, and isn't a number" {
+  (lines, message) = each(
+    ("x: u8[0]", "2: expected a size from 1 to 65535, but found '0'"),
+    ("x: u8[]", "2: expected a size from 1 to 65535, but found ']'"),
+    ("x: u8[2 in 1", "2: expected ']', but found 'in'"),
+    ("x: u16le[32768]", "2: a record has at most 65535 bytes"),
+    ("x: u8[1]\nrequire x == 1", "3: x isn't a number"),
+    ("x: u8[65535]\nrequire sum8(x) == 1", "accepted"),
+  )
+
+  expect problem("record a\n{lines}") == message
+}

@@ -322,3 +322,14 @@ test "a backslash can be written in hex, or in a comment" with scenarios {
 
   expect_export(layout_text, "OK\r\n\\1", lines)
 }
+
+test "a list is an array in both formats, and keeps the items that survive" with scenarios {
+  with_tool(() => {
+    write_file("lists", "record r\nm: marker a5 5a\na: f32be[2]\nb: i8[1]\nc: u16be[3]")
+    write_file("values", codec.from_hex("a55a7fc000003dcccccdff000100020003") else panic("not hex"))
+    expect run_command("lists values --missing 13+1").stdout
+      .contains("a=[NaN,0.1] b=[-1] c=[1,?,3]\n")
+    line = run_command("lists values --missing 13+1 --format jsonl").stdout
+    expect line.contains(`"a":["NaN",0.1],"b":[-1],"c":[1,null,3]}`)
+  })
+}

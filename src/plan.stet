@@ -57,7 +57,7 @@ fn steps(test: Test) -> Int {
   match test {
     :range(_, _) => 1
     :marker(_, expected) => steps_to_read(expected.size)
-    :text(_, size) => steps_to_read(size)
+    :text(_, size) | :list(_, size, _) => steps_to_read(size)
     :relation(condition) => condition.alternatives.sum(comparisons => {
       comparisons.sum(comparison => term_steps(comparison.left) + term_steps(comparison.right))
     })

@@ -4,6 +4,7 @@
 import masks
 import ./capture { Window }
 import ./layout { Layout, Test }
+import ./number { Legal }
 
 // A set of byte values, with a bit for each.
 pub type ByteSet { bits: [u8; 32] = [0; 32] }
@@ -68,11 +69,23 @@ fn probes_for_test(test: Test) -> List<Probe> {
       allowed = ByteSet.of(byte => byte == 0 or layout.is_printable(byte))
       List.filled_by(size, index => Probe { at: at + u16(index), allowed })
     }
-    :range(at, legal) => List.filled_by(legal.number.size, index => {
-      Probe { at: at + u16(index), allowed: ByteSet.of(byte => legal.can_have(index, byte)) }
-    })
+    :range(at, legal) => probes_for_numbers(at, 1, legal)
+    :list(at, size, legal) => probes_for_numbers(at, size / legal.number.size, legal)
     :relation(_) => []
   }
+}
+
+fn probes_for_numbers(at: u16, count: Size, legal: Legal) -> List<Probe> {
+  width = legal.number.size
+  var probes = List<Probe>()
+  for index in 0..width {
+    allowed = ByteSet.of(byte => legal.can_have(index, byte))
+    for item in 0..count {
+      probes.push(Probe { at: u16(at + item * width + index), allowed })
+    }
+  }
+
+  probes
 }
 
 pub spec fn gets_through(probes: [Probe], bytes: [u8], offset: Int) -> Bool {

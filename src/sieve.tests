@@ -11,6 +11,7 @@ test "each byte of a required field gets a probe, and a preference gets none" {
   expect allowed_values("u16be in 0x1fe..0x201") == [[1, 2], [0, 1, 0xfe, 0xff]]
   expect allowed_values("i16le in -1..1") == [[0, 1, 0xff], [0, 0xff]]
   expect allowed_values("f32be in -2..-1")[0] == [0xbf, 0xc0]
+  expect allowed_values("u16be[2] in 0x102") == [[1], [1], [2], [2]]
   expect allowed_values("text 2").map(values => values.size) == [96, 96]
 }
 

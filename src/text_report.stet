@@ -4,6 +4,7 @@ import codec
 import json
 import ./capture { Window }
 import ./layout { Layout }
+import ./number { Number }
 import ./recovery { Rivals }
 import ./verdict { Verdict }
 
@@ -43,8 +44,8 @@ fn add_fields(edit out: Text, layout: Layout, window: Window) {
     out.add(if index == 0 { indent } else { " " })
     out.add("{field.name}=")
     match field.value(window) {
-      some(:number(:whole(number))) => out.add("{number}")
-      some(:number(:real(number))) => out.add("{number}")
+      some(:number(number)) => add_number(edit out, number)
+      some(:list(items)) => add_list(edit out, items)
       some(:text(text)) => json.encode_to(text, edit out)
       some(:bytes(bytes)) => codec.add_hex(edit out, bytes)
       none => out.add("?")
@@ -52,6 +53,23 @@ fn add_fields(edit out: Text, layout: Layout, window: Window) {
   }
 
   out.add("\n")
+}
+
+fn add_list(edit out: Text, items: [Number?]) {
+  out.push('[')
+  for index, item in items {
+    if index > 0 { out.push(',') }
+    if item is some(number) { add_number(edit out, number) } else { out.push('?') }
+  }
+
+  out.push(']')
+}
+
+fn add_number(edit out: Text, number: Number) {
+  match number {
+    :whole(whole) => out.add("{whole}")
+    :real(real) => out.add("{real}")
+  }
 }
 
 // Adds a line of the rules that have this verdict, if there are any, and returns how many.
