@@ -4,11 +4,13 @@
 import codec
 import json
 import ./capture { Window }
+import ./frame { Frame }
 import ./layout { Layout, Value }
 import ./number { Number }
 import ./recovery { Rivals }
 
-pub fn add_record(edit out: Text, layout: Layout, window: Window, score: u32, rivals: Rivals) {
+pub fn add_record(edit out: Text, layout: Layout, frame: Frame, score: u32, rivals: Rivals) {
+  window = frame.window
   begin(edit out, "record", window)
   out.add(",\"layout\":\"{layout.name}\",\"partial\":{not window.is_complete()},\"score\":{score}")
 
@@ -16,13 +18,13 @@ pub fn add_record(edit out: Text, layout: Layout, window: Window, score: u32, ri
   for index, field in layout.fields {
     if index > 0 { out.push(',') }
     out.add("\"{field.name}\":")
-    add_value(edit out, field.value(window))
+    add_value(edit out, field.value(frame))
   }
 
   out.add(`},"reasons":[`)
   for index, rule in layout.rules {
     if index > 0 { out.push(',') }
-    verdict = rule.test.verdict(window)
+    verdict = rule.test.verdict(frame)
     points = if verdict is :passed { rule.points } else { 0 }
     out.add(`{"rule":`)
     json.encode_to(rule.wording, edit out)

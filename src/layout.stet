@@ -1,36 +1,40 @@
 // A record's layout, and how the bytes at one offset are judged and scored against it.
 
 import ./capture { Window }
+import ./frame { Extent, Frame, Place }
 import ./number { Legal, Number, NumberType }
 import ./relation { Relation }
 import ./schedule { RecordSize }
 import ./verdict { Verdict }
 
 pub type FieldKind = number(NumberType) | list(NumberType) | marker | text | bytes
-pub data Field { name: Text, at: u16, size: RecordSize, kind: FieldKind }
+pub data Field { name: Text, extent: Extent, kind: FieldKind }
 
 // A list has none for an item that lacks a byte.
 pub type Value = number(Number) | list(List<Number?>) | text(Str) | bytes([u8])
 
-// Returns none if any of the field's bytes is missing, unless it's a list. A text has to have
+// Returns none if the field is unknown, or if it lacks a byte and isn't a list. A text has to have
 // passed its test.
-pub fn Field.value(self, window: Window) -> Value? {
-  bytes = window.read(@at, @size)
+pub fn Field.value(self, frame: Frame) -> Value? {
+  bytes = frame.read(@extent)
   match @kind {
     :number(number_type) => :number(number_type.decode(try bytes))
-    :list(item) => :list(List.filled_by(@size / item.size, index => {
-      window.read(@at + index * item.size, item.size).map(stored => item.decode(stored))
-    }))
+    :list(item) => {
+      (at, size) = try frame.locate_extent(@extent)
+      :list(List.filled_by(size / item.size, index => {
+        frame.window.read(at + index * item.size, item.size).map(stored => item.decode(stored))
+      }))
+    }
     :text => :text((try bytes).cut(0).0.utf8() else panic("a text field is ASCII"))
     :marker | :bytes => :bytes(try bytes)
   }
 }
 
 pub type Test =
-  | marker(at: u16, expected: List<u8>)
-  | range(at: u16, legal: Legal)
-  | list(at: u16, size: RecordSize, legal: Legal)  // Each item has to be legal.
-  | text(at: u16, size: RecordSize)  // Printable ASCII, which may be padded with zeros.
+  | marker(Place, expected: List<u8>)
+  | range(Place, Legal)
+  | list(Extent, Legal)  // Each item has to be legal.
+  | text(Extent)         // Printable ASCII, which may be padded with zeros.
   | relation(Relation)
 
 // `wording` is how the rule is shown to the owner. A rule that isn't required only adds its points.
@@ -46,22 +50,31 @@ pub data Layout {
 }
 
 // What each kind of test means.
-pub spec fn Test.meaning(self, window: Window) -> Verdict {
+pub spec fn Test.meaning(self, frame: Frame) -> Verdict {
+  window = frame.window
   match self {
-    :marker(at, expected) => {
+    :marker(place, expected) => {
+      at = frame.offset_of(place) else return :untested
       is_wrong = any index in 0..expected.size {
         window.cell(at + index) is some(byte) and byte != expected[index]
       }
 
       verdict_of(is_wrong, window.has(at, expected.size))
     }
-    :text(at, size) => {
-      is_wrong = any index in 0..Int(size) { spoils_text(window, at, index) }
+    :text(extent) => {
+      (at, size) = frame.span_of(extent) else return :untested
+      is_wrong = any index in 0..size { spoils_text(window, at, index) }
       verdict_of(is_wrong, window.has(at, size))
     }
-    :range(at, legal) => range_meaning(window, at, legal)
-    :list(at, size, legal) => list_meaning(window, at, size, legal)
-    :relation(condition) => condition.meaning(window)
+    :range(place, legal) => {
+      at = frame.offset_of(place) else return :untested
+      range_meaning(window, at, legal)
+    }
+    :list(extent, legal) => {
+      (at, size) = frame.span_of(extent) else return :untested
+      list_meaning(window, at, size, legal)
+    }
+    :relation(condition) => condition.meaning(frame)
   }
 }
 
@@ -94,41 +107,74 @@ spec fn spoils_text(window: Window, at: Int, index: Int) -> Bool {
 }
 
 // No byte is invented: a test only passes or fails if it would whatever the missing bytes held.
-pub proof fn no_test_guesses(test: Test, damaged: Window, whole: Window) {
+pub proof fn no_test_guesses(test: Test, damaged: Frame, whole: Frame) {
   require damaged.is_remnant_of(whole)
   claim test.meaning(damaged) == :untested or test.meaning(damaged) == test.meaning(whole)
 
   if test is :relation(condition) { relation.no_relation_guesses(condition, damaged, whole) }
-  if test is :range(at, legal) {
-    size = legal.number.size
-    if whole.has(at, size) {
-      number.value_leaves_its_bytes(legal, whole.bytes(at, size), damaged.cells(at, size))
-    } else if not damaged.has(at, size) {
-      number.fewer_bytes_rule_out_less(legal, whole.cells(at, size), damaged.cells(at, size))
+  if test is :range(_, legal) | :list(_, legal) {
+    prove every at: Int {
+      verdict = range_meaning(damaged.window, at, legal)
+      verdict == :untested or verdict == range_meaning(whole.window, at, legal)
+    } by {
+      no_range_guesses(damaged.window, whole.window, at, legal)
     }
   }
 }
 
-pub fn Test.verdict(self, window: Window) -> Verdict {
-  claim result == @meaning(window)
-  claim if window.is_complete() { result != :untested }
+proof fn no_range_guesses(damaged: Window, whole: Window, at: Int, legal: Legal) {
+  require damaged.is_remnant_of(whole)
+  claim range_meaning(damaged, at, legal) == :untested
+    or range_meaning(damaged, at, legal) == range_meaning(whole, at, legal)
+
+  size = legal.number.size
+  if whole.has(at, size) {
+    number.value_leaves_its_bytes(legal, whole.bytes(at, size), damaged.cells(at, size))
+  } else if not damaged.has(at, size) {
+    number.fewer_bytes_rule_out_less(legal, whole.cells(at, size), damaged.cells(at, size))
+  }
+}
+
+pub fn Test.verdict(self, frame: Frame) -> Verdict {
+  claim result == @meaning(frame)
+  claim if frame.window.is_complete() { result != :untested }
 
   // A range lets no record through unless some legal value has all the bytes that are left.
-  claim if self is :range(at, legal) and result != :failed {
-    legal.could_leave(window.cells(at, legal.number.size))
+  claim if self is :range(place, legal)
+      and frame.offset_of(place) is some(at)
+      and result != :failed {
+    legal.could_leave(frame.window.cells(at, legal.number.size))
   } by {
-    if self is :range(at, legal) and window.has(at, legal.number.size) {
+    if self is :range(place, legal)
+        and frame.offset_of(place) is some(at)
+        and frame.window.has(at, legal.number.size) {
       size = legal.number.size
-      number.value_leaves_its_bytes(legal, window.bytes(at, size), window.cells(at, size))
+      number.value_leaves_its_bytes(
+        legal,
+        frame.window.bytes(at, size),
+        frame.window.cells(at, size),
+      )
     }
   }
 
   match self {
-    :marker(at, expected) => marker_verdict(window, at, expected)
-    :text(at, size) => text_verdict(window, at, size)
-    :relation(condition) => condition.verdict(window)
-    :range(at, legal) => range_verdict(window, at, legal)
-    :list(at, size, legal) => list_verdict(window, at, size, legal)
+    :marker(place, expected) => {
+      at = frame.locate(place) else return :untested
+      marker_verdict(frame.window, at, expected)
+    }
+    :text(extent) => {
+      (at, size) = frame.locate_extent(extent) else return :untested
+      text_verdict(frame.window, at, size)
+    }
+    :range(place, legal) => {
+      at = frame.locate(place) else return :untested
+      range_verdict(frame.window, at, legal)
+    }
+    :list(extent, legal) => {
+      (at, size) = frame.locate_extent(extent) else return :untested
+      list_verdict(frame.window, at, size, legal)
+    }
+    :relation(condition) => condition.verdict(frame)
   }
 }
 
@@ -162,10 +208,10 @@ fn cut_verdict(window: Window, at: Size, legal: Legal) -> Verdict {
   if legal.accepts_remnant(cells) { :untested } else { :failed }
 }
 
-fn marker_verdict(window: Window, at: u16, expected: [u8]) -> Verdict {
+fn marker_verdict(window: Window, at: Size, expected: [u8]) -> Verdict {
   var verdict = Verdict.passed
   for index, wanted in expected {
-    match window.byte(Int(at) + index) {
+    match window.byte(at + index) {
       some(byte) => if byte != wanted { return :failed }
       none => verdict = :untested
     }
@@ -174,10 +220,10 @@ fn marker_verdict(window: Window, at: u16, expected: [u8]) -> Verdict {
   verdict
 }
 
-fn text_verdict(window: Window, at: u16, size: u16) -> Verdict {
+fn text_verdict(window: Window, at: Size, size: Size) -> Verdict {
   var verdict = Verdict.passed, has_ended = false
-  for index in 0..Int(size) {
-    match window.byte(Int(at) + index) {
+  for index in 0..size {
+    match window.byte(at + index) {
       some(0) => has_ended = true
       some(byte) => if has_ended or not is_printable(byte) { return :failed }
       none => verdict = :untested
@@ -189,49 +235,49 @@ fn text_verdict(window: Window, at: u16, size: u16) -> Verdict {
 
 pub fn is_printable(byte: u8) -> Bool { ' ' <= byte <= '~' }
 
-// Whether the window can be such a record.
-pub spec fn Layout.fits(self, window: Window) -> Bool {
-  if window.is_complete() {
-    return every rule in @rules { not rule.is_required or rule.test.meaning(window) == :passed }
+// Whether the frame can be such a record.
+pub spec fn Layout.fits(self, frame: Frame) -> Bool {
+  if frame.window.is_complete() {
+    return every rule in @rules { not rule.is_required or rule.test.meaning(frame) == :passed }
   }
 
-  evidence = @rules.sum(rule => if rule.is_required { rule.earned(window) } else { 0 })
-  (every rule in @rules { not rule.is_required or rule.test.meaning(window) != :failed })
+  evidence = @rules.sum(rule => if rule.is_required { rule.earned(frame) } else { 0 })
+  (every rule in @rules { not rule.is_required or rule.test.meaning(frame) != :failed })
     and evidence >= @partial_needs
-    and window.is_varied()
+    and frame.window.is_varied()
 }
 
-pub spec fn Layout.points(self, window: Window) -> Int { @rules.sum(rule => rule.earned(window)) }
+pub spec fn Layout.points(self, frame: Frame) -> Int { @rules.sum(rule => rule.earned(frame)) }
 
-spec fn Rule.earned(self, window: Window) -> Int {
-  if @test.meaning(window) == :passed { @points } else { 0 }
+spec fn Rule.earned(self, frame: Frame) -> Int {
+  if @test.meaning(frame) == :passed { @points } else { 0 }
 }
 
 // Returns the points of the rules that pass, or none if this can't be such a record. It stops at
 // the first required rule that fails, so the order of the rules changes only its speed.
-pub fn Layout.score(self, window: Window) -> u32? {
-  claim (result is not none) == @fits(window)
-  claim if result is some(total) { total == @points(window) }
+pub fn Layout.score(self, frame: Frame) -> u32? {
+  claim (result is not none) == @fits(frame)
+  claim if result is some(total) { total == @points(frame) }
 
   // No record breaks a required rule.
   claim if result is not none {
-    every rule in @rules { not rule.is_required or rule.test.verdict(window) != :failed }
+    every rule in @rules { not rule.is_required or rule.test.verdict(frame) != :failed }
   }
 
   // A complete record is accepted exactly when it passes them all.
-  claim if window.is_complete() {
+  claim if frame.window.is_complete() {
     (result is not none)
-      == every rule in @rules { not rule.is_required or rule.test.verdict(window) == :passed }
+      == every rule in @rules { not rule.is_required or rule.test.verdict(frame) == :passed }
   }
 
   // Only a rule that passed earns points.
   claim if result is some(total) {
-    total == @rules.sum(rule => if rule.test.verdict(window) == :passed { rule.points } else { 0 })
+    total == @rules.sum(rule => if rule.test.verdict(frame) == :passed { rule.points } else { 0 })
   }
 
   var score = u32(0), required_points = u32(0)
   for rule in @rules {
-    verdict = rule.test.verdict(window)
+    verdict = rule.test.verdict(frame)
     if verdict is :failed and rule.is_required { return none }
     if verdict is :passed {
       score += rule.points
@@ -240,7 +286,8 @@ pub fn Layout.score(self, window: Window) -> u32? {
   }
 
   // A few bytes pass a few rules by chance, and blank memory passes many.
-  if not window.is_complete() and (required_points < @partial_needs or window.is_blank()) {
+  if not frame.window.is_complete()
+      and (required_points < @partial_needs or frame.window.is_blank()) {
     return none
   }
 

@@ -2,23 +2,32 @@ import codec
 import ./capture { Capture, Span }
 import ./layout_file
 
+fn text_at(at: u16, size: u16) -> Test {
+  :text(Extent { start: Place { at }, end: Place { at: at + size } })
+}
+
 // A marker, then a byte that has to be from 0 to 9 and is better at 5, and three of text.
 fn sample() -> Layout {
   byte = NumberType { encoding: :unsigned, size: 1, is_big_endian: false }
   digit = Legal.new(byte, byte.intervals("0", "9"))
   five = Legal.new(byte, byte.intervals("5", "5"))
   rules: List<Rule> = [
-    Rule { wording: "", test: :marker(0, [0xa5, 0x5a]), is_required: true, points: 16 },
-    Rule { wording: "", test: :range(2, digit), is_required: true, points: 4 },
-    Rule { wording: "", test: :range(2, five), is_required: false, points: 100 },
-    Rule { wording: "", test: :text(3, 3), is_required: true, points: 3 },
+    Rule {
+      wording: "",
+      test: :marker(Place { at: 0 }, [0xa5, 0x5a]),
+      is_required: true,
+      points: 16,
+    },
+    Rule { wording: "", test: :range(Place { at: 2 }, digit), is_required: true, points: 4 },
+    Rule { wording: "", test: :range(Place { at: 2 }, five), is_required: false, points: 100 },
+    Rule { wording: "", test: text_at(3, 3), is_required: true, points: 3 },
   ]
 
   Layout { name: "sample", size: 6, fields: [], rules, partial_needs: 7 }
 }
 
 fn score_at(start: Int, bytes: [u8], unreadable: [Span] = []) -> u32? {
-  sample().score(Capture.new(bytes, unreadable).window(start, 6))
+  sample().score(Frame { window: Capture.new(bytes, unreadable).window(start, 6) })
 }
 
 test "a complete record has to pass every required rule, and the others add points" {
@@ -51,18 +60,19 @@ test "a partial record needs enough points from required rules, and can't be bla
 
 test "a record can't be made of missing bytes alone, even if a rule passes without them" {
   layout = layout_file.parse("record r\na: u8\nrequire a == 1 or 1 < 2")[0]
-  expect layout.score(Capture.new([1], [Span { start: 0, end: 1 }]).window(0, 1)) is none
+  expect layout.score(Frame { window: Capture.new([1], [Span { start: 0, end: 1 }]).window(0, 1) })
+    is none
 }
 
 fn verdict_on(test: Test, bytes: [u8], unreadable: [Span] = []) -> Verdict {
-  test.verdict(Capture.new(bytes, unreadable).window(0, bytes.size))
+  test.verdict(Frame { window: Capture.new(bytes, unreadable).window(0, bytes.size) })
 }
 
 test "every byte of a long marker or text counts" {
   size = each(5, 9, 300, 65_534)
   at = each(0, 4, size / 2, size - 1)
   letters = List.filled_by(size, index => 'a' + u8(index % 26))
-  test = each(Test.marker(1, letters), :text(1, RecordSize(size)))
+  test = each(Test.marker(Place { at: 1 }, letters), text_at(1, u16(size)))
 
   var bytes = [u8(0xff)] + letters
   expect verdict_on(test, bytes) == :passed

@@ -1,6 +1,7 @@
 // Reads the owner's layouts. README.md describes their language.
 
 import codec
+import ./frame { Extent, Place }
 import ./layout { Field, FieldKind, Layout, Rule, Test }
 import ./number { Interval, Legal, NumberType }
 import ./relation_parser
@@ -69,41 +70,43 @@ fn Draft.read_field(edit self, edit words: Tokens) {
   if @fields.has(name) { fail mistake("there's already a field {name}") }
   words.insist(":")
 
-  at = @size
   if words.eat("marker") {
     from = words.position
     expected = read_marker(edit words)
-    @add_field(name, :marker, expected.size)
+    at = @add_field(name, :marker, expected.size).start
     @add_rule(edit words, "{name} is {words.since(from)}", :marker(at, expected), 8 * expected.size)
   } else if words.eat("text") {
     size = words.count("a size", max_record_size)
-    @add_field(name, :text, size)
-    @add_rule(edit words, "{name} is text", :text(at, RecordSize(size)), size)
+    extent = @add_field(name, :text, size)
+    @add_rule(edit words, "{name} is text", :text(extent), size)
   } else if words.eat("bytes") {
-    @add_field(name, :bytes, words.count("a size", max_record_size))
+    _ = @add_field(name, :bytes, words.count("a size", max_record_size))
   } else {
     number_type = NumberType.from_name(words.peek())
       else fail words.unexpected("a type, such as u8, i16le, f32be, marker, text or bytes")
     _ = words.next("a type")
     if words.eat("[") {
-      @add_field(
+      _ = @add_field(
         name,
         :list(number_type),
         words.count("a size", max_record_size) * number_type.size,
       )
       words.insist("]")
     } else {
-      @add_field(name, :number(number_type), number_type.size)
+      _ = @add_field(name, :number(number_type), number_type.size)
     }
 
     if words.peek() == "in" { @read_ranges(edit words, name, is_required: true) }
   }
 }
 
-fn Draft.add_field(edit self, name: Str, kind: FieldKind, size: Int) {
-  at = @size
-  @size = u16.of(Int(at) + size) else fail mistake("a record has at most {max_record_size} bytes")
-  @fields[name] = Field { name, at, size: RecordSize(size), kind }
+fn Draft.add_field(edit self, name: Str, kind: FieldKind, size: Int) -> Extent {
+  start = Place { at: @size }
+  @size =
+    u16.of(Int(@size) + size) else fail mistake("a record has at most {max_record_size} bytes")
+  extent = Extent { start, end: Place { at: @size } }
+  @fields[name] = Field { name, extent, kind }
+  extent
 }
 
 // A marker is written as bytes in hex, quoted texts or both.
@@ -173,11 +176,12 @@ fn Draft.read_ranges(edit self, edit words: Tokens, name: Str, is_required: Bool
   }
 
   legal = Legal.new(number_type, allowed)
-  points = max(legal.bits_of_evidence(), 1) * (field.size / number_type.size)
+  points = max(legal.bits_of_evidence(), 1)
+    * ((field.extent.end.at - field.extent.start.at) / number_type.size)
   test: Test = if field.kind is :list(_) {
-    :list(field.at, field.size, legal)
+    :list(field.extent, legal)
   } else {
-    :range(field.at, legal)
+    :range(field.extent.start, legal)
   }
 
   @add_rule(edit words, "{name} {words.since(from)}", test, points, is_required)

@@ -18,7 +18,7 @@ const sample = """
 test "fields follow one another, and each rule has its wording and points" {
   [reading, tick] = parse(sample) else panic("expected two layouts")
   expect reading.name == "reading" and reading.size == 18 and reading.partial_needs == 16
-  expect reading.fields.map(field => Int(field.at)) == [0, 4, 5, 9, 14, 16]
+  expect reading.fields.map(field => Int(field.extent.start.at)) == [0, 4, 5, 9, 14, 16]
   expect reading.rules.map(rule => "{rule.wording}: {rule.points} {rule.is_required}") == [
     `sync is a5 "Z" 0102: 32 true`,
     "record in 1..4, 9: 5 true",
@@ -26,7 +26,7 @@ test "fields follow one another, and each rule has its wording and points" {
     "site is text: 5 true",
     "volts in 3000..0x1000: 5 false",
   ]
-  expect reading.rules[0].test == :marker(0, [0xa5, 'Z', 1, 2])
+  expect reading.rules[0].test == :marker(Place { at: 0 }, [0xa5, 'Z', 1, 2])
   expect tick.size == 1 and tick.partial_needs == 30 and tick.rules[0].is_required
 }
 
@@ -86,7 +86,8 @@ test "a quoted marker is just its own bytes, or is refused for a backslash" (
   if text.contains(`\`) {
     expect problem(file).starts_with("3: ") and problem(file).contains("write such bytes in hex")
   } else {
-    expect parse(file)[0].rules[0].test == :marker(0, concat([[u8(1), 'a'], text, [u8(2)]]))
+    expect parse(file)[0].rules[0].test
+      == :marker(Place { at: 0 }, concat([[u8(1), 'a'], text, [u8(2)]]))
   }
 }
 

@@ -4,6 +4,7 @@
 
 import random
 import ./capture { Capture, Window }
+import ./frame { Frame }
 import ./layout { Layout, Rule, Test }
 import ./relation { Term }
 import ./sieve { Probe }
@@ -18,8 +19,8 @@ pub data Plan { layout: Layout, probes: List<Probe> }
 
 // Whether the plan's copy accepts and scores just what the owner's layout does.
 pub spec fn Plan.judges_as(self, layout: Layout) -> Bool {
-  @layout.size == layout.size and every window: Window {
-    @layout.fits(window) == layout.fits(window) and @layout.points(window) == layout.points(window)
+  @layout.size == layout.size and every frame: Frame {
+    @layout.fits(frame) == layout.fits(frame) and @layout.points(frame) == layout.points(frame)
   }
 }
 
@@ -48,7 +49,7 @@ fn sample(capture: Capture, size: Size) -> List<Window> {
 // A required rule starts with one rejection, so that where the sample is silent the quicker wins.
 fn rejections_per_step(rule: Rule, windows: [Window]) -> F64 {
   if not rule.is_required { return 0.0 }
-  rejections = 1 + windows.count(window => rule.test.verdict(window) is :failed)
+  rejections = 1 + windows.count(window => rule.test.verdict(Frame { window }) is :failed)
   F64(rejections) / F64(steps(rule.test))
 }
 
@@ -57,7 +58,7 @@ fn steps(test: Test) -> Int {
   match test {
     :range(_, _) => 1
     :marker(_, expected) => steps_to_read(expected.size)
-    :text(_, size) | :list(_, size, _) => steps_to_read(size)
+    :text(extent) | :list(extent, _) => steps_to_read(extent.end.at - extent.start.at)
     :relation(condition) => condition.alternatives.sum(comparisons => {
       comparisons.sum(comparison => term_steps(comparison.left) + term_steps(comparison.right))
     })
@@ -67,7 +68,7 @@ fn steps(test: Test) -> Int {
 fn term_steps(term: Term) -> Int {
   match term {
     :constant(_) | :field(_, _) => 1
-    :checksum(_, _, size) => 1 + steps_to_read(size)
+    :checksum(_, extent) => 1 + steps_to_read(extent.end.at - extent.start.at)
     :absolute(inner) => 1 + term_steps(inner)
     :operation(_, left, right) => 1 + term_steps(left) + term_steps(right)
   }

@@ -3,6 +3,7 @@
 part proofs/recovery
 
 import ./capture { Capture, Span }
+import ./frame { Frame }
 import ./layout { Layout }
 import ./peaks { Peaks }
 import ./schedule { Candidate }
@@ -59,7 +60,7 @@ pub fn recover(layouts: [Layout], capture: Capture, allows_partial: Bool) -> Rec
   claim every record in result.records {
     record.layout < layouts.size and every rule in layouts[record.layout].rules {
       window = capture.window(record.start, record.size)
-      verdict = rule.test.meaning(window)
+      verdict = rule.test.meaning(Frame { window })
       not rule.is_required
         or verdict == :passed
         or (verdict == :untested and not window.is_complete())

@@ -2,10 +2,10 @@
 
 part proofs/relation
 
-import ./capture { Window }
+import ./capture
 import ./checksum { Checksum }
+import ./frame { Extent, Frame, Place }
 import ./number { Number, NumberType }
-import ./schedule { RecordSize }
 import ./verdict { Verdict }
 
 // An operator of a higher level binds more tightly.
@@ -33,8 +33,8 @@ pub table Comparator | symbol: Str {
 // The parser only builds a term whose whole numbers are sure to fit in an i128.
 pub type Term =
   | constant(Number)
-  | field(at: u16, number: NumberType)
-  | checksum(Checksum, at: u16, size: RecordSize)
+  | field(Place, NumberType)
+  | checksum(Checksum, Extent)
   | absolute(Term)
   | operation(Operator, Term, Term)
 
@@ -43,24 +43,24 @@ pub data Comparison { left: Term, comparator: Comparator, right: Term }
 // It holds if all the comparisons of any one alternative do.
 pub data Relation { alternatives: List<List<Comparison>> }
 
-pub spec fn Relation.meaning(self, window: Window) -> Verdict {
+pub spec fn Relation.meaning(self, frame: Frame) -> Verdict {
   holds = any comparisons in @alternatives {
-    every comparison in comparisons { comparison.meaning(window) == :passed }
+    every comparison in comparisons { comparison.meaning(frame) == :passed }
   }
 
   is_ruled_out = every comparisons in @alternatives {
-    any comparison in comparisons { comparison.meaning(window) == :failed }
+    any comparison in comparisons { comparison.meaning(frame) == :failed }
   }
 
   if holds { :passed } else if is_ruled_out { :failed } else { :untested }
 }
 
-pub fn Relation.verdict(self, window: Window) -> Verdict {
-  claim result == @meaning(window)
+pub fn Relation.verdict(self, frame: Frame) -> Verdict {
+  claim result == @meaning(frame)
 
   var verdict = Verdict.failed
   for comparisons in @alternatives {
-    match verdict_of_all(comparisons, window) {
+    match verdict_of_all(comparisons, frame) {
       :passed => return :passed
       :untested => verdict = :untested
       :failed => {}
@@ -70,15 +70,15 @@ pub fn Relation.verdict(self, window: Window) -> Verdict {
   verdict
 }
 
-fn verdict_of_all(comparisons: [Comparison], window: Window) -> Verdict {
+fn verdict_of_all(comparisons: [Comparison], frame: Frame) -> Verdict {
   claim (result == :passed)
-    == every comparison in comparisons { comparison.meaning(window) == :passed }
+    == every comparison in comparisons { comparison.meaning(frame) == :passed }
   claim (result == :failed)
-    == any comparison in comparisons { comparison.meaning(window) == :failed }
+    == any comparison in comparisons { comparison.meaning(frame) == :failed }
 
   var verdict = Verdict.passed
   for comparison in comparisons {
-    match comparison.verdict(window) {
+    match comparison.verdict(frame) {
       :failed => return :failed
       :untested => verdict = :untested
       :passed => {}
@@ -92,10 +92,10 @@ fn verdict_of_all(comparisons: [Comparison], window: Window) -> Verdict {
 // No comparison with it holds.
 type Outcome = known(Number) | missing | undefined
 
-fn Comparison.verdict(self, window: Window) -> Verdict {
-  claim result == @meaning(window)
+fn Comparison.verdict(self, frame: Frame) -> Verdict {
+  claim result == @meaning(frame)
 
-  holds = match (@left.evaluate(window), @right.evaluate(window)) {
+  holds = match (@left.evaluate(frame), @right.evaluate(frame)) {
     (:undefined, _) | (_, :undefined) => false
     (:missing, _) | (_, :missing) => return :untested
     (:known(:whole(a)), :known(:whole(b))) => @comparator.accepts(a < b, a == b)
@@ -116,23 +116,26 @@ fn Comparator.accepts(self, is_less: Bool, is_equal: Bool) -> Bool {
   }
 }
 
-fn Term.evaluate(self, window: Window) -> Outcome {
-  claim if window.is_complete() { result is not :missing }
-  claim identical(result, @meaning(window))
+fn Term.evaluate(self, frame: Frame) -> Outcome {
+  claim if frame.window.is_complete() { result is not :missing }
+  claim identical(result, @meaning(frame))
 
   match self {
     :constant(number) => :known(number)
-    :field(at, number) => known(number.decode(window.read(at, number.size) else return :missing))
-    :checksum(kind, at, size) => {
-      bytes = window.read(at, size) else return :missing
+    :field(place, number) => {
+      at = frame.locate(place) else return :missing
+      known(number.decode(frame.window.read(at, number.size) else return :missing))
+    }
+    :checksum(kind, extent) => {
+      bytes = frame.read(extent) else return :missing
       :known(:whole(i128(kind.compute(bytes))))
     }
-    :absolute(inner) => match inner.evaluate(window) {
+    :absolute(inner) => match inner.evaluate(frame) {
       :known(:whole(a)) => :known(:whole(a.abs()))
       :known(:real(a)) => :known(:real(a.abs()))
       other => other
     }
-    :operation(operator, left, right) => match (left.evaluate(window), right.evaluate(window)) {
+    :operation(operator, left, right) => match (left.evaluate(frame), right.evaluate(frame)) {
       (:undefined, _) | (_, :undefined) => :undefined
       (:missing, _) | (_, :missing) => :missing
       (:known(:whole(a)), :known(:whole(b))) => operator.on_wholes(a, b)

@@ -10,7 +10,7 @@ fn rule(text: Str) -> Rule { layout_file.parse("{fields}\nrequire {text}")[0].ru
 
 // Here a is 7, b is -2, f is 0.1, big is 2^64 - 1, and the last field is missing.
 fn judged(text: Str) -> Verdict {
-  rule(text).test.verdict(Capture.new(record, []).window(0, 20))
+  rule(text).test.verdict(Frame { window: Capture.new(record, []).window(0, 20) })
 }
 
 test "these hold" {
@@ -138,11 +138,11 @@ test "an equation earns the bits that its side can vary in, and is judged by its
   expect (equation.points == 1 or 1 << equation.points <= count) and count < 2 << equation.points
 
   for a, value in values {
-    verdict = equation.test.verdict(Capture.new([u8(a)], []).window(0, 20))
+    verdict = equation.test.verdict(Frame { window: Capture.new([u8(a)], []).window(0, 20) })
     expect verdict == if value == target { Verdict.passed } else { Verdict.failed }
   }
 
-  expect equation.test.verdict(Capture.new([], []).window(0, 20)) == :untested
+  expect equation.test.verdict(Frame { window: Capture.new([], []).window(0, 20) }) == :untested
   expect rule("{text} score 99").test == equation.test
 }
 
@@ -195,7 +195,8 @@ test "a checksum can be written as a sum of many words" {
   words = names.map(name => "{name}: u16le").join("\n")
   text = "record r\n{words}\nsum: u16le\nrequire sum == ({names.join(" + ")}) & 0xffff"
   bytes = List.filled(256, u8(0xff)) + [0x80, 0xff]
-  expect layout_file.parse(text)[0].score(Capture.new(bytes, []).window(0, 258)) == 16
+  expect layout_file.parse(text)[0].score(Frame { window: Capture.new(bytes, []).window(0, 258) })
+    == 16
 }
 
 type Gentle = Operator where it != :multiply

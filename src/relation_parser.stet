@@ -6,10 +6,10 @@
 
 import ./bounds { Bounds }
 import ./checksum { Checksum }
+import ./frame { Extent }
 import ./layout { Field }
 import ./number
 import ./relation { Comparator, Comparison, Operator, Relation, Term }
-import ./schedule { RecordSize }
 import ./tokens { Tokens, mistake }
 
 // This bounds the depth of a term, and so the stack that reads and evaluates it.
@@ -52,7 +52,7 @@ fn bits_kept(side: Term, most: Int) -> Int {
     (:bit_and, _, _) => min(mask_bits(left) else most, mask_bits(right) else most)
     (:remainder, _, some(divisor)) => max(divisor.bit_width() - 1, 0)
     (:shift_right, :field(_, stored), some(count)) => bits_left(stored.bits(), count)
-    (:shift_right, :checksum(kind, _, _), some(count)) => bits_left(kind.bits, count)
+    (:shift_right, :checksum(kind, _), some(count)) => bits_left(kind.bits, count)
     else => most
   }
 
@@ -134,7 +134,7 @@ fn Parser.read_operand(edit self, edit words: Tokens) -> Typed {
   field = @read_field(edit words)
   :number(stored) = field.kind else fail mistake("{field.name} isn't a number")
   @note_width(stored.bits())
-  term = Term.field(field.at, stored)
+  term = Term.field(field.extent.start, stored)
   if stored.encoding is :float { return Typed { term, bounds: none } }
   Typed { term, bounds: Bounds.of_bits(stored.bits(), is_signed: stored.encoding is :signed) }
 }
@@ -152,13 +152,15 @@ fn Parser.read_call(edit self, edit words: Tokens) -> Typed {
   words.insist("(")
   first = @read_field(edit words)
   last = if words.eat("..") { @read_field(edit words) } else { first }
-  if last.at < first.at { fail mistake("{last.name} comes before {first.name}") }
+  if last.extent.start < first.extent.start {
+    fail mistake("{last.name} comes before {first.name}")
+  }
+
   words.insist(")")
 
   @note_width(kind.bits)
-  size = RecordSize(last.at + last.size - first.at)
   Typed {
-    term: :checksum(kind, first.at, size),
+    term: :checksum(kind, Extent { start: first.extent.start, end: last.extent.end }),
     bounds: Bounds.of_bits(kind.bits, is_signed: false),
   }
 }

@@ -1,6 +1,7 @@
 // Goes through a capture in order, and reports each record and each stretch between them.
 
 import ./capture { Capture }
+import ./frame { Frame }
 import ./json_report
 import ./layout { Layout }
 import ./recovery { Recovery }
@@ -46,10 +47,11 @@ fn Report.add_entry(self, edit out: Text, index: Size) {
 
   record = @recovery.records.get(index) else return
   layout = @layouts[record.layout]
-  (window, rivals) = (@capture.window(record.start, record.size), @recovery.rivals[index])
+  frame = Frame { window: @capture.window(record.start, record.size) }
+  rivals = @recovery.rivals[index]
   match @format {
-    :text => text_report.add_record(edit out, layout, window, record.score, rivals)
-    :jsonl => json_report.add_record(edit out, layout, window, record.score, rivals)
+    :text => text_report.add_record(edit out, layout, frame, record.score, rivals)
+    :jsonl => json_report.add_record(edit out, layout, frame, record.score, rivals)
   }
 }
 

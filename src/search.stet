@@ -4,6 +4,7 @@ part proofs/search
 
 import parallel
 import ./capture { Capture }
+import ./frame { Frame }
 import ./layout { Layout }
 import ./plan { Plan }
 import ./schedule { Candidate }
@@ -40,8 +41,8 @@ spec fn is_instance(
   if candidate.end() <= 0 or candidate.start >= capture.size() { return false }
   window = capture.window(candidate.start, candidate.size)
   candidate.size == layout.size
-    and layout.fits(window)
-    and candidate.score == layout.points(window)
+    and layout.fits(Frame { window })
+    and candidate.score == layout.points(Frame { window })
     and (allows_partial or window.is_complete())
 }
 
@@ -199,6 +200,6 @@ fn Search.try_offset(self, index: Size, start: Int, edit found: List<Candidate>)
   }
 
   layout = @plans[index].layout
-  score = layout.score(@capture.window(start, layout.size)) else return
+  score = layout.score(Frame { window: @capture.window(start, layout.size) }) else return
   found.push(Candidate { start, size: layout.size, layout: u16(index), score })
 }

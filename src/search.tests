@@ -53,7 +53,7 @@ fn plain_search(layouts: [Layout], capture: Capture, allows_partial: Bool) -> Li
     for start in 1 - Int(layout.size)..capture.size() {
       window = capture.window(start, layout.size)
       if not allows_partial and not window.is_complete() { continue }
-      score = layout.score(window) else continue
+      score = layout.score(Frame { window }) else continue
       found.push(Candidate { start, size: layout.size, layout: u16(index), score })
     }
   }

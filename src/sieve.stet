@@ -3,6 +3,7 @@
 
 import masks
 import ./capture { Window }
+import ./frame { Extent, Frame, Place }
 import ./layout { Layout, Test }
 import ./number { Legal }
 
@@ -42,12 +43,12 @@ spec fn Probe.admits(self, window: Window) -> Bool {
 
 // Whether every complete record of this layout gets past the probe.
 pub spec fn Probe.spares(self, layout: Layout) -> Bool {
-  every window: Window {
-    if window.is_complete() and layout.fits(window) { @admits(window) }
+  every frame: Frame {
+    if frame.window.is_complete() and layout.fits(frame) { @admits(frame.window) }
   }
 }
 
-// Returns all that the required rules say about single bytes.
+// Returns all that the required rules say about single bytes before the first varying field.
 pub fn probes_for(layout: Layout) -> List<Probe> {
   claim every probe in result { probe.spares(layout) }
 
@@ -56,22 +57,23 @@ pub fn probes_for(layout: Layout) -> List<Probe> {
 
 fn probes_for_test(test: Test) -> List<Probe> {
   claim every probe in result {
-    every window: Window {
-      if test.meaning(window) == :passed { probe.admits(window) }
+    every frame: Frame {
+      if test.meaning(frame) == :passed { probe.admits(frame.window) }
     }
   }
 
   match test {
-    :marker(at, expected) => List.filled_by(expected.size, index => {
+    :marker(Place { section: 0, at }, expected) => List.filled_by(expected.size, index => {
       Probe { at: at + u16(index), allowed: ByteSet.of(byte => byte == expected[index]) }
     })
-    :text(at, size) => {
+    :text(Extent { start: Place { section: 0, at }, end: Place { section: 0, at: end } }) => {
       allowed = ByteSet.of(byte => byte == 0 or layout.is_printable(byte))
-      List.filled_by(size, index => Probe { at: at + u16(index), allowed })
+      List.filled_by(end - at, index => Probe { at: at + u16(index), allowed })
     }
-    :range(at, legal) => probes_for_numbers(at, 1, legal)
-    :list(at, size, legal) => probes_for_numbers(at, size / legal.number.size, legal)
-    :relation(_) => []
+    :range(Place { section: 0, at }, legal) => probes_for_numbers(at, 1, legal)
+    :list(Extent { start: Place { section: 0, at }, end: Place { section: 0, at: end } }, legal) =>
+      probes_for_numbers(at, (end - at) / legal.number.size, legal)
+    else => []
   }
 }
 

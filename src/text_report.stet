@@ -3,6 +3,7 @@
 import codec
 import json
 import ./capture { Window }
+import ./frame { Frame }
 import ./layout { Layout }
 import ./number { Number }
 import ./recovery { Rivals }
@@ -11,15 +12,16 @@ import ./verdict { Verdict }
 const indent = "            "
 const preview_size = 16
 
-pub fn add_record(edit out: Text, layout: Layout, window: Window, score: u32, rivals: Rivals) {
+pub fn add_record(edit out: Text, layout: Layout, frame: Frame, score: u32, rivals: Rivals) {
+  window = frame.window
   add_offset(edit out, window)
   if not window.is_complete() { out.add("partial ") }
   out.add("{layout.name}, {window.span.size().with_noun("byte", "bytes")}, score {score}\n")
 
-  add_fields(edit out, layout, window)
+  add_fields(edit out, layout, frame)
   var unlisted = layout.rules.size
   for verdict in Verdict.all {
-    if unlisted > 0 { unlisted -= add_rules(edit out, layout, window, verdict) }
+    if unlisted > 0 { unlisted -= add_rules(edit out, layout, frame, verdict) }
   }
 
   if not window.is_complete() {
@@ -39,11 +41,11 @@ fn add_offset(edit out: Text, window: Window) {
   out.add(if start < 0 { "-0x{(-start).hex(7)}  " } else { "0x{start.hex(8)}  " })
 }
 
-fn add_fields(edit out: Text, layout: Layout, window: Window) {
+fn add_fields(edit out: Text, layout: Layout, frame: Frame) {
   for index, field in layout.fields {
     out.add(if index == 0 { indent } else { " " })
     out.add("{field.name}=")
-    match field.value(window) {
+    match field.value(frame) {
       some(:number(number)) => add_number(edit out, number)
       some(:list(items)) => add_list(edit out, items)
       some(:text(text)) => json.encode_to(text, edit out)
@@ -73,10 +75,10 @@ fn add_number(edit out: Text, number: Number) {
 }
 
 // Adds a line of the rules that have this verdict, if there are any, and returns how many.
-fn add_rules(edit out: Text, layout: Layout, window: Window, verdict: Verdict) -> Int {
+fn add_rules(edit out: Text, layout: Layout, frame: Frame, verdict: Verdict) -> Int {
   var count = 0
   for rule in layout.rules {
-    if rule.test.verdict(window) != verdict { continue }
+    if rule.test.verdict(frame) != verdict { continue }
     if count == 0 { out.add("{indent}{verdict.name}: ") } else { out.add("; ") }
     count += 1
     if not rule.is_required { out.add("prefer ") }

@@ -3,8 +3,8 @@
 
 part of relation
 
-spec fn Comparison.meaning(self, window: Window) -> Verdict {
-  (left, right) = (@left.meaning(window), @right.meaning(window))
+spec fn Comparison.meaning(self, frame: Frame) -> Verdict {
+  (left, right) = (@left.meaning(frame), @right.meaning(frame))
   if left is :undefined or right is :undefined { return :failed }
   (:known(a), :known(b)) = (left, right) else return :untested
   (is_less, is_equal) = match (a, b) {
@@ -23,23 +23,25 @@ spec fn Comparison.meaning(self, window: Window) -> Verdict {
   if holds { :passed } else { :failed }
 }
 
-spec fn Term.meaning(self, window: Window) -> Outcome {
+spec fn Term.meaning(self, frame: Frame) -> Outcome {
   match self {
     :constant(number) => :known(number)
-    :field(at, number) => {
-      if not window.has(at, number.size) { return :missing }
-      known(number.decode(window.bytes(at, number.size)))
+    :field(place, number) => {
+      at = frame.offset_of(place) else return :missing
+      if not frame.window.has(at, number.size) { return :missing }
+      known(number.decode(frame.window.bytes(at, number.size)))
     }
-    :checksum(kind, at, size) => {
-      if not window.has(at, size) { return :missing }
-      exactly(kind.compute(window.bytes(at, size)))
+    :checksum(kind, extent) => {
+      (at, size) = frame.span_of(extent) else return :missing
+      if not frame.window.has(at, size) { return :missing }
+      exactly(kind.compute(frame.window.bytes(at, size)))
     }
-    :absolute(inner) => match inner.meaning(window) {
+    :absolute(inner) => match inner.meaning(frame) {
       :known(:whole(a)) => exactly(max(a, -a))
       :known(:real(a)) => :known(:real(a.abs()))
       other => other
     }
-    :operation(operator, left, right) => match (left.meaning(window), right.meaning(window)) {
+    :operation(operator, left, right) => match (left.meaning(frame), right.meaning(frame)) {
       (:undefined, _) | (_, :undefined) => :undefined
       (:missing, _) | (_, :missing) => :missing
       (:known(:whole(a)), :known(:whole(b))) => operator.meaning(a, b)
@@ -68,7 +70,7 @@ spec fn Operator.meaning(self, a: i128, b: i128) -> Outcome {
   }
 }
 
-pub proof fn no_relation_guesses(relation: Relation, damaged: Window, whole: Window) {
+pub proof fn no_relation_guesses(relation: Relation, damaged: Frame, whole: Frame) {
   require damaged.is_remnant_of(whole)
   claim relation.meaning(damaged) == :untested
     or relation.meaning(damaged) == relation.meaning(whole)
@@ -84,14 +86,18 @@ pub proof fn no_relation_guesses(relation: Relation, damaged: Window, whole: Win
   }
 }
 
-proof fn no_term_guesses(term: Term, damaged: Window, whole: Window) {
+proof fn no_term_guesses(term: Term, damaged: Frame, whole: Frame) {
   require damaged.is_remnant_of(whole)
   claim term.meaning(damaged) is :missing or identical(term.meaning(damaged), term.meaning(whole))
 
   match term {
     :constant(_) => {}
-    :field(at, number) => capture.same_bytes(damaged, whole, at, number.size)
-    :checksum(_, at, size) => capture.same_bytes(damaged, whole, at, size)
+    :field(place, number) => if damaged.offset_of(place) is some(at) {
+      capture.same_bytes(damaged.window, whole.window, at, number.size)
+    }
+    :checksum(_, extent) => if damaged.span_of(extent) is some((at, size)) {
+      capture.same_bytes(damaged.window, whole.window, at, size)
+    }
     :absolute(inner) => no_term_guesses(inner, damaged, whole)
     :operation(_, left, right) => {
       no_term_guesses(left, damaged, whole)
