@@ -22,7 +22,7 @@
 - A cut marker earns nothing, and a remnant of one repeated byte is blank memory, even if it's the marker `aa aa`.
 - The report shows a tie between two records as a rival with the same score.
 - A record whose sizes are known keeps its whole size where bytes are missing, so two records can't share even a missing byte. If a size needs a missing byte, the record ends just before that varying field, and only that much of it has to be within the limit on bytes.
-- A size needs every byte of the fields that it names, even as `n * 0`, or if `n` has one legal value. But one that divides by zero or shifts by a negative count is undefined, whatever else it lacks.
+- A size needs every byte of the fields that it names, even as `n * 0`, or if `n` has one legal value. But it's undefined if a part of it that lacks no byte divides by zero or shifts by a negative count.
 - A size that names no field has to be a plain number, so `bytes 2 + 2` is refused.
 - An empty field lacks no byte, even inside a missing range or past the end of the capture.
 - A list's item that's cut fails its range as a single number does, when no legal value has the bytes that are left.

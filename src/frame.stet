@@ -11,6 +11,11 @@ pub Place is Ordered
 
 pub data Extent { start: Place, end: Place }
 
+// Returns none if the extent has a varying field.
+pub fn Extent.fixed_size(self) -> Size? {
+  if @start.section == @end.section { Int(@end.at - @start.at) } else { none }
+}
+
 // `ends` has the end of each varying field, as far as their sizes are known.
 pub data Frame { window: Window, ends: List<u16> = [] }
 

@@ -4,7 +4,7 @@ import ./capture { Window }
 import ./frame { Extent, Frame, Place }
 import ./number { Legal, Number, NumberType }
 import ./relation { Relation }
-import ./schedule { RecordSize }
+import ./sizing { Sizing }
 import ./verdict { Verdict }
 
 pub type FieldKind = number(NumberType) | list(NumberType) | marker | text | bytes
@@ -43,7 +43,7 @@ pub data Rule { wording: Text, test: Test, is_required: Bool, points: u32 }
 // A partial record has to earn `partial_needs` points from required rules.
 pub data Layout {
   name: Text,
-  size: RecordSize,
+  sizing: Sizing,
   fields: List<Field>,
   rules: List<Rule>,
   partial_needs: u32,

@@ -23,7 +23,7 @@ fn sample() -> Layout {
     Rule { wording: "", test: text_at(3, 3), is_required: true, points: 3 },
   ]
 
-  Layout { name: "sample", size: 6, fields: [], rules, partial_needs: 7 }
+  Layout { name: "sample", sizing: Sizing { head_size: 6 }, fields: [], rules, partial_needs: 7 }
 }
 
 fn score_at(start: Int, bytes: [u8], unreadable: [Span] = []) -> u32? {

@@ -3,15 +3,16 @@
 import codec
 import ./frame { Extent, Place }
 import ./layout { Field, FieldKind, Layout, Rule, Test }
-import ./number { Interval, Legal, NumberType }
+import ./number { Interval, Legal, NumberType, Width }
+import ./relation { Operator }
 import ./relation_parser
 import ./schedule { RecordSize }
+import ./sizing { Sizing, VaryingField, max_record_size }
 import ./tokens { Mistake, Tokens, mistake }
 
 pub data LayoutError { line: Int, message: Text }
 
 // These keep a candidate small.
-const max_record_size = 65_535
 const max_layouts = 65_536
 const max_points = 4_294_967_295
 
@@ -22,7 +23,9 @@ const usual_partial_needs = 16
 data Draft {
   name: Text,
   line: Int,
-  size: u16 = 0,
+  fixed_size: u16 = 0,  // Of all the fields that don't vary.
+  head_size: u16 = 0,
+  varying: List<VaryingField> = [],
   fields: Map<Text, Field> = Map(),
   rules: List<Rule> = [],
   total_points: u32 = 0,
@@ -80,7 +83,7 @@ fn Draft.read_field(edit self, edit words: Tokens) {
     extent = @add_field(name, :text, size)
     @add_rule(edit words, "{name} is text", :text(extent), size)
   } else if words.eat("bytes") {
-    _ = @add_field(name, :bytes, words.count("a size", max_record_size))
+    _ = @read_sized_field(edit words, name, :bytes)
   } else {
     number_type = NumberType.from_name(words.peek())
       else fail words.unexpected("a type, such as u8, i16le, f32be, marker, text or bytes")
@@ -100,11 +103,49 @@ fn Draft.read_field(edit self, edit words: Tokens) {
   }
 }
 
+// Where the next field begins.
+fn Draft.place(self) -> Place {
+  Place { section: u32(@varying.size), at: @varying.last()?.trailing else @head_size }
+}
+
 fn Draft.add_field(edit self, name: Str, kind: FieldKind, size: Int) -> Extent {
-  start = Place { at: @size }
-  @size =
-    u16.of(Int(@size) + size) else fail mistake("a record has at most {max_record_size} bytes")
-  extent = Extent { start, end: Place { at: @size } }
+  start = @place()
+  @fixed_size = u16.of(Int(@fixed_size) + size)
+    else fail mistake("a record has at most {max_record_size} bytes")
+  if edit @varying.last() is some(last) {
+    last.trailing += u16(size)
+  } else {
+    @head_size += u16(size)
+  }
+
+  @end_field(name, kind, start)
+}
+
+// Reads a size, and adds a field of that many items.
+fn Draft.read_sized_field(
+  edit self,
+  edit words: Tokens,
+  name: Str,
+  kind: FieldKind,
+  width: Width = 1,
+) -> Extent {
+  if not is_at_term(words) {
+    return @add_field(name, kind, words.count("a size", max_record_size) * width)
+  }
+
+  start = @place()
+  @varying.push(VaryingField { count: relation_parser.parse_size(edit words, @fields), width })
+  @end_field(name, kind, start)
+}
+
+// Whether what comes next is a term, and more than a plain number.
+fn is_at_term(words: Tokens) -> Bool {
+  words.peek().get(0) is some('a'..='z' | 'A'..='Z' | '_' | '(' | '-')
+    or Operator.all.any(operator => operator.symbol == words.peek(1))
+}
+
+fn Draft.end_field(edit self, name: Str, kind: FieldKind, start: Place) -> Extent {
+  extent = Extent { start, end: @place() }
   @fields[name] = Field { name, extent, kind }
   extent
 }
@@ -208,12 +249,13 @@ fn Draft.add_rule(
 }
 
 fn Draft.finish(self) -> Layout {
-  size = RecordSize.of(@size) else fail mistake("{@name} has no fields")
+  head_size = RecordSize.of(@head_size) else fail mistake("{@name} has no fields")
   required = @rules.sum(rule => if rule.is_required { Int(rule.points) } else { 0 })
   if required == 0 {
     fail mistake("{@name} has no required rule, so any bytes would fit it")
   }
 
   partial_needs = @partial_needs else u32(min(usual_partial_needs, required.ceil_div(2)))
-  Layout { name: @name, size, fields: @fields.values(), rules: @rules, partial_needs }
+  sizing = Sizing { head_size, varying: @varying }
+  Layout { name: @name, sizing, fields: @fields.values(), rules: @rules, partial_needs }
 }

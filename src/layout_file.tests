@@ -17,7 +17,9 @@ const sample = """
 
 test "fields follow one another, and each rule has its wording and points" {
   [reading, tick] = parse(sample) else panic("expected two layouts")
-  expect reading.name == "reading" and reading.size == 18 and reading.partial_needs == 16
+  expect reading.name == "reading"
+    and reading.sizing.head_size == 18
+    and reading.partial_needs == 16
   expect reading.fields.map(field => Int(field.extent.start.at)) == [0, 4, 5, 9, 14, 16]
   expect reading.rules.map(rule => "{rule.wording}: {rule.points} {rule.is_required}") == [
     `sync is a5 "Z" 0102: 32 true`,
@@ -27,7 +29,7 @@ test "fields follow one another, and each rule has its wording and points" {
     "volts in 3000..0x1000: 5 false",
   ]
   expect reading.rules[0].test == :marker(Place { at: 0 }, [0xa5, 'Z', 1, 2])
-  expect tick.size == 1 and tick.partial_needs == 30 and tick.rules[0].is_required
+  expect tick.sizing.head_size == 1 and tick.partial_needs == 30 and tick.rules[0].is_required
 }
 
 test "a partial record needs half of the required points, and at most 16" {
@@ -94,7 +96,7 @@ test "a quoted marker is just its own bytes, or is refused for a backslash" (
 test "a list's range is one rule, which earns its points for each item" {
   layout =
     parse("record a\nx: u16le[3] in 0..999\nprefer x in 1 score 5\nrequire x in 0..0x7fff")[0]
-  expect layout.size == 6 and layout.partial_needs == 11
+  expect layout.sizing.head_size == 6 and layout.partial_needs == 11
   expect layout.rules.map(rule => "{rule.wording}: {rule.points}")
     == ["x in 0..999: 18", "x in 1: 5", "x in 0..0x7fff: 3"]
 }
@@ -110,4 +112,30 @@ test "a list needs a size that a record can hold, and isn't a number" {
   )
 
   expect problem("record a\n{lines}") == message
+}
+
+fn size_problem(size: Str) -> Text {
+  problem("record a\nn: u64le in 0..9\nf: f32le\nt: text 1\nl: u8[1]\nx: bytes {size}\nlater: u8")
+}
+
+test size_problem {
+  "2 * abs(-n) >> 1" => "accepted"
+  "(n)"              => "accepted"
+  "f"                => "6: a size can't use a float"
+  "n * 1.0"          => "6: a size can't use a float"
+  "1.5"              => "6: expected a size from 1 to 65535, but found '1.5'"
+  "n + sum8(t)"      => "6: a size can't use a checksum"
+  "t"                => "6: t isn't a number"
+  "l"                => "6: l isn't a number"
+  "x"                => "6: no field x is declared above"
+  "later"            => "6: no field later is declared above"
+  "n * n"            => "6: '*' could give more than 126 bits"
+  "2 + 2"            => "6: a size has to be a plain number, or name a field"
+  "n < 2"            => "6: expected the end of the line, but found '<'"
+  ""                 => "6: expected a size from 1 to 65535, but the line ends"
+}
+
+test "a size can't be nested without end" {
+  expect size_problem("{"-".repeat(999)}n") == "accepted"
+  expect size_problem("{"(".repeat(100_000)}n") == "6: a size has at most 1000 tokens"
 }

@@ -333,3 +333,44 @@ test "a list is an array in both formats, and keeps the items that survive" with
     expect line.contains(`"a":["NaN",0.1],"b":[-1],"c":[1,null,3]}`)
   })
 }
+
+test "overlaps, ties and rivals go by records' real sizes" with scenarios {
+  layout_text = """
+    record note
+      sync: marker "RD"
+      length: u8 in 0..31
+      body: bytes length
+      check: u8
+      prefer check == xor8(body)
+    """
+  lines: List<Text> = [
+    `{"kind":"unexplained","offset":0,"size":5}`,
+    `{"kind":"record","offset":5,"size":5,"layout":"note","partial":false,"score":27,`
+      + `"fields":{"sync":"5244","length":1,"body":"62","check":98},`
+      + `"reasons":[{"rule":"sync is \"RD\"","required":true,"verdict":"passed","points":16},`
+      + `{"rule":"length in 0..31","required":true,"verdict":"passed","points":3},`
+      + `{"rule":"check == xor8(body)","required":false,"verdict":"passed","points":8}],`
+      + `"rivals":1,"best_rival_score":27,"bytes":"5244016262"}`,
+    `{"kind":"record","offset":10,"size":5,"layout":"note","partial":false,"score":27,`
+      + `"fields":{"sync":"5244","length":1,"body":"63","check":99},`
+      + `"reasons":[{"rule":"sync is \"RD\"","required":true,"verdict":"passed","points":16},`
+      + `{"rule":"length in 0..31","required":true,"verdict":"passed","points":3},`
+      + `{"rule":"check == xor8(body)","required":false,"verdict":"passed","points":8}],`
+      + `"rivals":1,"best_rival_score":27,"bytes":"5244016363"}`,
+    `{"kind":"record","offset":15,"size":9,"layout":"note","partial":false,"score":27,`
+      + `"fields":{"sync":"5244","length":5,"body":"5244017821","check":78},`
+      + `"reasons":[{"rule":"sync is \"RD\"","required":true,"verdict":"passed","points":16},`
+      + `{"rule":"length in 0..31","required":true,"verdict":"passed","points":3},`
+      + `{"rule":"check == xor8(body)","required":false,"verdict":"passed","points":8}],`
+      + `"rivals":1,"best_rival_score":19,"bytes":"52440552440178214e"}`,
+  ]
+
+  expect_export(layout_text, "RD\u{b}aaRD\u{1}bbRD\u{1}ccRD\u{5}RD\u{1}x!N", lines)
+}
+
+test "a size with a float is refused" with scenarios {
+  with_tool(() => {
+    write_file("bad", "record r\nsync: marker \"RD\"\nlength: f32le\nbody: bytes length")
+    expect run_command("bad -", input: "RD\u{1}a") == refusal("bad:4: a size can't use a float")
+  })
+}

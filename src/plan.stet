@@ -4,10 +4,11 @@
 
 import random
 import ./capture { Capture, Window }
-import ./frame { Frame }
+import ./frame { Extent, Frame }
 import ./layout { Layout, Rule, Test }
 import ./relation { Term }
 import ./sieve { Probe }
+import ./sizing
 
 const max_samples = 1024
 
@@ -19,7 +20,7 @@ pub data Plan { layout: Layout, probes: List<Probe> }
 
 // Whether the plan's copy accepts and scores just what the owner's layout does.
 pub spec fn Plan.judges_as(self, layout: Layout) -> Bool {
-  @layout.size == layout.size and every frame: Frame {
+  identical(@layout.sizing, layout.sizing) and every frame: Frame {
     @layout.fits(frame) == layout.fits(frame) and @layout.points(frame) == layout.points(frame)
   }
 }
@@ -29,8 +30,9 @@ pub fn Plan.new(layout: Layout, capture: Capture) -> Plan {
   claim result.judges_as(layout)
   claim every probe in result.probes { probe.spares(layout) }
 
-  windows = sample(capture, layout.size)
-  ranked = layout.rules.map(rule => (rejections_per_step(rule, windows), rule))
+  windows = sample(capture, layout.sizing.head_size)
+  frames = windows.filter_map(window => layout.sizing.measure(capture, window.span.start))
+  ranked = layout.rules.map(rule => (rejections_per_step(rule, frames), rule))
   rules = ranked.sorted_by(entry => -entry.0).map(entry => entry.1)
   Plan { layout: Layout { ..layout, rules }, probes: best_probes(layout, windows) }
 }
@@ -47,9 +49,9 @@ fn sample(capture: Capture, size: Size) -> List<Window> {
 }
 
 // A required rule starts with one rejection, so that where the sample is silent the quicker wins.
-fn rejections_per_step(rule: Rule, windows: [Window]) -> F64 {
+fn rejections_per_step(rule: Rule, frames: [Frame]) -> F64 {
   if not rule.is_required { return 0.0 }
-  rejections = 1 + windows.count(window => rule.test.verdict(Frame { window }) is :failed)
+  rejections = 1 + frames.count(frame => rule.test.verdict(frame) is :failed)
   F64(rejections) / F64(steps(rule.test))
 }
 
@@ -58,7 +60,7 @@ fn steps(test: Test) -> Int {
   match test {
     :range(_, _) => 1
     :marker(_, expected) => steps_to_read(expected.size)
-    :text(extent) | :list(extent, _) => steps_to_read(extent.end.at - extent.start.at)
+    :text(extent) | :list(extent, _) => steps_to_read(most_bytes(extent))
     :relation(condition) => condition.alternatives.sum(comparisons => {
       comparisons.sum(comparison => term_steps(comparison.left) + term_steps(comparison.right))
     })
@@ -68,11 +70,13 @@ fn steps(test: Test) -> Int {
 fn term_steps(term: Term) -> Int {
   match term {
     :constant(_) | :field(_, _) => 1
-    :checksum(_, extent) => 1 + steps_to_read(extent.end.at - extent.start.at)
+    :checksum(_, extent) => 1 + steps_to_read(most_bytes(extent))
     :absolute(inner) => 1 + term_steps(inner)
     :operation(_, left, right) => 1 + term_steps(left) + term_steps(right)
   }
 }
+
+fn most_bytes(extent: Extent) -> Size { extent.fixed_size() else sizing.max_record_size }
 
 fn steps_to_read(size: Size) -> Int { size.ceil_div(8) }
 

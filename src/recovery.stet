@@ -3,7 +3,6 @@
 part proofs/recovery
 
 import ./capture { Capture, Span }
-import ./frame { Frame }
 import ./layout { Layout }
 import ./peaks { Peaks }
 import ./schedule { Candidate }
@@ -58,13 +57,21 @@ pub fn recover(layouts: [Layout], capture: Capture, allows_partial: Bool) -> Rec
   // No record breaks a required rule of the layout that it's reported under, and a complete one
   // passes them all.
   claim every record in result.records {
-    record.layout < layouts.size and every rule in layouts[record.layout].rules {
-      window = capture.window(record.start, record.size)
-      verdict = rule.test.meaning(Frame { window })
-      not rule.is_required
-        or verdict == :passed
-        or (verdict == :untested and not window.is_complete())
-    }
+    layouts.get(record.layout) is some(layout)
+      and layout.sizing.frame_at(capture, record.start) is some(frame)
+      and every rule in layout.rules {
+        verdict = rule.test.meaning(frame)
+        not rule.is_required
+          or verdict == :passed
+          or (verdict == :untested and not capture.window(record.start, record.size).is_complete())
+      }
+  }
+
+  // A record's size is what its bytes say.
+  claim every record in result.records {
+    layouts.get(record.layout) is some(layout)
+      and layout.sizing.frame_at(capture, record.start) is some(frame)
+      and record.size == frame.window.span.size()
   }
 
   // Nothing that fits and earns a point is left out, unless a record has taken some of its bytes.

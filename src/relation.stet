@@ -38,6 +38,15 @@ pub type Term =
   | absolute(Term)
   | operation(Operator, Term, Term)
 
+pub fn Term.names_field(self) -> Bool {
+  match self {
+    :field(_, _) => true
+    :constant(_) | :checksum(_, _) => false
+    :absolute(inner) => inner.names_field()
+    :operation(_, left, right) => left.names_field() or right.names_field()
+  }
+}
+
 pub data Comparison { left: Term, comparator: Comparator, right: Term }
 
 // It holds if all the comparisons of any one alternative do.
@@ -90,7 +99,7 @@ fn verdict_of_all(comparisons: [Comparison], frame: Frame) -> Verdict {
 
 // A term is undefined if it divides by zero, shifts by a negative count or isn't a number (NaN).
 // No comparison with it holds.
-type Outcome = known(Number) | missing | undefined
+pub type Outcome = known(Number) | missing | undefined
 
 fn Comparison.verdict(self, frame: Frame) -> Verdict {
   claim result == @meaning(frame)
@@ -116,7 +125,7 @@ fn Comparator.accepts(self, is_less: Bool, is_equal: Bool) -> Bool {
   }
 }
 
-fn Term.evaluate(self, frame: Frame) -> Outcome {
+pub fn Term.evaluate(self, frame: Frame) -> Outcome {
   claim if frame.window.is_complete() { result is not :missing }
   claim identical(result, @meaning(frame))
 

@@ -1,4 +1,4 @@
-// Reads a relationship, and refuses one whose arithmetic could overflow.
+// Reads a relationship or a field's size, and refuses one whose arithmetic could overflow.
 //
 //   relation    = alternative { "or" alternative }
 //   alternative = chain { "and" chain }
@@ -19,7 +19,7 @@ const max_tokens = 1000
 data Typed { term: Term, bounds: Bounds? }
 
 // `narrowest` is the size in bits of the smallest field or checksum that has been named so far.
-type Parser { fields: read Map<Text, Field>, narrowest: Int? = none }
+type Parser { fields: read Map<Text, Field>, narrowest: Int? = none, has_checksum: Bool = false }
 
 // Returns the relation and its usual points.
 pub fn parse(edit words: Tokens, fields: Map<Text, Field>) -> (Relation, Int) {
@@ -42,6 +42,23 @@ pub fn parse(edit words: Tokens, fields: Map<Text, Field>) -> (Relation, Int) {
   }
 
   (Relation { alternatives }, points)
+}
+
+// Reads the term that gives a varying field its size.
+pub fn parse_size(edit words: Tokens, fields: Map<Text, Field>) -> Term {
+  if words.remaining_before("]") > max_tokens {
+    fail mistake("a size has at most {max_tokens} tokens")
+  }
+
+  var parser = Parser { fields }
+  size = parser.read_term(edit words)
+  if size.bounds is none { fail mistake("a size can't use a float") }
+  if parser.has_checksum { fail mistake("a size can't use a checksum") }
+  if not size.term.names_field() {
+    fail mistake("a size has to be a plain number, or name a field")
+  }
+
+  size.term
 }
 
 // Returns `most`, or less if a mask, a remainder or a shift leaves this side of an equation fewer
@@ -159,6 +176,7 @@ fn Parser.read_call(edit self, edit words: Tokens) -> Typed {
   words.insist(")")
 
   @note_width(kind.bits)
+  @has_checksum = true
   Typed {
     term: :checksum(kind, Extent { start: first.extent.start, end: last.extent.end }),
     bounds: Bounds.of_bits(kind.bits, is_signed: false),

@@ -1,7 +1,6 @@
 // Goes through a capture in order, and reports each record and each stretch between them.
 
 import ./capture { Capture }
-import ./frame { Frame }
 import ./json_report
 import ./layout { Layout }
 import ./recovery { Recovery }
@@ -47,7 +46,7 @@ fn Report.add_entry(self, edit out: Text, index: Size) {
 
   record = @recovery.records.get(index) else return
   layout = @layouts[record.layout]
-  frame = Frame { window: @capture.window(record.start, record.size) }
+  frame = layout.sizing.measure(@capture, record.start) else panic("the search measured it")
   rivals = @recovery.rivals[index]
   match @format {
     :text => text_report.add_record(edit out, layout, frame, record.score, rivals)

@@ -4,10 +4,9 @@ part proofs/search
 
 import parallel
 import ./capture { Capture }
-import ./frame { Frame }
 import ./layout { Layout }
 import ./plan { Plan }
-import ./schedule { Candidate }
+import ./schedule { Candidate, RecordSize }
 import ./sieve
 
 // Small enough to stay in a core's cache while each layout passes over it.
@@ -39,14 +38,14 @@ spec fn is_instance(
   allows_partial: Bool,
 ) -> Bool {
   if candidate.end() <= 0 or candidate.start >= capture.size() { return false }
-  window = capture.window(candidate.start, candidate.size)
-  candidate.size == layout.size
-    and layout.fits(Frame { window })
-    and candidate.score == layout.points(Frame { window })
-    and (allows_partial or window.is_complete())
+  frame = layout.sizing.frame_at(capture, candidate.start) else return false
+  candidate.size == frame.window.span.size()
+    and layout.fits(frame)
+    and candidate.score == layout.points(frame)
+    and (allows_partial or frame.window.is_complete())
 }
 
-// Returns the candidates in order of their ends, and then of their layouts.
+// Returns the candidates in order of their ends.
 pub fn find_candidates(
   layouts: [Layout],
   capture: Capture,
@@ -68,18 +67,19 @@ pub fn find_candidates(
     search.wants(candidate) == is_candidate(candidate, layouts, capture, allows_partial)
   }
 
-  // A candidate belongs to the chunk that has its last byte, so sorting each chunk sorts them all.
-  longest = layouts.map(layout => Int(layout.size)).max() else return []
+  // A candidate belongs to the chunk that has the last byte of its head.
+  longest = layouts.map(layout => Int(layout.sizing.head_size)).max() else return []
   chunk_count = (capture.size() + longest).ceil_div(chunk_size)
   prove every candidate: Candidate {
-    if search.wants(candidate) { 0 < candidate.end() <= chunk_count * chunk_size }
+    if search.wants(candidate) { 0 < search.head_end(candidate) <= chunk_count * chunk_size }
   }
 
   var found = List<Candidate>()
   for first in 0..chunk_count by chunks_at_once {
-    // The chunks so far have given every candidate that ends in them.
+    // The chunks so far have given every candidate whose head ends in them.
     invariant every candidate: Candidate {
-      found.has(candidate) == (search.wants(candidate) and candidate.end() <= first * chunk_size)
+      found.has(candidate)
+        == (search.wants(candidate) and search.head_end(candidate) <= first * chunk_size)
     }
 
     chunks = parallel.filled_by(min(chunks_at_once, chunk_count - first), index => {
@@ -89,19 +89,35 @@ pub fn find_candidates(
     for index, chunk in chunks {
       invariant every candidate: Candidate {
         found.has(candidate)
-          == (search.wants(candidate) and candidate.end() <= (first + index) * chunk_size)
+          == (search.wants(candidate)
+            and search.head_end(candidate) <= (first + index) * chunk_size)
       }
 
-      found.extend(chunk)
+      add_in_order(edit found, chunk)
     }
   }
 
   found
 }
 
+// Both lists are in order of their ends. Only a record with a varying field can reach into a later
+// chunk, so there's usually little or nothing to sort.
+fn add_in_order(edit found: List<Candidate>, chunk: [Candidate]) {
+  claim every candidate: Candidate {
+    found.has(candidate) == ((old found).has(candidate) or chunk.has(candidate))
+  }
+
+  earliest = chunk.first()?.end() else return
+  latest = found.last()?.end() else earliest
+  from = found.partition_point(candidate => candidate.end() <= earliest)
+  to = found.size + chunk.partition_point(candidate => candidate.end() < latest)
+  found.extend(chunk)
+  found[from..to].sort_by_int(candidate => candidate.end() - earliest)
+}
+
 fn Search.in_chunk(self, start: Size, size: Size) -> List<Candidate> {
   claim every candidate: Candidate {
-    result.has(candidate) == (@wants(candidate) and start < candidate.end() <= start + size)
+    result.has(candidate) == (@wants(candidate) and start < @head_end(candidate) <= start + size)
   }
 
   var found = List<Candidate>(), survivors = List<Size>()
@@ -109,15 +125,18 @@ fn Search.in_chunk(self, start: Size, size: Size) -> List<Candidate> {
     invariant every candidate: Candidate {
       found.has(candidate)
         == (@wants(candidate)
-          and start < candidate.end() <= start + size
+          and start < @head_end(candidate) <= start + size
           and candidate.layout < index)
     }
 
-    first = start + 1 - Int(plan.layout.size)
+    first = start + 1 - Int(plan.layout.sizing.head_size)
     @try_offsets(index, first, min(first + size, @capture.size()), edit survivors, edit found)
   }
 
-  if @plans.size > 1 { found.sort_by_int(candidate => candidate.end() - start) }
+  if @plans.size > 1 or @plans.any(plan => not plan.layout.sizing.varying.is_empty()) {
+    found.sort_by_int(candidate => candidate.end() - start)
+  }
+
   found
 }
 
@@ -130,7 +149,7 @@ fn Search.try_offsets(
   edit survivors: List<Size>,
   edit found: List<Candidate>,
 ) {
-  proved require index < @plans.size and first + @plans[index].layout.size > 0,
+  proved require index < @plans.size and first + @plans[index].layout.sizing.head_size > 0,
     limit <= @capture.size()
   claim every candidate: Candidate {
     found.has(candidate)
@@ -138,7 +157,7 @@ fn Search.try_offsets(
   }
 
   plan = @plans[index]
-  size = Int(plan.layout.size)
+  size = Int(plan.layout.sizing.head_size)
   var start = first
   while start < limit {
     invariant first <= start <= max(first, limit)
@@ -147,11 +166,11 @@ fn Search.try_offsets(
         == ((old found).has(candidate) or @wants_in(candidate, index, first, start))
     }
 
-    // At this many offsets, the record lies wholly inside the run.
+    // At this many offsets, the head lies wholly inside the run.
     run = @capture.run_at(start)
     count = min(run.end - size + 1, limit) - start
     if count <= 0 {
-      // The record crosses the run's end, and one side of that is missing.
+      // The head crosses the run's end, and one side of that is missing.
       prove not @capture.window(start, size).is_complete()
       if @allows_partial { @try_offset(index, start, edit found) }
       start += 1
@@ -183,7 +202,7 @@ fn Search.try_offsets(
         @try_offset(index, start + offset, edit found)
       }
     } else {
-      // These windows have no surviving byte.
+      // These heads have no surviving byte, so they give no size, and are all of their records.
       prove every candidate: Candidate { not @wants_in(candidate, index, start, start + count) }
     }
 
@@ -192,14 +211,21 @@ fn Search.try_offsets(
 }
 
 fn Search.try_offset(self, index: Size, start: Int, edit found: List<Candidate>) {
-  proved require index < @plans.size and -@plans[index].layout.size < start < @capture.size()
-  proved require @allows_partial or @capture.window(start, @plans[index].layout.size).is_complete()
+  proved require index < @plans.size
+    and -@plans[index].layout.sizing.head_size < start < @capture.size()
   claim every candidate: Candidate {
     found.has(candidate)
       == ((old found).has(candidate) or @wants_in(candidate, index, start, start + 1))
   }
 
   layout = @plans[index].layout
-  score = layout.score(Frame { window: @capture.window(start, layout.size) }) else return
-  found.push(Candidate { start, size: layout.size, layout: u16(index), score })
+  frame = layout.sizing.measure(@capture, start) else return
+  if not @allows_partial and not frame.window.is_complete() { return }
+  score = layout.score(frame) else return
+  found.push(Candidate {
+    start,
+    size: RecordSize(frame.window.span.size()),
+    layout: u16(index),
+    score,
+  })
 }

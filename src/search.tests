@@ -50,11 +50,17 @@ test "candidates that end together come in the order of their layouts" {
 fn plain_search(layouts: [Layout], capture: Capture, allows_partial: Bool) -> List<Candidate> {
   var found = List<Candidate>()
   for index, layout in layouts {
-    for start in 1 - Int(layout.size)..capture.size() {
-      window = capture.window(start, layout.size)
-      if not allows_partial and not window.is_complete() { continue }
-      score = layout.score(Frame { window }) else continue
-      found.push(Candidate { start, size: layout.size, layout: u16(index), score })
+    // This begins well before the fast search does.
+    for start in -20 - Int(layout.sizing.head_size)..capture.size() {
+      frame = layout.sizing.measure(capture, start) else continue
+      if not allows_partial and not frame.window.is_complete() { continue }
+      score = layout.score(frame) else continue
+      found.push(Candidate {
+        start,
+        size: u16(frame.window.span.size()),
+        layout: u16(index),
+        score,
+      })
     }
   }
 
@@ -79,6 +85,15 @@ const loose = """
     kind: u8 in 0xc0
   """
 
+fn drawn_memory(seed: u32, size: u8, holes: [(u8, u8)]) -> (List<u8>, List<Span>) {
+  var rng = random.new(Int(seed)), bytes = List<u8>()
+  for _ in 0..2 * Int(size) { bytes.push([u8(0), 1, 0x41, 0xc0, 0xff][rng.below(5)]) }
+  unreadable = holes.first_items(3)
+    .map(((at, length)) => { Span { start: Int(at), end: Int(at) + Int(length % 16) } })
+
+  (bytes, unreadable)
+}
+
 test "the fast search finds what the plain one does" (
   seed: u32,
   size: u8,
@@ -86,13 +101,40 @@ test "the fast search finds what the plain one does" (
   chunk: u8,
   allows_partial: Bool,
 ) {
-  var rng = random.new(Int(seed)), bytes = List<u8>()
-  for _ in 0..2 * Int(size) { bytes.push([u8(0), 1, 0x41, 0xc0, 0xff][rng.below(5)]) }
-  unreadable = holes.first_items(3)
-    .map(((at, length)) => { Span { start: Int(at), end: Int(at) + Int(length % 16) } })
-
+  (bytes, unreadable) = drawn_memory(seed, size, holes)
   (layouts, capture) = (layout_file.parse(loose), Capture.new(bytes, unreadable))
   expected = plain_search(layouts, capture, allows_partial)
   expect find_candidates(layouts, capture, allows_partial, Int(chunk) + 1) == expected
   expect find_candidates(layouts, capture, allows_partial) == expected
+}
+
+const loose_varying = """
+  record counted
+    sync: marker 41
+    count: u8
+    body: bytes count
+    end: u8 in 0..0x7f
+  record twice
+    first: i8 in -1..1
+    one: bytes first
+    second: u8
+    two: bytes second % 7 + first
+    prefer sum8(one..two) < 9
+  """
+
+test "it does with varying fields too, and keeps their ends in order across chunks" (
+  seed: u32,
+  size: u8,
+  holes: List<(u8, u8)>,
+  chunk: u8,
+  allows_partial: Bool,
+) {
+  (bytes, unreadable) = drawn_memory(seed, size, holes)
+  (layouts, capture) = (layout_file.parse(loose_varying), Capture.new(bytes, unreadable))
+  for count in 1..=layouts.size {
+    found = find_candidates(layouts[..count], capture, allows_partial, Int(chunk) + 1)
+    expect found.map(candidate => candidate.end()).is_sorted()
+    expect found.sorted_by(candidate => (candidate.end(), candidate.layout, candidate.start))
+      == plain_search(layouts[..count], capture, allows_partial)
+  }
 }

@@ -61,6 +61,13 @@ fn number_size(rest: [u8]) -> Size {
 
 pub fn Tokens.remaining(self) -> Int { @items.size - @position }
 
+// Counts the tokens that are left before this one, or before the end of the line.
+pub fn Tokens.remaining_before(self, token: Str) -> Int {
+  var count = 0
+  while count < @remaining() and @peek(count) != token { count += 1 }
+  count
+}
+
 // Returns a token that's still to come, or "" past the end of the line.
 pub fn Tokens.peek(self, ahead: Size = 0) -> Str {
   token = @items.get(@position + ahead) else return ""

@@ -23,7 +23,7 @@ spec fn Comparison.meaning(self, frame: Frame) -> Verdict {
   if holds { :passed } else { :failed }
 }
 
-spec fn Term.meaning(self, frame: Frame) -> Outcome {
+pub spec fn Term.meaning(self, frame: Frame) -> Outcome {
   match self {
     :constant(number) => :known(number)
     :field(place, number) => {

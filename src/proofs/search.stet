@@ -12,3 +12,7 @@ spec fn Search.wants(self, candidate: Candidate) -> Bool {
 spec fn Search.wants_in(self, candidate: Candidate, index: Int, first: Int, limit: Int) -> Bool {
   candidate.layout == index and first <= candidate.start < limit and @wants(candidate)
 }
+
+spec fn Search.head_end(self, candidate: Candidate) -> Int {
+  candidate.start + (@plans.get(candidate.layout)?.layout.sizing.head_size else 0)
+}
