@@ -25,7 +25,7 @@ pub fn add_record(edit out: Text, layout: Layout, frame: Frame, score: u32, riva
   for index, rule in layout.rules {
     if index > 0 { out.push(',') }
     verdict = rule.test.verdict(frame)
-    points = if verdict is :passed { rule.points } else { 0 }
+    points = if verdict is :passed { rule.points_in(frame) } else { 0 }
     out.add(`{"rule":`)
     json.encode_to(rule.wording, edit out)
     out.add(",\"required\":{rule.is_required},\"verdict\":\"{verdict.name}\",\"points\":{points}}")

@@ -2,7 +2,7 @@
 
 import ./capture { Window }
 import ./frame { Extent, Frame, Place }
-import ./number { Legal, Number, NumberType }
+import ./number { Legal, Number, NumberType, Width }
 import ./relation { Relation }
 import ./sizing { Sizing }
 import ./verdict { Verdict }
@@ -37,8 +37,23 @@ pub type Test =
   | text(Extent)         // Printable ASCII, which may be padded with zeros.
   | relation(Relation)
 
+// Returns where the text or list that's tested lies, and the size of each item.
+pub fn Test.items(self) -> (Extent, Width)? {
+  match self {
+    :text(extent) => (extent, 1)
+    :list(extent, legal) => (extent, legal.number.size)
+    :marker(_, _) | :range(_, _) | :relation(_) => none
+  }
+}
+
 // `wording` is how the rule is shown to the owner. A rule that isn't required only adds its points.
-pub data Rule { wording: Text, test: Test, is_required: Bool, points: u32 }
+pub data Rule {
+  wording: Text,
+  test: Test,
+  is_required: Bool,
+  points: u32,
+  is_per_item: Bool = false,  // Whether it earns them for each item of a varying text or list.
+}
 
 // A partial record has to earn `partial_needs` points from required rules.
 pub data Layout {
@@ -237,6 +252,7 @@ pub fn is_printable(byte: u8) -> Bool { ' ' <= byte <= '~' }
 
 // Whether the frame can be such a record.
 pub spec fn Layout.fits(self, frame: Frame) -> Bool {
+  if @points(frame) > 4_294_967_295 { return false }
   if frame.window.is_complete() {
     return every rule in @rules { not rule.is_required or rule.test.meaning(frame) == :passed }
   }
@@ -250,7 +266,27 @@ pub spec fn Layout.fits(self, frame: Frame) -> Bool {
 pub spec fn Layout.points(self, frame: Frame) -> Int { @rules.sum(rule => rule.earned(frame)) }
 
 spec fn Rule.earned(self, frame: Frame) -> Int {
-  if @test.meaning(frame) == :passed { @points } else { 0 }
+  if @test.meaning(frame) == :passed { @worth(frame) } else { 0 }
+}
+
+spec fn Rule.worth(self, frame: Frame) -> Int {
+  if not @is_per_item { return @points }
+  match @test {
+    :text(extent) if frame.span_of(extent) is some((_, size)) => @points * size
+    :list(extent, legal) if frame.span_of(extent) is some((_, size)) =>
+      @points * (size / legal.number.size)
+    else => 0
+  }
+}
+
+// What the rule earns in a record that passes it.
+pub inline fn Rule.points_in(self, frame: Frame) -> Int {
+  claim result == @worth(frame) and result >= 0
+
+  if not @is_per_item { return @points }
+  (extent, width) = @test.items() else panic("only a text or a list has items")
+  (_, size) = frame.locate_extent(extent) else panic("an unknown field passes no rule")
+  Int(@points) * (size / width)
 }
 
 // Returns the points of the rules that pass, or none if this can't be such a record. It stops at
@@ -264,24 +300,28 @@ pub fn Layout.score(self, frame: Frame) -> u32? {
     every rule in @rules { not rule.is_required or rule.test.verdict(frame) != :failed }
   }
 
-  // A complete record is accepted exactly when it passes them all.
+  // A complete record is accepted exactly when it passes them all, and is within the limit on
+  // points.
   claim if frame.window.is_complete() {
     (result is not none)
-      == every rule in @rules { not rule.is_required or rule.test.verdict(frame) == :passed }
+      == (@points(frame) <= 4_294_967_295
+        and every rule in @rules { not rule.is_required or rule.test.verdict(frame) == :passed })
   }
 
   // Only a rule that passed earns points.
   claim if result is some(total) {
-    total == @rules.sum(rule => if rule.test.verdict(frame) == :passed { rule.points } else { 0 })
+    total
+      == @rules.sum(rule => if rule.test.verdict(frame) == :passed { rule.worth(frame) } else { 0 })
   }
 
-  var score = u32(0), required_points = u32(0)
+  var score = 0, required_points = 0
   for rule in @rules {
     verdict = rule.test.verdict(frame)
     if verdict is :failed and rule.is_required { return none }
     if verdict is :passed {
-      score += rule.points
-      if rule.is_required { required_points += rule.points }
+      points = rule.points_in(frame)
+      score += points
+      if rule.is_required { required_points += points }
     }
   }
 
@@ -291,5 +331,5 @@ pub fn Layout.score(self, frame: Frame) -> u32? {
     return none
   }
 
-  score
+  u32.of(score)
 }

@@ -143,3 +143,22 @@ test "a list fails if an item does, and is otherwise untested if one lacks a byt
   worst = [Verdict.failed, :untested, :passed].first_where(verdict => verdicts.has(verdict))
   expect verdict_on(list, bytes, holes) == worst
 }
+
+// The score of a record that has a count, and then this many letters.
+fn score_with(count: u8, field: Str) -> u32? {
+  layout = layout_file.parse("record r\nn: u8 in 0..99 score 4294967279\nx: {field}")[0]
+  bytes = [count] + List.filled(count, u8('a'))
+  capture = Capture.new(bytes, [])
+  layout.score(try layout.sizing.measure(capture, 0))
+}
+
+test "a record can reach the limit on points, but not pass it" {
+  expect score_with(16, "text n") == 4_294_967_295 and score_with(17, "text n") is none
+  expect score_with(2, "u8[n] in 97") == 4_294_967_295 and score_with(3, "u8[n] in 97") is none
+  expect score_with(3, "u8[n]\nprefer x in 97") is none
+  expect score_with(3, "u8[n]\nprefer x in 98") == 4_294_967_279
+}
+
+test "a score replaces a rule's whole points, at any size" {
+  expect score_with(each(0, 1, 99), each("text n score 1", "u8[n] in 97 score 1")) == 4_294_967_280
+}

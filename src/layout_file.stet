@@ -28,7 +28,7 @@ data Draft {
   varying: List<VaryingField> = [],
   fields: Map<Text, Field> = Map(),
   rules: List<Rule> = [],
-  total_points: u32 = 0,
+  fixed_points: u32 = 0,  // Of all the rules whose points don't vary.
   partial_needs: u32? = none,
 }
 
@@ -79,9 +79,8 @@ fn Draft.read_field(edit self, edit words: Tokens) {
     at = @add_field(name, :marker, expected.size).start
     @add_rule(edit words, "{name} is {words.since(from)}", :marker(at, expected), 8 * expected.size)
   } else if words.eat("text") {
-    size = words.count("a size", max_record_size)
-    extent = @add_field(name, :text, size)
-    @add_rule(edit words, "{name} is text", :text(extent), size)
+    extent = @read_sized_field(edit words, name, :text)
+    @add_rule(edit words, "{name} is text", :text(extent), 1)
   } else if words.eat("bytes") {
     _ = @read_sized_field(edit words, name, :bytes)
   } else {
@@ -89,11 +88,7 @@ fn Draft.read_field(edit self, edit words: Tokens) {
       else fail words.unexpected("a type, such as u8, i16le, f32be, marker, text or bytes")
     _ = words.next("a type")
     if words.eat("[") {
-      _ = @add_field(
-        name,
-        :list(number_type),
-        words.count("a size", max_record_size) * number_type.size,
-      )
+      _ = @read_sized_field(edit words, name, :list(number_type), number_type.size)
       words.insist("]")
     } else {
       _ = @add_field(name, :number(number_type), number_type.size)
@@ -218,7 +213,6 @@ fn Draft.read_ranges(edit self, edit words: Tokens, name: Str, is_required: Bool
 
   legal = Legal.new(number_type, allowed)
   points = max(legal.bits_of_evidence(), 1)
-    * ((field.extent.end.at - field.extent.start.at) / number_type.size)
   test: Test = if field.kind is :list(_) {
     :list(field.extent, legal)
   } else {
@@ -233,7 +227,8 @@ fn read_bound(edit words: Tokens) -> Text {
   "{sign}{words.next("a number")}"
 }
 
-// Adds a rule, with the score that ends its line if there is one.
+// Adds a rule, with the score that ends its line if there is one. The usual points of a text or a
+// list are for each item.
 fn Draft.add_rule(
   edit self,
   edit words: Tokens,
@@ -242,17 +237,43 @@ fn Draft.add_rule(
   usual_points: Int,
   is_required: Bool = true,
 ) {
-  points = if words.eat("score") { words.count("a score", max_points) } else { usual_points }
-  @total_points = u32.of(Int(@total_points) + points)
-    else fail mistake("a record's scores add up to more than {max_points}")
-  @rules.push(Rule { wording, test, is_required, points: u32(points) })
+  (points, is_per_item) = if words.eat("score") {
+    (words.count("a score", max_points), false)
+  } else if fixed_item_count(test) is some(count) {
+    (usual_points * count, false)
+  } else {
+    (usual_points, true)
+  }
+
+  if not is_per_item {
+    @fixed_points = u32.of(Int(@fixed_points) + points)
+      else fail mistake("a record's scores add up to more than {max_points}")
+  }
+
+  @rules.push(Rule { wording, test, is_required, points: u32(points), is_per_item })
+}
+
+// Returns none for a test of a varying text or list, and 1 for a test of anything but a text or
+// list.
+fn fixed_item_count(test: Test) -> Int? {
+  (extent, width) = test.items() else return 1
+  (try extent.fixed_size()) / width
 }
 
 fn Draft.finish(self) -> Layout {
   head_size = RecordSize.of(@head_size) else fail mistake("{@name} has no fields")
-  required = @rules.sum(rule => if rule.is_required { Int(rule.points) } else { 0 })
-  if required == 0 {
+
+  // A varying text or list may be empty, and then its rule is no evidence.
+  required = @rules.sum(rule => {
+    if rule.is_required and fixed_item_count(rule.test) is not none { Int(rule.points) } else { 0 }
+  })
+
+  if not @rules.any(rule => rule.is_required) {
     fail mistake("{@name} has no required rule, so any bytes would fit it")
+  }
+
+  if required == 0 {
+    fail mistake("{@name} needs a required rule that isn't on a varying text or list")
   }
 
   partial_needs = @partial_needs else u32(min(usual_partial_needs, required.ceil_div(2)))

@@ -139,3 +139,21 @@ test "a size can't be nested without end" {
   expect size_problem("{"-".repeat(999)}n") == "accepted"
   expect size_problem("{"(".repeat(100_000)}n") == "6: a size has at most 1000 tokens"
 }
+
+test "a rule on a varying text or list isn't counted in what a partial record needs" {
+  fields =
+    each("x: text n", "x: text n score 99", "x: u8[n] in 1", "x: u8[n]\nrequire x in 1 score 99")
+  expect parse("record a\nn: u8 in 0..15\n{fields}")[0].partial_needs == 2
+  expect problem("record a\nn: u8\n{fields}")
+    == "1: a needs a required rule that isn't on a varying text or list"
+}
+
+test "a checksum of a varying field is counted, and so is a rule on a field after it" {
+  rest = each("require sum8(x) == 1", "y: text 8", "y: u8[2] in 0..15", "y: marker 00")
+  expect parse("record a\nn: u8\nx: text n\n{rest}")[0].partial_needs == 4
+}
+
+test "a varying list's legal values don't count as tokens of its size" {
+  values = List.filled_by(1000, value => "{value}").join(", ")
+  expect problem("record a\nn: u8 in 1\nx: u16le[n] in {values}") == "accepted"
+}

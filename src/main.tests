@@ -374,3 +374,172 @@ test "a size with a float is refused" with scenarios {
     expect run_command("bad -", input: "RD\u{1}a") == refusal("bad:4: a size can't use a float")
   })
 }
+
+test "a varying text earns a point for each byte, and may be empty" with scenarios {
+  layout_text = """
+    record note
+      sync: marker "N"
+      length: u8 in 0..15
+      body: text length
+      check: u8
+      require check == xor8(body)
+    """
+  lines: List<Text> = [
+    `{"kind":"record","offset":0,"size":6,"layout":"note","partial":false,"score":23,`
+      + `"fields":{"sync":"4e","length":3,"body":"abc","check":96},`
+      + `"reasons":[{"rule":"sync is \"N\"","required":true,"verdict":"passed","points":8},`
+      + `{"rule":"length in 0..15","required":true,"verdict":"passed","points":4},`
+      + `{"rule":"body is text","required":true,"verdict":"passed","points":3},`
+      + `{"rule":"check == xor8(body)","required":true,"verdict":"passed","points":8}],`
+      + `"rivals":0,"bytes":"4e0361626360"}`,
+    `{"kind":"unexplained","offset":6,"size":2,"fill":"2e"}`,
+    `{"kind":"record","offset":8,"size":3,"layout":"note","partial":false,"score":20,`
+      + `"fields":{"sync":"4e","length":0,"body":"","check":0},`
+      + `"reasons":[{"rule":"sync is \"N\"","required":true,"verdict":"passed","points":8},`
+      + `{"rule":"length in 0..15","required":true,"verdict":"passed","points":4},`
+      + `{"rule":"body is text","required":true,"verdict":"passed","points":0},`
+      + `{"rule":"check == xor8(body)","required":true,"verdict":"passed","points":8}],`
+      + `"rivals":0,"bytes":"4e0000"}`,
+    `{"kind":"unexplained","offset":11,"size":5}`,
+  ]
+
+  expect_export(layout_text, "N\u{3}abc`..N\u{0}\u{0}N\u{2}hi?", lines)
+}
+
+test "a record can have several varying fields, with others between and after them" with scenarios {
+  layout_text = """
+    record frame
+      sync: marker "FR"
+      length: u8
+      name: bytes length - 2
+      rows: u16le
+      cells: u16be[2 * rows] in 0..16383
+      pair: i8[2]
+      prefer cells in 1..300 score 7
+      prefer pair in 48..57
+    """
+  lines: List<Text> = [
+    `{"kind":"unexplained","offset":0,"size":3}`,
+    `{"kind":"record","offset":3,"size":12,"layout":"frame","partial":false,"score":35,`
+      + `"fields":{"sync":"4652","length":3,"name":"78","rows":1,"cells":[5,258],"pair":[49,50]},`
+      + `"reasons":[{"rule":"sync is \"FR\"","required":true,"verdict":"passed","points":16},`
+      + `{"rule":"cells in 0..16383","required":true,"verdict":"passed","points":4},`
+      + `{"rule":"cells in 1..300","required":false,"verdict":"passed","points":7},`
+      + `{"rule":"pair in 48..57","required":false,"verdict":"passed","points":8}],`
+      + `"rivals":0,"bytes":"465203780100000501023132"}`,
+    `{"kind":"record","offset":15,"size":7,"layout":"frame","partial":false,"score":23,`
+      + `"fields":{"sync":"4652","length":2,"name":"","rows":0,"cells":[],"pair":[97,98]},`
+      + `"reasons":[{"rule":"sync is \"FR\"","required":true,"verdict":"passed","points":16},`
+      + `{"rule":"cells in 0..16383","required":true,"verdict":"passed","points":0},`
+      + `{"rule":"cells in 1..300","required":false,"verdict":"passed","points":7},`
+      + `{"rule":"pair in 48..57","required":false,"verdict":"failed","points":0}],`
+      + `"rivals":0,"bytes":"46520200006162"}`,
+    `{"kind":"unexplained","offset":22,"size":5}`,
+  ]
+
+  expect_export(
+    layout_text,
+    "FR\u{1}FR\u{3}x\u{1}\u{0}\u{0}\u{5}\u{1}\u{2}12FR\u{2}\u{0}\u{0}abFR\u{2}\u{0}@",
+    lines,
+  )
+}
+
+test "a partial record whose sizes are known keeps its whole size" with scenarios {
+  layout_text = """
+    record burst
+      sync: marker "RD"
+      count: u8 in 1..8
+      samples: u8[count] in 48..57
+      end: marker ";"
+    """
+  stdout = """
+    0x00000000  partial burst, 7 bytes, score 29
+                sync=5244 count=3 samples=[49,?,51] end=3b
+                passed: sync is "RD" (+16); count in 1..8 (+5); end is ";" (+8)
+                untested: samples in 48..57
+                bytes: 52440331??333b
+    0x00000007  burst, 6 bytes, score 37
+                sync=5244 count=2 samples=[55,56] end=3b
+                passed: sync is "RD" (+16); count in 1..8 (+5); samples in 48..57 (+8); end is ";" (+8)
+    0x0000000d  partial burst, 8 bytes, score 21
+                sync=5244 count=4 samples=[52,53,?,?] end=?
+                passed: sync is "RD" (+16); count in 1..8 (+5)
+                untested: samples in 48..57; end is ";"
+                bytes: 5244043435??????
+
+    """
+  with_tool(() => {
+    write_file("log.layouts", layout_text)
+    write_file("log.bin", "RD\u{3}1.3;RD\u{2}78;RD\u{4}45")
+    result = run_command("log.layouts log.bin --missing 4+1")
+    expect result.exit_code == 0 and result.stdout == stdout
+  })
+}
+
+test "a record whose count is missing ends before its list, and frees the bytes after it"
+    with scenarios {
+  layout_text = """
+    record burst
+      sync: marker "RD"
+      count: u8 in 1..8
+      sensor: u8 in 65..68
+      samples: u8[count] in 48..57
+      end: marker ";"
+    """
+  lines: List<Text> = [
+    `{"kind":"record","offset":0,"size":4,"layout":"burst","partial":true,"score":22,`
+      + `"fields":{"sync":"5244","count":null,"sensor":65,"samples":null,"end":null},`
+      + `"reasons":[{"rule":"sync is \"RD\"","required":true,"verdict":"passed","points":16},`
+      + `{"rule":"count in 1..8","required":true,"verdict":"untested","points":0},`
+      + `{"rule":"sensor in 65..68","required":true,"verdict":"passed","points":6},`
+      + `{"rule":"samples in 48..57","required":true,"verdict":"untested","points":0},`
+      + `{"rule":"end is \";\"","required":true,"verdict":"untested","points":0}],`
+      + `"rivals":0,"bytes":"5244??41"}`,
+    `{"kind":"unexplained","offset":4,"size":3}`,
+    `{"kind":"record","offset":7,"size":6,"layout":"burst","partial":false,"score":39,`
+      + `"fields":{"sync":"5244","count":1,"sensor":66,"samples":[51],"end":"3b"},`
+      + `"reasons":[{"rule":"sync is \"RD\"","required":true,"verdict":"passed","points":16},`
+      + `{"rule":"count in 1..8","required":true,"verdict":"passed","points":5},`
+      + `{"rule":"sensor in 65..68","required":true,"verdict":"passed","points":6},`
+      + `{"rule":"samples in 48..57","required":true,"verdict":"passed","points":4},`
+      + `{"rule":"end is \";\"","required":true,"verdict":"passed","points":8}],`
+      + `"rivals":0,"bytes":"52440142333b"}`,
+    `{"kind":"unexplained","offset":13,"size":6}`,
+  ]
+
+  expect_export(layout_text, "RD\u{2}A12;RD\u{1}B3;RD\u{3}C4x", lines, "--missing 2+1")
+}
+
+test "a varying text counts toward what a partial record earns, but not what it needs"
+    with scenarios {
+  layout_text = """
+    record label
+      kind: u8 in 0..15
+      parts: u8
+      name: text 8 / (parts - 48)
+      tail: bytes 2
+    """
+  lines: List<Text> = [
+    `{"kind":"record","offset":0,"size":8,"layout":"label","partial":true,"score":4,`
+      + `"fields":{"kind":null,"parts":50,"name":"wxyz","tail":"2e2e"},`
+      + `"reasons":[{"rule":"kind in 0..15","required":true,"verdict":"untested","points":0},`
+      + `{"rule":"name is text","required":true,"verdict":"passed","points":4}],`
+      + `"rivals":0,"bytes":"??327778797a2e2e"}`,
+    `{"kind":"unexplained","offset":8,"size":4}`,
+    `{"kind":"record","offset":12,"size":6,"layout":"label","partial":true,"score":6,`
+      + `"fields":{"kind":1,"parts":52,"name":"ab","tail":null},`
+      + `"reasons":[{"rule":"kind in 0..15","required":true,"verdict":"passed","points":4},`
+      + `{"rule":"name is text","required":true,"verdict":"passed","points":2}],`
+      + `"rivals":0,"bytes":"01346162????"}`,
+  ]
+
+  expect_export(layout_text, "?2wxyz..\u{1}0..\u{1}4ab", lines, "--missing 0+1")
+}
+
+test "a varying list's range can't be a layout's only required rule" with scenarios {
+  with_tool(() => {
+    write_file("bad", "record r\ncount: u8\nsamples: u8[count] in 48..57")
+    expect run_command("bad -", input: "RD\u{1}a")
+      == refusal("bad:1: r needs a required rule that isn't on a varying text or list")
+  })
+}

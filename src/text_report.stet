@@ -83,7 +83,7 @@ fn add_rules(edit out: Text, layout: Layout, frame: Frame, verdict: Verdict) -> 
     count += 1
     if not rule.is_required { out.add("prefer ") }
     out.add(rule.wording)
-    if verdict is :passed { out.add(" (+{rule.points})") }
+    if verdict is :passed { out.add(" (+{rule.points_in(frame)})") }
   }
 
   if count > 0 { out.add("\n") }
