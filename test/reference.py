@@ -3,9 +3,11 @@
 import ast, decimal, math, operator, struct, zlib
 from collections import namedtuple
 
-Field = namedtuple("Field", "name type at size")
+# A varying field has a `term` for its size, and a list a `width` for its items. A field's `at` and
+# `size` are those in one record, or None if it's unknown there. A judge takes the fields and the cells.
+Field = namedtuple("Field", "name type at size term width", defaults=[None, None])
 Rule = namedtuple("Rule", "wording judge is_required points")
-Layout = namedtuple("Layout", "name size fields rules partial_needs")
+Layout = namedtuple("Layout", "name fields rules partial_needs")
 Candidate = namedtuple("Candidate", "end index start score")
 
 VERDICTS = {True: "passed", False: "failed", None: "untested"}
@@ -41,7 +43,15 @@ CHECKSUMS = {
 }
 
 
+def items_of(field):
+    return (Field(field.name, field.type, at, field.width) for at in range(field.at, field.at + field.size, field.width))
+
+
 def value_of(field, cells):
+    if field.at is None:
+        return None
+    if field.width:
+        return [value_of(item, cells) for item in items_of(field)]
     part = cells[field.at : field.at + field.size]
     if None in part:
         return None
@@ -63,11 +73,20 @@ def value_of(field, cells):
 
 
 def all_of(verdicts):
-    return False if False in verdicts else None if None in verdicts else True
+    result = True
+    for verdict in verdicts:
+        if verdict is False:
+            return False
+        result = result and verdict
+    return result
 
 
 def any_of(verdicts):
     return True if True in verdicts else None if None in verdicts else False
+
+
+def judge_field(judge, name, *details):
+    return lambda fields, cells: None if fields[name].at is None else judge(fields[name], *details, cells)
 
 
 def judge_marker(field, expected, cells):
@@ -81,6 +100,8 @@ def judge_text(field, cells):
 
 
 def judge_ranges(field, ranges, cells):
+    if field.width:
+        return all_of(judge_ranges(item, ranges, cells) for item in items_of(field))
     value = value_of(field, cells)
     if value is not None:
         return any(low <= value <= high for low, high in ranges)
@@ -163,7 +184,7 @@ def evaluate(node, fields, cells):
     if node.func.id == "abs":
         return apply(abs, inner(node.args[0]))
     first, last = fields[node.args[0].id], fields[node.args[-1].id]
-    part = cells[first.at : last.at + last.size]
+    part = [None] if last.at is None else cells[first.at : last.at + last.size]
     return None if None in part else CHECKSUMS[node.func.id][1](bytes(part))
 
 
@@ -195,32 +216,52 @@ def usual_points(tree, fields):
     return max(min(limits), 1)
 
 
-def score_of(layout, cells):
+# A rule's points are a function of the record's fields.
+def score_of(layout, fields, cells):
     score = evidence = 0
     for rule in layout.rules:
-        verdict = rule.judge(cells)
+        verdict = rule.judge(fields, cells)
         if rule.is_required and verdict is False:
             return None
         if verdict:
-            score += rule.points
-            evidence += rule.points * rule.is_required
+            score += rule.points(fields)
+            evidence += rule.points(fields) * rule.is_required
     if None in cells and (evidence < layout.partial_needs or len(set(cells) - {None}) < 2):
         return None
-    return score
+    return score if score < 2**32 else None
 
 
 def cells_at(memory, start, size):
-    return [None] * -start + memory[max(start, 0) : start + size] + [None] * (start + size - len(memory))
+    return [None] * min(-start, size) + memory[max(start, 0) : max(start + size, 0)] + [None] * (start + size - len(memory))
+
+
+# Returns the fields and the cells of the record at this offset, or None if its sizes rule it out.
+def measure(layout, memory, start):
+    fields, end, is_known = {}, 0, True
+    for field in layout.fields:
+        size = field.size
+        if is_known and field.term:
+            count = evaluate(field.term, fields, cells_at(memory, start, end))
+            is_known = count is not None
+            if is_known and (count != count or count < 0):
+                return None
+            size = count * (field.width or 1) if is_known else None
+        at, size = (end, size) if is_known else (None, None)
+        fields[field.name] = field if (at, size) == (field.at, field.size) else field._replace(at=at, size=size)
+        end += size or 0
+        if end > 65_535:
+            return None
+    return fields, cells_at(memory, start, end)
 
 
 def find_candidates(layouts, memory, allows_partial):
     found = []
     for index, layout in enumerate(layouts):
-        for start in range(1 - layout.size, len(memory)):
-            cells = cells_at(memory, start, layout.size)
-            score = score_of(layout, cells) if allows_partial or None not in cells else None
+        for start in range(-sum(field.size for field in layout.fields), len(memory)):
+            fields, cells = measure(layout, memory, start) or (None, [])
+            score = score_of(layout, fields, cells) if fields and (allows_partial or None not in cells) else None
             if score is not None:
-                found.append(Candidate(start + layout.size, index, start, score))
+                found.append(Candidate(start + len(cells), index, start, score))
     return sorted(found)
 
 
@@ -247,16 +288,16 @@ def stretches(memory, start, limit):
         start = end
 
 
-def record_entry(layout, record, cells, candidates):
-    verdicts = [rule.judge(cells) for rule in layout.rules]
+def record_entry(layout, record, fields, cells, candidates):
+    verdicts = [rule.judge(fields, cells) for rule in layout.rules]
     rivals = [c.score for c in candidates if c != record and c.start < record.end and record.start < c.end]
     return {
-        "kind": "record", "offset": record.start, "size": layout.size, "layout": layout.name,
+        "kind": "record", "offset": record.start, "size": len(cells), "layout": layout.name,
         "partial": None in cells, "score": record.score,
-        "fields": {field.name: value_of(field, cells) for field in layout.fields},
+        "fields": {field.name: value_of(field, cells) for field in fields.values()},
         "reasons": [
             {"rule": rule.wording, "required": rule.is_required, "verdict": VERDICTS[verdict],
-             "points": rule.points if verdict else 0}
+             "points": rule.points(fields) if verdict else 0}
             for rule, verdict in zip(layout.rules, verdicts)
         ],
         "rivals": len(rivals), **({"best_rival_score": max(rivals)} if rivals else {}),
@@ -271,7 +312,7 @@ def export(layouts, memory, allows_partial):
     for record in choose(candidates, memory):
         layout = layouts[record.index]
         entries += stretches(memory, start, record.start)
-        entries.append(record_entry(layout, record, cells_at(memory, record.start, layout.size), candidates))
+        entries.append(record_entry(layout, record, *measure(layout, memory, record.start), candidates))
         start = record.end
     return entries + list(stretches(memory, start, len(memory))), len(candidates)
 
