@@ -129,6 +129,8 @@ fn Draft.read_sized_field(
   }
 
   start = @place()
+
+  // allow(slow-guard): it goes once through a term of at most 1,000 tokens.
   @varying.push(VaryingField { count: relation_parser.parse_size(edit words, @fields), width })
   @end_field(name, kind, start)
 }

@@ -4,19 +4,26 @@
 
 import random
 import ./capture { Capture, Window }
-import ./frame { Extent, Frame }
+import ./frame { Frame }
 import ./layout { Layout, Rule, Test }
 import ./relation { Term }
+import ./schedule { Offset }
 import ./sieve { Probe }
-import ./sizing
 
 const max_samples = 1024
 
 // By then nearly all that's left are real records, which further probes would only slow down.
 const max_probes = 8
 
-// The layout is the owner's, with its rules in the order to test them.
-pub data Plan { layout: Layout, probes: List<Probe> }
+// Guesses at the work that varying fields take, in reads of one number. A text or a list stops at
+// its first bad item, but a checksum reads every byte.
+const steps_to_measure = 3
+const varying_items_steps = 8
+const varying_checksum_steps = 256
+
+// The layout is the owner's, with its rules in the order to test them. The first `early_count`
+// of them need only the head, and are tried before any size is worked out.
+pub data Plan { layout: Layout, probes: List<Probe>, early_count: Size }
 
 // Whether the plan's copy accepts and scores just what the owner's layout does.
 pub spec fn Plan.judges_as(self, layout: Layout) -> Bool {
@@ -31,10 +38,28 @@ pub fn Plan.new(layout: Layout, capture: Capture) -> Plan {
   claim every probe in result.probes { probe.spares(layout) }
 
   windows = sample(capture, layout.sizing.head_size)
-  frames = windows.filter_map(window => layout.sizing.measure(capture, window.span.start))
-  ranked = layout.rules.map(rule => (rejections_per_step(rule, frames), rule))
+  heads = windows.map(window => Frame { window })
+  frames = measure_survivors(layout, heads, capture)
+  ranked = layout.rules.map(rule => (rejections_per_step(rule, heads, frames), rule))
   rules = ranked.sorted_by(entry => -entry.0).map(entry => entry.1)
-  Plan { layout: Layout { ..layout, rules }, probes: best_probes(layout, windows) }
+  early_count = if layout.sizing.is_fixed() {
+    0
+  } else {
+    rules.find_where(rule => not screens_head(rule)) else rules.size
+  }
+
+  Plan { layout: Layout { ..layout, rules }, probes: best_probes(layout, windows), early_count }
+}
+
+// Whether one of the early rules fails at this offset.
+pub inline fn Plan.rejects_head(self, capture: Capture, start: Offset) -> Bool {
+  claim if result and @layout.sizing.frame_at(capture, start) is some(frame) {
+    not @layout.fits(frame)
+  }
+
+  if @early_count == 0 { return false }
+  head = Frame { window: capture.window(start, @layout.sizing.head_size) }
+  @layout.rules[..@early_count].any(rule => rule.is_required and rule.test.verdict(head) is :failed)
 }
 
 // The offsets are scattered, because a fixed stride could fall in step with the records.
@@ -48,11 +73,53 @@ fn sample(capture: Capture, size: Size) -> List<Window> {
   windows
 }
 
+// Returns the whole frames of those heads that break no required rule.
+fn measure_survivors(layout: Layout, heads: [Frame], capture: Capture) -> List<Frame> {
+  if layout.sizing.is_fixed() { return [] }
+  heads
+    .filter(
+      head => not layout.rules.any(
+        rule => screens_head(rule) and rule.test.verdict(head) is :failed
+      )
+    )
+    .filter_map(head => layout.sizing.measure(capture, head.window.span.start))
+}
+
+fn screens_head(rule: Rule) -> Bool { rule.is_required and is_in_head(rule.test) }
+
+fn is_in_head(test: Test) -> Bool {
+  match test {
+    :marker(place, _) | :range(place, _) => place.section == 0
+    :text(extent) | :list(extent, _) => extent.end.section == 0
+    :relation(condition) => condition.alternatives.all(comparisons => {
+      comparisons.all(
+        comparison => is_term_in_head(comparison.left) and is_term_in_head(comparison.right)
+      )
+    })
+  }
+}
+
+fn is_term_in_head(term: Term) -> Bool {
+  match term {
+    :constant(_) => true
+    :field(place, _) => place.section == 0
+    :checksum(_, extent) => extent.end.section == 0
+    :absolute(inner) => is_term_in_head(inner)
+    :operation(_, left, right) => is_term_in_head(left) and is_term_in_head(right)
+  }
+}
+
 // A required rule starts with one rejection, so that where the sample is silent the quicker wins.
-fn rejections_per_step(rule: Rule, frames: [Frame]) -> F64 {
+fn rejections_per_step(rule: Rule, heads: [Frame], frames: [Frame]) -> F64 {
   if not rule.is_required { return 0.0 }
-  rejections = 1 + frames.count(frame => rule.test.verdict(frame) is :failed)
-  F64(rejections) / F64(steps(rule.test))
+  (samples, extra_steps) = if is_in_head(rule.test) {
+    (heads, 0)
+  } else {
+    (frames, steps_to_measure)
+  }
+
+  rejections = 1 + samples.count(frame => rule.test.verdict(frame) is :failed)
+  F64(rejections) / F64(extra_steps + steps(rule.test))
 }
 
 // Roughly the most work that a test can take, in reads of one number.
@@ -60,7 +127,9 @@ fn steps(test: Test) -> Int {
   match test {
     :range(_, _) => 1
     :marker(_, expected) => steps_to_read(expected.size)
-    :text(extent) | :list(extent, _) => steps_to_read(most_bytes(extent))
+    :text(extent) => extent.fixed_size().map(steps_to_read) else varying_items_steps
+    :list(extent, legal) =>
+      extent.fixed_size().map(size => size / legal.number.size) else varying_items_steps
     :relation(condition) => condition.alternatives.sum(comparisons => {
       comparisons.sum(comparison => term_steps(comparison.left) + term_steps(comparison.right))
     })
@@ -70,13 +139,11 @@ fn steps(test: Test) -> Int {
 fn term_steps(term: Term) -> Int {
   match term {
     :constant(_) | :field(_, _) => 1
-    :checksum(_, extent) => 1 + steps_to_read(most_bytes(extent))
+    :checksum(_, extent) => 1 + (extent.fixed_size().map(steps_to_read) else varying_checksum_steps)
     :absolute(inner) => 1 + term_steps(inner)
     :operation(_, left, right) => 1 + term_steps(left) + term_steps(right)
   }
 }
-
-fn most_bytes(extent: Extent) -> Size { extent.fixed_size() else sizing.max_record_size }
 
 fn steps_to_read(size: Size) -> Int { size.ceil_div(8) }
 

@@ -70,3 +70,23 @@ test "a quick rule that blank memory fails comes before any slow one" {
   bytes = List.filled_by(40_000, at => if at < blank { u8(0) } else { u8(rng.below(256)) })
   expect first_rule(text, bytes).starts_with("quick")
 }
+
+test "the head's rules come before any size is worked out, and a varying checksum comes last" {
+  text = """
+    record r
+      kind: u8 in 1..9
+      count: u8
+      samples: i16le[count]
+      crc: u16le
+      require crc == crc16_ccitt(kind..samples)
+      require samples in -400..850
+      end: marker a5
+      require count == kind
+    """
+  var rng = random.new(1)
+  noise = List.filled_by(40_000, _ => u8(rng.below(256)))
+  plan = Plan.new(layout_file.parse(text)[0], Capture.new(noise, []))
+  expect plan.layout.rules.map(rule => rule.wording.cut(' ').0)
+    == ["kind", "count", "end", "samples", "crc"]
+  expect plan.early_count == 2 and plan_for(0).early_count == 0
+}

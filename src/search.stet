@@ -133,7 +133,7 @@ fn Search.in_chunk(self, start: Size, size: Size) -> List<Candidate> {
     @try_offsets(index, first, min(first + size, @capture.size()), edit survivors, edit found)
   }
 
-  if @plans.size > 1 or @plans.any(plan => not plan.layout.sizing.varying.is_empty()) {
+  if @plans.size > 1 or @plans.any(plan => not plan.layout.sizing.is_fixed()) {
     found.sort_by_int(candidate => candidate.end() - start)
   }
 
@@ -217,6 +217,8 @@ fn Search.try_offset(self, index: Size, start: Int, edit found: List<Candidate>)
     found.has(candidate)
       == ((old found).has(candidate) or @wants_in(candidate, index, start, start + 1))
   }
+
+  if @plans[index].rejects_head(@capture, start) { return }
 
   layout = @plans[index].layout
   frame = layout.sizing.measure(@capture, start) else return

@@ -36,3 +36,8 @@ test "sifting agrees with testing each offset" (drawn: Few, step: u8, count: u8)
 
   expect survivors == expected
 }
+
+test "only the fields before the first varying one get probes" {
+  rest = "a: u8[x] in 1\nb: marker 02\nc: u8 in 3\nd: text 1\ne: u8[1] in 5"
+  expect allowed_values("u8 in 7\n{each("", "t: text x")}\n{rest}") == [[7]]
+}

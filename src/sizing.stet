@@ -16,6 +16,8 @@ pub data VaryingField { count: Term, width: Width, trailing: u16 = 0 } where cou
 // The head is the fields before the first varying one, or all of them if none varies.
 pub data Sizing { head_size: RecordSize, varying: List<VaryingField> = [] }
 
+pub fn Sizing.is_fixed(self) -> Bool { @varying.is_empty() }
+
 // The record that the bytes at this offset describe, or none if they describe none.
 pub spec fn Sizing.frame_at(self, capture: Capture, start: Offset) -> Frame? {
   extended(Frame { window: capture.window(start, @head_size) }, @varying, capture)

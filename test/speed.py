@@ -63,6 +63,18 @@ def test_long_list_of_values():
     compare("5,000 values", *(processor_seconds(serial_numbers(count), noise) for count in [5000, 500]))
 
 
+# The sieve sees to a marker, but no single byte tells much about a long list of values.
+def test_varying_records():
+    noise = random.Random(2).randbytes(1 << 20)
+    heads = {"a marker": ("record r\nm: marker a5 5a", 128), "a range": (serial_numbers(5000), 8)}
+    for name, (head, megabytes) in heads.items():
+        def seconds(size):
+            layouts = f"{head}\nn: u8\n" + "".join(f"f{index}: bytes {size}\n" for index in range(100))
+            return processor_seconds(layouts, noise * megabytes)
+
+        compare(f"{name} before 100 varying fields", seconds("n"), seconds(128))
+
+
 # Whatever a file can have many of, one long file should take as long as 32 short ones.
 def test_long_files():
     def lines(line, count):
@@ -73,6 +85,7 @@ def test_long_files():
         "fields": lambda count: "record r\nm: marker a5\n" + lines("f{index}: u8", count),
         "rules": lambda count: "record r\nf: u16le\n" + lines("require f != {index}", count),
         "fields with rules": lambda count: "record r\n" + lines("f{index}: u8\nrequire f{half} <= f{index}", count // 4),
+        "varying fields": lambda count: "record r\nn: u8 in 0\n" + lines("f{index}: text n", count),
         "values": serial_numbers,
     }
     for name, make in makers.items():
@@ -84,5 +97,6 @@ test_long_rivals()
 test_long_ties()
 test_long_records()
 test_long_list_of_values()
+test_varying_records()
 test_long_files()
 assert not failures, f"too slow: {failures}"
