@@ -169,7 +169,7 @@ pub fn Window.is_complete(self) -> Bool {
 
 // Returns none if any of these bytes is missing.
 pub inline fn Window.read(self, at: Size, size: Size) -> [u8]? {
-  require size > 0, at + size <= @span.size()
+  require size > 0, at <= @span.size() - size
   claim if result is some(bytes) {
     bytes == @capture_bytes[@span.start + at..@span.start + at + size]
       and every offset in at..at + size { not covers(@holes, @span.start + offset) }

@@ -20,7 +20,7 @@ const maxim = crc.Crc.of(0x8c)
 const ccitt = crc.HighCrc.of(0x1021, 16)
 const modbus = crc.Crc.of(0xa001)
 
-pub fn Checksum.compute(self, bytes: [u8]) -> u32 {
+pub inline fn Checksum.compute(self, bytes: [u8]) -> u32 {
   match self {
     :sum8 => u32(u8.wrap(bytes.sum(byte => Int(byte))))
     :sum16 => u32(u16.wrap(bytes.sum(byte => Int(byte))))

@@ -40,7 +40,7 @@ pub spec fn Frame.is_remnant_of(self, whole: Frame) -> Bool {
 
 // Returns none if the place is unknown, which it can only be in a partial record.
 pub inline fn Frame.locate(self, place: Place) -> Size? {
-  require place.section <= @ends.size or not @window.is_complete()
+  require place.section == 0 or place.section <= @ends.size or not @window.is_complete()
   claim result == @offset_of(place)
 
   if place.section == 0 { return Int(place.at) }

@@ -7,7 +7,6 @@ import ./capture { Capture, Window }
 import ./frame { Frame }
 import ./layout { Layout, Rule, Test }
 import ./relation { Term }
-import ./schedule { Offset }
 import ./sieve { Probe }
 
 const max_samples = 1024
@@ -42,23 +41,16 @@ pub fn Plan.new(layout: Layout, capture: Capture) -> Plan {
   frames = measure_survivors(layout, heads, capture)
   ranked = layout.rules.map(rule => (rejections_per_step(rule, heads, frames), rule))
   rules = ranked.sorted_by(entry => -entry.0).map(entry => entry.1)
-  early_count = if layout.sizing.is_fixed() {
-    0
-  } else {
-    rules.find_where(rule => not screens_head(rule)) else rules.size
-  }
-
+  early_count = rules.find_where(rule => not screens_head(rule)) else rules.size
   Plan { layout: Layout { ..layout, rules }, probes: best_probes(layout, windows), early_count }
 }
 
-// Whether one of the early rules fails at this offset.
-pub inline fn Plan.rejects_head(self, capture: Capture, start: Offset) -> Bool {
-  claim if result and @layout.sizing.frame_at(capture, start) is some(frame) {
-    not @layout.fits(frame)
+// Whether one of the early rules fails.
+pub inline fn Plan.rejects(self, head: Frame) -> Bool {
+  claim every frame: Frame {
+    if result and head.is_remnant_of(frame) { not @layout.fits(frame) }
   }
 
-  if @early_count == 0 { return false }
-  head = Frame { window: capture.window(start, @layout.sizing.head_size) }
   @layout.rules[..@early_count].any(rule => rule.is_required and rule.test.verdict(head) is :failed)
 }
 

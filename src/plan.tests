@@ -88,5 +88,5 @@ test "the head's rules come before any size is worked out, and a varying checksu
   plan = Plan.new(layout_file.parse(text)[0], Capture.new(noise, []))
   expect plan.layout.rules.map(rule => rule.wording.cut(' ').0)
     == ["kind", "count", "end", "samples", "crc"]
-  expect plan.early_count == 2 and plan_for(0).early_count == 0
+  expect plan.early_count == 2
 }

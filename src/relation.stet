@@ -64,7 +64,7 @@ pub spec fn Relation.meaning(self, frame: Frame) -> Verdict {
   if holds { :passed } else if is_ruled_out { :failed } else { :untested }
 }
 
-pub fn Relation.verdict(self, frame: Frame) -> Verdict {
+pub inline fn Relation.verdict(self, frame: Frame) -> Verdict {
   claim result == @meaning(frame)
 
   var verdict = Verdict.failed

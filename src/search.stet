@@ -4,6 +4,7 @@ part proofs/search
 
 import parallel
 import ./capture { Capture }
+import ./frame { Frame }
 import ./layout { Layout }
 import ./plan { Plan }
 import ./schedule { Candidate, RecordSize }
@@ -218,15 +219,23 @@ fn Search.try_offset(self, index: Size, start: Int, edit found: List<Candidate>)
       == ((old found).has(candidate) or @wants_in(candidate, index, start, start + 1))
   }
 
-  if @plans[index].rejects_head(@capture, start) { return }
+  plan = @plans[index]
+  head = Frame { window: @capture.window(start, plan.layout.sizing.head_size) }
+  if plan.layout.sizing.is_fixed() {
+    // Measuring would give the same frame, more slowly.
+    @try_frame(index, head, edit found)
+  } else if not plan.rejects(head) and plan.layout.sizing.measure(@capture, start) is some(frame) {
+    @try_frame(index, frame, edit found)
+  }
+}
 
-  layout = @plans[index].layout
-  frame = layout.sizing.measure(@capture, start) else return
+inline fn Search.try_frame(self, index: Size, frame: Frame, edit found: List<Candidate>) {
   if not @allows_partial and not frame.window.is_complete() { return }
-  score = layout.score(frame) else return
+  score = @plans[index].layout.score(frame) else return
+  span = frame.window.span
   found.push(Candidate {
-    start,
-    size: RecordSize(frame.window.span.size()),
+    start: span.start,
+    size: RecordSize(span.size()),
     layout: u16(index),
     score,
   })
