@@ -52,6 +52,35 @@ def test_longest_record():
     assert (cut["partial"], cut["score"], cut["bytes"]) == (True, 40, record[:20].hex() + "??" * (size - 20))
 
 
+# The first has the most items that fit, the second has one more, and the last is cut by the end.
+def test_longest_varying_record():
+    layouts = """
+        record long
+          sync: marker a5 5a c3
+          count: u32le
+          items: u8[count] in 0..127
+          crc: u32le
+          require crc == crc32(sync..items)"""
+
+    def record(count):
+        body = bytes.fromhex("a55ac3") + count.to_bytes(4, "little") + bytes(at % 128 for at in range(count))
+        return body + zlib.crc32(body).to_bytes(4, "little")
+
+    most = 65_535 - 11
+    whole, gap, cut = export(layouts, record(most) + record(most + 1) + record(most)[:10])
+    assert outline([whole, gap, cut]) == [("long", 0, 65_535), ("unexplained", 65_535, 65_536), ("long", 131_071, 65_535)]
+    assert (whole["score"], whole["fields"]["items"]) == (24 + most + 32, [at % 128 for at in range(most)])
+    assert (cut["score"], cut["fields"]["items"]) == (24, [0, 1, 2] + [None] * (most - 3))
+
+
+# Empty fields take no room, so a record can have more fields than bytes.
+def test_many_varying_fields():
+    fields = "".join(f"f{index}: text n\n" for index in range(70_000))
+    whole, gap = export(f"record r\nsync: marker a5\nn: u8\n{fields}end: marker 5a", b"\xa5\x00\x5a\xa5\x01a")
+    assert outline([whole, gap]) == [("r", 0, 3), ("unexplained", 3, 3)]
+    assert whole["score"] == 16 and list(whole["fields"].values()) == ["a5", 0] + [""] * 70_000 + ["5a"]
+
+
 # Only the last of a thousand rules tells the two records apart.
 def test_many_rules():
     fields = "".join(f"f{index}: u8 in {index % 251}\n" for index in range(1000))
@@ -73,5 +102,7 @@ def test_many_holes():
 
 test_most_layouts()
 test_longest_record()
+test_longest_varying_record()
+test_many_varying_fields()
 test_many_rules()
 test_many_holes()
