@@ -33,6 +33,11 @@ pub spec fn Capture.cell(self, offset: Int) -> u8? {
   if covers(@holes, offset) or not (0 <= offset < @bytes.size) { none } else { @bytes[offset] }
 }
 
+// Whether this could be what's left of the other capture, whatever that has for the missing bytes.
+pub spec fn Capture.is_remnant_of(self, whole: Capture) -> Bool {
+  every offset: Int { @cell(offset) is none or @cell(offset) == whole.cell(offset) }
+}
+
 // The unreadable spans may overlap, and come in any order.
 pub fn Capture.new(bytes: [u8], unreadable: [Span]) -> Capture {
   claim result.bytes == bytes

@@ -33,9 +33,7 @@ pub spec fn Frame.span_of(self, extent: Extent) -> (Int, Int)? {
 // Whether this could be what's left of the other frame, whatever that has for the missing bytes and
 // the unknown sizes.
 pub spec fn Frame.is_remnant_of(self, whole: Frame) -> Bool {
-  @window.is_remnant_of(whole.window)
-    and @ends.size <= whole.ends.size
-    and @ends == whole.ends[..@ends.size]
+  @window.is_remnant_of(whole.window) and @ends.is_prefix_of(whole.ends)
 }
 
 // Returns none if the place is unknown, which it can only be in a partial record.

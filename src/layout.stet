@@ -93,7 +93,7 @@ pub spec fn Test.meaning(self, frame: Frame) -> Verdict {
   }
 }
 
-spec fn range_meaning(window: Window, at: Int, legal: Legal) -> Verdict {
+pub spec fn range_meaning(window: Window, at: Int, legal: Legal) -> Verdict {
   size = legal.number.size
   if not window.has(at, size) {
     return verdict_of(not legal.could_leave(window.cells(at, size)), false)

@@ -49,6 +49,14 @@ pub fn Plan.new(layout: Layout, capture: Capture) -> Plan {
 pub inline fn Plan.rejects(self, head: Frame) -> Bool {
   claim every frame: Frame {
     if result and head.is_remnant_of(frame) { not @layout.fits(frame) }
+  } by {
+    if head.is_remnant_of(frame) {
+      prove every rule in @layout.rules {
+        if rule.test.meaning(head) == :failed { rule.test.meaning(frame) == :failed }
+      } by {
+        layout.no_test_guesses(rule.test, head, frame)
+      }
+    }
   }
 
   @layout.rules[..@early_count].any(rule => rule.is_required and rule.test.verdict(head) is :failed)

@@ -9,6 +9,7 @@ import ./layout { Layout }
 import ./plan { Plan }
 import ./schedule { Candidate, RecordSize }
 import ./sieve
+import ./sizing
 
 // Small enough to stay in a core's cache while each layout passes over it.
 const usual_chunk_size = 128 * 1024
@@ -73,6 +74,8 @@ pub fn find_candidates(
   chunk_count = (capture.size() + longest).ceil_div(chunk_size)
   prove every candidate: Candidate {
     if search.wants(candidate) { 0 < search.head_end(candidate) <= chunk_count * chunk_size }
+  } by {
+    head_survives(search, candidate)
   }
 
   var found = List<Candidate>()
@@ -113,7 +116,9 @@ fn add_in_order(edit found: List<Candidate>, chunk: [Candidate]) {
   from = found.partition_point(candidate => candidate.end() <= earliest)
   to = found.size + chunk.partition_point(candidate => candidate.end() < latest)
   found.extend(chunk)
+  spec joined = found
   found[from..to].sort_by_int(candidate => candidate.end() - earliest)
+  prove is_permutation(found, joined)
 }
 
 fn Search.in_chunk(self, start: Size, size: Size) -> List<Candidate> {
@@ -173,6 +178,10 @@ fn Search.try_offsets(
     if count <= 0 {
       // The head crosses the run's end, and one side of that is missing.
       prove not @capture.window(start, size).is_complete()
+      prove every candidate: Candidate {
+        @allows_partial or not @wants_in(candidate, index, start, start + 1)
+      }
+
       if @allows_partial { @try_offset(index, start, edit found) }
       start += 1
       continue
@@ -187,8 +196,11 @@ fn Search.try_offsets(
           sieve.gets_through(plan.probes, bytes, candidate.start - start)
         }
       } by {
-        spec window = @capture.window(candidate.start, size)
-        prove window.is_complete()
+        if plan.layout.sizing.frame_at(@capture, candidate.start) is some(frame) {
+          prove frame.window.has(0, size)
+          prove every at in 0..size { frame.window.cell(at) == bytes[candidate.start - start + at] }
+          prove every probe in plan.probes { probe.at < size }
+        }
       }
 
       spec before = found
@@ -204,7 +216,11 @@ fn Search.try_offsets(
       }
     } else {
       // These heads have no surviving byte, so they give no size, and are all of their records.
-      prove every candidate: Candidate { not @wants_in(candidate, index, start, start + count) }
+      prove every candidate: Candidate {
+        not @wants_in(candidate, index, start, start + count)
+      } by {
+        head_survives(self, candidate)
+      }
     }
 
     start += count
@@ -221,6 +237,7 @@ fn Search.try_offset(self, index: Size, start: Int, edit found: List<Candidate>)
 
   plan = @plans[index]
   head = Frame { window: @capture.window(start, plan.layout.sizing.head_size) }
+  prove if plan.layout.sizing.frame_at(@capture, start) is some(whole) { head.is_remnant_of(whole) }
   if plan.layout.sizing.is_fixed() {
     // Measuring would give the same frame, more slowly.
     @try_frame(index, head, edit found)

@@ -3,7 +3,7 @@
 
 import masks
 import ./capture { Window }
-import ./frame { Extent, Frame, Place }
+import ./frame { Frame }
 import ./layout { Layout, Test }
 import ./number { Legal }
 
@@ -41,10 +41,10 @@ spec fn Probe.admits(self, window: Window) -> Bool {
   window.cell(@at) is some(byte) and @allowed.has(byte)
 }
 
-// Whether every complete record of this layout gets past the probe.
+// Whether every record of this layout whose head is complete gets past the probe.
 pub spec fn Probe.spares(self, layout: Layout) -> Bool {
   every frame: Frame {
-    if frame.window.is_complete() and layout.fits(frame) { @admits(frame.window) }
+    if frame.window.has(0, layout.sizing.head_size) and layout.fits(frame) { @admits(frame.window) }
   }
 }
 
@@ -52,42 +52,87 @@ pub spec fn Probe.spares(self, layout: Layout) -> Bool {
 pub fn probes_for(layout: Layout) -> List<Probe> {
   claim every probe in result { probe.spares(layout) }
 
-  layout.rules.filter(rule => rule.is_required).flat_map(rule => probes_for_test(rule.test))
+  layout.rules
+    .filter(rule => rule.is_required)
+    .flat_map(rule => probes_for_test(rule.test, layout.sizing.head_size))
 }
 
-fn probes_for_test(test: Test) -> List<Probe> {
+fn probes_for_test(test: Test, head_size: Size) -> List<Probe> {
   claim every probe in result {
     every frame: Frame {
-      if test.meaning(frame) == :passed { probe.admits(frame.window) }
+      if frame.window.has(0, head_size) and test.meaning(frame) != :failed {
+        probe.admits(frame.window)
+      }
     }
   }
 
+  (at, size) = bytes_in_head(test) else return []
+  if Int(at) + size > head_size { panic("the first section ends with the head") }
   match test {
-    :marker(Place { section: 0, at }, expected) => List.filled_by(expected.size, index => {
+    :marker(_, expected) => List.filled_by(size, index => {
       Probe { at: at + u16(index), allowed: ByteSet.of(byte => byte == expected[index]) }
     })
-    :text(Extent { start: Place { section: 0, at }, end: Place { section: 0, at: end } }) => {
+    :text(_) => {
       allowed = ByteSet.of(byte => byte == 0 or layout.is_printable(byte))
-      List.filled_by(end - at, index => Probe { at: at + u16(index), allowed })
+      List.filled_by(size, index => Probe { at: at + u16(index), allowed })
     }
-    :range(Place { section: 0, at }, legal) => probes_for_numbers(at, 1, legal)
-    :list(Extent { start: Place { section: 0, at }, end: Place { section: 0, at: end } }, legal) =>
-      probes_for_numbers(at, (end - at) / legal.number.size, legal)
-    else => []
+    :range(_, legal) => probes_for_numbers(at, 1, legal)
+    :list(_, legal) => probes_for_numbers(at, size / legal.number.size, legal)
+    :relation(_) => []
   }
+}
+
+// Returns the offset and the size of the one field that's tested, if it's in the head.
+fn bytes_in_head(test: Test) -> (u16, Size)? {
+  (place, size) = match test {
+    :marker(start, expected) => (start, expected.size)
+    :range(start, legal) => (start, Int(legal.number.size))
+    :text(extent) | :list(extent, _) => (extent.start, try extent.fixed_size())
+    :relation(_) => return none
+  }
+
+  if place.section == 0 { (place.at, size) } else { none }
 }
 
 fn probes_for_numbers(at: u16, count: Size, legal: Legal) -> List<Probe> {
+  claim every probe in result { probe.spares_numbers(at, count, legal) }
+
   width = legal.number.size
   var probes = List<Probe>()
   for index in 0..width {
+    invariant every probe in probes { probe.spares_numbers(at, count, legal) }
+
     allowed = ByteSet.of(byte => legal.can_have(index, byte))
     for item in 0..count {
-      probes.push(Probe { at: u16(at + item * width + index), allowed })
+      invariant every probe in probes { probe.spares_numbers(at, count, legal) }
+
+      start = at + item * width
+      added = Probe { at: u16(start + index), allowed }
+      prove start + width <= at + count * width
+      prove every window: Window {
+        if window.has(start, width) and layout.range_meaning(window, start, legal) != :failed {
+          added.admits(window)
+        }
+      }
+
+      prove added.spares_numbers(at, count, legal)
+      probes.push(added)
     }
   }
 
   probes
+}
+
+// Whether the probe lets through any row of numbers that are all there and all legal.
+spec fn Probe.spares_numbers(self, at: Int, count: Int, legal: Legal) -> Bool {
+  width = legal.number.size
+  every window: Window {
+    are_legal = every item in 0..count {
+      layout.range_meaning(window, at + item * width, legal) != :failed
+    }
+
+    not (window.has(at, count * width) and are_legal) or @admits(window)
+  }
 }
 
 pub spec fn gets_through(probes: [Probe], bytes: [u8], offset: Int) -> Bool {

@@ -1,5 +1,7 @@
 // Works out a record's size from its own bytes.
 
+part proofs/sizing
+
 import ./capture { Capture }
 import ./frame { Frame }
 import ./number { Width }
@@ -20,11 +22,27 @@ pub fn Sizing.is_fixed(self) -> Bool { @varying.is_empty() }
 
 // The record that the bytes at this offset describe, or none if they describe none.
 pub spec fn Sizing.frame_at(self, capture: Capture, start: Offset) -> Frame? {
+  require start < capture.size()
+  claim if result is some(frame) {
+    @head_size <= frame.window.span.size() <= 65_535
+      and frame.window.span.start == start
+      and identical(frame.window, capture.window(start, frame.window.span.size()))
+  }
+
   extended(Frame { window: capture.window(start, @head_size) }, @varying, capture)
 }
 
 // The frame reaches up to the first of these fields.
 spec fn extended(frame: Frame, fields: [VaryingField], capture: Capture) -> Frame? {
+  require frame.window.span.start < capture.size(),
+    frame.ends.size + fields.size <= Size.max_items()
+  claim if result is some(longer) and not identical(longer, frame) {
+    size = longer.window.span.size()
+    frame.window.span.size() <= size <= 65_535
+      and identical(longer.window, capture.window(frame.window.span.start, size))
+      and frame.ends.is_prefix_of(longer.ends)
+  }
+
   field = fields.first() else return frame
   outcome = field.count.meaning(frame)
   if outcome is :missing { return frame }
@@ -36,22 +54,67 @@ spec fn extended(frame: Frame, fields: [VaryingField], capture: Capture) -> Fram
   extended(Frame { window, ends: frame.ends + [u16(end)] }, fields[1..], capture)
 }
 
+// No length is guessed. Whatever the missing bytes held, each size that's worked out would be the
+// same, and an offset that's ruled out by its sizes would still be.
+pub proof fn no_length_is_guessed(sizing: Sizing, damaged: Capture, whole: Capture, start: Offset) {
+  require damaged.is_remnant_of(whole), start < min(damaged.size(), whole.size())
+  claim agree(sizing.frame_at(damaged, start), sizing.frame_at(whole, start), sizing.varying.size)
+
+  extends_alike(
+    Frame { window: damaged.window(start, sizing.head_size) },
+    Frame { window: whole.window(start, sizing.head_size) },
+    sizing.varying,
+    damaged,
+    whole,
+  )
+}
+
+// Whether what's left of a record is true to the full one. If it doesn't know all of its `count`
+// sizes, it takes no byte that the full one wouldn't.
+spec fn agree(remnant: Frame?, original: Frame?, count: Int) -> Bool {
+  left = remnant else return original is none
+  is_cut = left.ends.size < count
+  full = original else return is_cut
+  (size, full_size) = (left.window.span.size(), full.window.span.size())
+  left.is_remnant_of(full) and if is_cut { size <= full_size } else { size == full_size }
+}
+
 // Returns none if a size is negative or undefined, or the record would be too long. If a size needs
 // a missing byte, the record ends just before that field.
 pub inline fn Sizing.measure(self, capture: Capture, start: Offset) -> Frame? {
   from capture
+  require start < capture.size()
   claim identical(result, @frame_at(capture, start))
 
+  // A record with an unknown field is partial.
+  claim if result is some(found) {
+    found.ends.size == @varying.size or not found.window.is_complete()
+  }
+
   var frame = Frame { window: capture.window(start, @head_size) }
-  for field in @varying {
+  for index, field in @varying {
+    invariant frame.window.span.start == start and frame.ends.size == index
+    invariant frame.window.span.size() > 0
+    invariant identical(extended(frame, @varying[index..], capture), @frame_at(capture, start))
+
     outcome = field.count.evaluate(frame)
-    if outcome is :missing { break }
+    spec wanted = @frame_at(capture, start)
+    prove identical(@varying[index..].first(), some(field))
+    prove if outcome is :missing { identical(wanted, some(frame)) }
+    prove if outcome is :undefined | :known(:real(_)) { wanted is none }
+    if outcome is :missing { return frame }
     :known(:whole(count)) = outcome else return none
+
+    prove if count < 0 or count > 65_535 { wanted is none }
+    prove if frame.window.span.size() + count * field.width + field.trailing > 65_535 {
+      wanted is none
+    }
 
     end = frame.window.span.size() + Int(try u16.of(count)) * field.width
     frame.window = capture.window(start, try RecordSize.of(end + Int(field.trailing)))
     frame.ends.push(u16(end))
   }
 
+  prove identical(extended(frame, @varying[@varying.size..], capture), some(frame))
   frame
 }

@@ -86,7 +86,7 @@ pub proof fn no_relation_guesses(relation: Relation, damaged: Frame, whole: Fram
   }
 }
 
-proof fn no_term_guesses(term: Term, damaged: Frame, whole: Frame) {
+pub proof fn no_term_guesses(term: Term, damaged: Frame, whole: Frame) {
   require damaged.is_remnant_of(whole)
   claim term.meaning(damaged) is :missing or identical(term.meaning(damaged), term.meaning(whole))
 
@@ -102,6 +102,23 @@ proof fn no_term_guesses(term: Term, damaged: Frame, whole: Frame) {
     :operation(_, left, right) => {
       no_term_guesses(left, damaged, whole)
       no_term_guesses(right, damaged, whole)
+    }
+  }
+}
+
+pub proof fn lost_fields_give_no_value(term: Term, frame: Frame) {
+  require every at: Int { frame.window.cell(at) is none }
+  claim if term.names_field() { term.meaning(frame) is not :known(_) }
+
+  match term {
+    :constant(_) | :checksum(_, _) => {}
+    :field(place, _) => if frame.offset_of(place) is some(at) {
+      prove frame.window.cell(at) is none
+    }
+    :absolute(inner) => lost_fields_give_no_value(inner, frame)
+    :operation(_, left, right) => {
+      lost_fields_give_no_value(left, frame)
+      lost_fields_give_no_value(right, frame)
     }
   }
 }

@@ -16,3 +16,21 @@ spec fn Search.wants_in(self, candidate: Candidate, index: Int, first: Int, limi
 spec fn Search.head_end(self, candidate: Candidate) -> Int {
   candidate.start + (@plans.get(candidate.layout)?.layout.sizing.head_size else 0)
 }
+
+// Every candidate has a byte of its head left.
+proof fn head_survives(search: Search, candidate: Candidate) {
+  claim if search.wants(candidate) {
+    any offset in candidate.start..search.head_end(candidate) {
+      search.capture.cell(offset) is not none
+    }
+  }
+
+  plan = search.plans.get(candidate.layout) else return
+  is_lost = every offset in candidate.start..search.head_end(candidate) {
+    search.capture.cell(offset) is none
+  }
+
+  if search.wants(candidate) and is_lost {
+    sizing.lost_head_has_no_sizes(plan.layout.sizing, search.capture, candidate.start)
+  }
+}
