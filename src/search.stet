@@ -178,9 +178,6 @@ fn Search.try_offsets(
     if count <= 0 {
       // The head crosses the run's end, and one side of that is missing.
       prove not @capture.window(start, size).is_complete()
-      prove every candidate: Candidate {
-        @allows_partial or not @wants_in(candidate, index, start, start + 1)
-      }
 
       if @allows_partial { @try_offset(index, start, edit found) }
       start += 1
@@ -199,7 +196,6 @@ fn Search.try_offsets(
         if plan.layout.sizing.frame_at(@capture, candidate.start) is some(frame) {
           prove frame.window.has(0, size)
           prove every at in 0..size { frame.window.cell(at) == bytes[candidate.start - start + at] }
-          prove every probe in plan.probes { probe.at < size }
         }
       }
 

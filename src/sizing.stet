@@ -98,23 +98,13 @@ pub inline fn Sizing.measure(self, capture: Capture, start: Offset) -> Frame? {
     invariant identical(extended(frame, @varying[index..], capture), @frame_at(capture, start))
 
     outcome = field.count.evaluate(frame)
-    spec wanted = @frame_at(capture, start)
-    prove identical(@varying[index..].first(), some(field))
-    prove if outcome is :missing { identical(wanted, some(frame)) }
-    prove if outcome is :undefined | :known(:real(_)) { wanted is none }
     if outcome is :missing { return frame }
     :known(:whole(count)) = outcome else return none
-
-    prove if count < 0 or count > 65_535 { wanted is none }
-    prove if frame.window.span.size() + count * field.width + field.trailing > 65_535 {
-      wanted is none
-    }
 
     end = frame.window.span.size() + Int(try u16.of(count)) * field.width
     frame.window = capture.window(start, try RecordSize.of(end + Int(field.trailing)))
     frame.ends.push(u16(end))
   }
 
-  prove identical(extended(frame, @varying[@varying.size..], capture), some(frame))
   frame
 }

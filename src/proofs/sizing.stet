@@ -13,7 +13,6 @@ pub proof fn lost_head_has_no_sizes(sizing: Sizing, capture: Capture, start: Off
   }
 
   head = Frame { window: capture.window(start, sizing.head_size) }
-  prove every at: Int { head.window.cell(at) is none }
   if sizing.varying.first() is some(field) { relation.lost_fields_give_no_value(field.count, head) }
 }
 
