@@ -46,7 +46,7 @@ fn Report.add_entry(self, edit out: Text, index: Size) {
 
   record = @recovery.records.get(index) else return
   layout = @layouts[record.layout]
-  frame = layout.sizing.measure(@capture, record.start) else panic("the search measured it")
+  frame = layout.sizing.measure(@capture, record.start) else panic("it was a candidate")
   rivals = @recovery.rivals[index]
   match @format {
     :text => text_report.add_record(edit out, layout, frame, record.score, rivals)
