@@ -1,8 +1,7 @@
 # Notes
 
 ## Open questions about the spec
-- Is the limit on points for what a varying record earns, or for what all its rules could earn? I took what it earns, so that a preference which fails can't cost a record.
-- Is a checksum of a varying text or list a "rule on" it? I took it that it isn't, since its points don't vary. So it counts toward the default `partial needs`, and can be a layout's one required rule.
+- Is a page erased if `--missing` covers part of it? Going by all that the file has there would make the answer depend on missing bytes, against rule 5. So I took it as erased if every byte of it that isn't declared missing is BYTE.
 
 ## Rules that must always hold
 1. No record that I get breaks a required rule, and a complete one passes them all.
@@ -14,10 +13,12 @@
 7. My capture is never changed.
 8. A rule's points never change whether it passes, fails or is untested.
 9. A record's size is exactly what its surviving bytes say. No length is ever guessed.
+10. With `--erased`, I get exactly the answer that declaring each erased page would give.
+11. Without `--erased`, no page is taken as erased, and no time goes to looking for one.
 
 ## Other rules
 - A partial record passes every required rule that can be tested, and lists the rest as untested. `--complete-only` gives just the records that pass them all.
-- Only the capture's ends and `--missing` make a record partial. One whose tail was overwritten is left unexplained if it fails a rule, and is otherwise a complete candidate.
+- Only the capture's ends, `--missing` and erased pages make a record partial. One whose tail was overwritten is left unexplained if it fails a rule, and is otherwise a complete candidate.
 - A comparison that lacks a byte is untested, even if it could never hold. So `require t == 1700000000` lets through a `t` that begins `00 00 00`, which `t in 1700000000` rules out.
 - A cut marker earns nothing, and a remnant of one repeated byte is blank memory, even if it's the marker `aa aa`.
 - The report shows a tie between two records as a rival with the same score.
@@ -26,11 +27,12 @@
 - A size that names no field has to be a plain number, so `bytes 2 + 2` is refused.
 - An empty field lacks no byte, even inside a missing range or past the end of the capture.
 - A list's item that's cut fails its range as a single number does, when no legal value has the bytes that are left.
-- A rule on a varying text or list is left out of the default `partial needs` even if it has a `score`. One on a list of a fixed size counts like any other.
+- A rule on a varying text or list is left out of the default `partial needs` even if it has a `score`. One on a list of a fixed size counts like any other. So does a checksum of a varying field, which isn't a rule on that field, and can be a layout's one required rule.
 - Arithmetic on whole numbers is exact, and `/` and `%` round down. A relationship is refused if the types of its fields would let a term need more than 126 bits. With a float on either side, both sides are 64-bit floats.
 - The form of an equation's side is that of its last operation, by the usual precedence. So `1 & a & b`, which is `(1 & a) & b`, earns its narrowest field's bits, and `a & 1 & 0xff` at most 8. Where several limits apply the least does, and `… % 0` earns 1.
 - A comparison fails if it divides by zero, shifts by a negative count or meets a NaN. No range has a NaN or an infinity.
 - An f32 is taken as the shortest decimal that identifies it (of two that are equally near, the one farther from zero), and a range's ends are rounded to its field's type. So a stored 0.1 equals a written 0.1, but 2147483648 is exported as 2147483600 and fails `== 2147483648`.
 - A negative zero is written as 0, and the export writes a NaN or an infinity as a string. Its `bytes` has the exact bits.
 - A `--missing` range that goes past the end of the capture is refused.
-- A record has at most 65,535 bytes and 4,294,967,295 points, a file at most 65,536 layouts, and a relationship or a size at most 1,000 tokens. A layout is refused if the bytes or points that don't vary are already too many.
+- The SIZE of `--erased` has no upper limit, even at 64 bits. If the option is given twice, the earlier value isn't checked, as with `--format`.
+- A record has at most 65,535 bytes and 4,294,967,295 points, a file at most 65,536 layouts, and a relationship or a size at most 1,000 tokens. The limit on points is for what a record earns, and not what its rules could earn. A layout is refused if the bytes or points that don't vary are already too many.
