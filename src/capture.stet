@@ -92,6 +92,24 @@ pub fn Capture.run_at(self, offset: Offset) -> Run {
   Run { end: if is_missing { hole.end } else { hole.start }, is_missing }
 }
 
+// Returns the first offset from `start` whose byte is there and isn't `value`, or else the size.
+pub fn Capture.find_other(self, start: Size, value: u8) -> Size {
+  require start <= @size()
+
+  var at = start
+  while at < @size() {
+    run = @run_at(at)
+    end = min(run.end, @size())
+    if not run.is_missing and @bytes[at..end].find_where(byte => byte != value) is some(index) {
+      return at + index
+    }
+
+    at = end
+  }
+
+  @size()
+}
+
 // The part of a capture that a record would take up. Its methods count from its start.
 pub type Window {
   pub readonly span: Span,
