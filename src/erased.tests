@@ -48,3 +48,16 @@ test "it finds what a look at each page does" (
     expect found.any(span => span.start <= offset < span.end) == is_erased
   }
 }
+
+test "a byte is two hex digits, and a size is in decimal or hex" {
+  expect Pages.parse(each("fe:512", "FE:0x200", "fE:0512")) == Pages { byte: 0xfe, size: 512 }
+  expect Pages.parse("00:1") == Pages { byte: 0, size: 1 }
+  expect Pages.parse("10:0xaB") == Pages { byte: 16, size: 171 }
+}
+
+test "nothing else is a byte or a size" {
+  expect Pages.parse(each("", ":", "512", "ff", "ff+4", "ff:4:4")) is none
+  expect Pages.parse(each("", "f", "fff", "ffff", "0xff", "fg", "+f", " ff", "é") + ":4") is none
+  expect Pages.parse("ff:" + each("", "0", "0x0", "0x", "0X4", "-4", "+4", "4.0", "4 ", "1_0", "a"))
+    is none
+}

@@ -6,6 +6,7 @@ import cli
 import io
 import system
 import ./capture { Capture, Span }
+import ./erased { Pages }
 import ./layout { Layout }
 import ./layout_file { LayoutError }
 import ./number
@@ -20,6 +21,7 @@ data Options {
   layouts: cli.File,        // the file that describes the records
   capture: cli.FileOrDash,  // the raw bytes of the memory, or - for standard input
   missing: List<Text>,      // bytes that couldn't be read, such as 0x800+512
+  erased: Text?,            // a page of SIZE bytes that are all BYTE is missing, as in ff:512
   format: Format = :text,   // jsonl writes a line of JSON for each record or stretch
   complete_only: Bool,      // don't look for partial records
 }
@@ -28,6 +30,7 @@ Options is cli.Cli {
   layouts as "LAYOUTS",
   capture as "CAPTURE",
   missing as "--missing OFFSET+SIZE",
+  erased as "--erased BYTE:SIZE",
   format as "--format"
 }
 
@@ -54,18 +57,26 @@ fn parse_missing(text: Str, capture_size: Size) -> Span {
   Span { start: Int(offset), end: Int(offset + size) }
 }
 
+fn parse_erased(text: Str) -> Pages {
+  Pages.parse(text) else fail Failure.bad_input(
+    "--erased {text}: expected BYTE:SIZE, with two hex digits and a size from 1, such as ff:512"
+  )
+}
+
 fn run(options: Options) {
   // What's reported is the best recovery for the layouts and the capture that it's shown with.
   claim before Report.write(findings, _, _) {
     findings.recovery.is_best(findings.layouts, findings.capture, not options.complete_only)
   }
 
+  pages = options.erased.map(text => parse_erased(text))
   layouts = read_layouts(options.layouts)
   bytes = io.reader_or_stdin(options.capture.path()).read_all() catch e {
     fail Failure.bad_input(e.unquoted())
   }
 
-  memory = Capture.new(bytes, options.missing.map(text => parse_missing(text, bytes.size)))
+  declared = options.missing.map(text => parse_missing(text, bytes.size))
+  memory = erased.surviving(bytes, declared, pages)
   found = recovery.recover(layouts, memory, allows_partial: not options.complete_only)
   findings = Report { layouts, capture: memory, recovery: found, format: options.format }
   io.with_stdout(add => findings.write(add)) catch e {

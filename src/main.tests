@@ -543,3 +543,175 @@ test "a varying list's range can't be a layout's only required rule" with scenar
       == refusal("bad:1: r needs a required rule that isn't on a varying text or list")
   })
 }
+
+const sensor_log = """
+  record reading
+    sync: marker "RD"
+    sensor: u8 in 48..57
+    flags: u8
+    level: u16le
+  """
+
+// Checks the report for these layouts and this capture, from a file and from standard input.
+fn expect_report(layout_text: Str, bytes: Str, stdout: Str, options: Str) {
+  with_tool(() => {
+    write_file("log.layouts", layout_text)
+    write_file("log.bin", bytes)
+    result = run_command("log.layouts log.bin {options}")
+    expect result.exit_code == 0 and result.stdout == stdout
+    expect run_command("log.layouts - {options}", input: bytes) == result
+  })
+}
+
+test "a record that runs into an erased page is partial" with scenarios {
+  stdout = """
+    0x00000000  reading, 6 bytes, score 20
+                sync=5244 sensor=49 flags=97 level=25442
+                passed: sync is "RD" (+16); sensor in 48..57 (+4)
+    0x00000006  partial reading, 6 bytes, score 20
+                sync=5244 sensor=50 flags=100 level=?
+                passed: sync is "RD" (+16); sensor in 48..57 (+4)
+                bytes: 52443264????
+    0x0000000c  missing, 4 bytes
+    0x00000010  reading, 6 bytes, score 20
+                sync=5244 sensor=51 flags=101 level=26470
+                passed: sync is "RD" (+16); sensor in 48..57 (+4)
+
+    """
+  expect_report(
+    sensor_log,
+    "RD1abcRD2d\u{0}\u{0}\u{0}\u{0}\u{0}\u{0}RD3efg",
+    stdout,
+    "--erased 00:2",
+  )
+}
+
+test "a run of the erased byte that fills no page is ordinary data" with scenarios {
+  lines: List<Text> = [
+    `{"kind":"record","offset":0,"size":6,"layout":"reading","partial":false,"score":20,`
+      + `"fields":{"sync":"5244","sensor":49,"flags":0,"level":0},`
+      + `"reasons":[{"rule":"sync is \"RD\"","required":true,"verdict":"passed","points":16},`
+      + `{"rule":"sensor in 48..57","required":true,"verdict":"passed","points":4}],`
+      + `"rivals":0,"bytes":"524431000000"}`,
+    `{"kind":"unexplained","offset":6,"size":2}`,
+    `{"kind":"record","offset":8,"size":6,"layout":"reading","partial":true,"score":20,`
+      + `"fields":{"sync":"5244","sensor":50,"flags":97,"level":null},`
+      + `"reasons":[{"rule":"sync is \"RD\"","required":true,"verdict":"passed","points":16},`
+      + `{"rule":"sensor in 48..57","required":true,"verdict":"passed","points":4}],`
+      + `"rivals":0,"bytes":"52443261????"}`,
+    `{"kind":"missing","offset":14,"size":2}`,
+    `{"kind":"unexplained","offset":16,"size":2}`,
+  ]
+
+  expect_export(
+    sensor_log,
+    "RD1\u{0}\u{0}\u{0}\u{0}xRD2a\u{0}\u{0}\u{0}\u{0}yz",
+    lines,
+    "--erased 00:4",
+  )
+}
+
+test "erased pages join the declared bytes that they touch, but a short last piece doesn't"
+    with scenarios {
+  lines: List<Text> = [
+    `{"kind":"record","offset":0,"size":6,"layout":"reading","partial":false,"score":20,`
+      + `"fields":{"sync":"5244","sensor":49,"flags":97,"level":25442},`
+      + `"reasons":[{"rule":"sync is \"RD\"","required":true,"verdict":"passed","points":16},`
+      + `{"rule":"sensor in 48..57","required":true,"verdict":"passed","points":4}],`
+      + `"rivals":0,"bytes":"524431616263"}`,
+    `{"kind":"unexplained","offset":6,"size":1,"fill":"78"}`,
+    `{"kind":"missing","offset":7,"size":9}`,
+    `{"kind":"unexplained","offset":16,"size":3,"fill":"00"}`,
+  ]
+
+  expect_export(sensor_log, "RD1abcxy" + "\u{0}".repeat(11), lines, "--erased 00:4 --missing 7+1")
+}
+
+test "an erased page can take a burst's samples or its count" with scenarios {
+  layout_text = """
+    record burst
+      sync: marker "BU"
+      count: u8 in 1..20
+      samples: u8[count] in 0..63
+      check: u8
+      require check == xor8(samples)
+    """
+  stdout = """
+    0x00000000  partial burst, 11 bytes, score 19
+                sync=4255 count=7 samples=[49,?,?,?,?,50,51] check=48
+                passed: sync is "BU" (+16); count in 1..20 (+3)
+                untested: samples in 0..63; check == xor8(samples)
+                bytes: 42550731????????323330
+    0x0000000b  unexplained, 3 bytes: 78797a
+    0x0000000e  partial burst, 3 bytes, score 16
+                sync=4255 count=? samples=? check=?
+                passed: sync is "BU" (+16)
+                untested: count in 1..20; samples in 0..63; check == xor8(samples)
+                bytes: 4255??
+    0x00000011  missing, 3 bytes
+    0x00000014  burst, 5 bytes, score 29
+                sync=4255 count=1 samples=[53] check=53
+                passed: sync is "BU" (+16); count in 1..20 (+3); samples in 0..63 (+2); check == xor8(samples) (+8)
+
+    """
+  bytes = "BU\u{7}1\u{0}\u{0}\u{0}\u{0}230xyzBU\u{0}\u{0}\u{0}\u{0}BU\u{1}55"
+  expect_report(layout_text, bytes, stdout, "--erased 00:4")
+}
+
+test "--complete-only leaves out a record that runs into an erased page" with scenarios {
+  stdout = """
+    0x00000000  reading, 6 bytes, score 20
+                sync=5244 sensor=49 flags=97 level=25442
+                passed: sync is "RD" (+16); sensor in 48..57 (+4)
+    0x00000006  unexplained, 4 bytes: 52443264
+    0x0000000a  missing, 6 bytes
+    0x00000010  unexplained, 4 bytes: 5244332e
+    0x00000014  missing, 2 bytes
+
+    """
+  expect_report(sensor_log, "RD1abcRD2d......RD3...", stdout, "--erased 2E:0x2 --complete-only")
+}
+
+test "a page of another byte isn't erased" with scenarios {
+  stdout = """
+    0x00000000  reading, 6 bytes, score 20
+                sync=5244 sensor=49 flags=97 level=0
+                passed: sync is "RD" (+16); sensor in 48..57 (+4)
+    0x00000006  unexplained, 6 bytes, all 00
+
+    """
+  expect_report(sensor_log, "RD1a\u{0}\u{0}\u{0}\u{0}\u{0}\u{0}\u{0}\u{0}", stdout, "--erased ff:4")
+}
+
+test "--erased has to be a byte and a size from 1" with scenarios {
+  with_tool(() => {
+    value = each("ff:0", "512", "")
+    expect run_command("layouts memory --erased={value}") == refusal(
+      "--erased {value}: expected BYTE:SIZE, with two hex digits and a size from 1, such as ff:512"
+    )
+  })
+}
+
+test "the last --erased counts" with scenarios {
+  with_tool(() => {
+    expect run_command("layouts memory --erased {each("00:1", "bad")} --erased ff:2")
+      == run_command("layouts memory --missing 4+2")
+  })
+}
+
+test "a page that's larger than the capture finds nothing, however large" with scenarios {
+  with_tool(() => {
+    size = each("5", "0xffffffffffffffff", "0x10000000000000001", "18446744073709551617")
+    expect run_command("layouts - --erased 2e:{size}", input: "....").stdout
+      == "0x00000000  unexplained, 4 bytes, all 2e\n"
+  })
+}
+
+test "what a declared byte holds doesn't decide whether its page is erased" with scenarios {
+  with_tool(() => {
+    expect run_command(
+      "layouts - --erased 2e:4 --missing 5+1",
+      input: each("ab......", "ab...x.."),
+    ).stdout == "0x00000000  unexplained, 4 bytes: 61622e2e\n0x00000004  missing, 4 bytes\n"
+  })
+}
