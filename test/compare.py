@@ -240,6 +240,16 @@ def damaged_capture(drafts):
     return data, [(start, min(rng.choice([0, 1, 2, 5, 30]), len(data) - start)) for start in starts]
 
 
+# Erases a few pages, and a few stretches that only come close.
+def erase_some(data):
+    byte, size = rng.choice([0, 0xFF, rng.choice(data or [0])]), rng.choice([1, 2, 3, 4, 8, 16, 50])
+    for _ in range(rng.randint(0, 4)):
+        start = size * rng.randint(0, len(data) // size) + rng.choice([0, 0, 0, 1])
+        end = start + size * rng.randint(1, 2) - rng.choice([0, 0, 0, 1])
+        data[start:end] = bytes([byte]) * len(data[start:end])
+    return byte, size
+
+
 def run(*options):
     command = [os.environ["PROGRAM"], "layouts", "capture", *options]
     return subprocess.run(command, check=True, capture_output=True, encoding="utf-8")
@@ -273,9 +283,11 @@ def written_fields(line, layouts):
             yield field.name, "?" if value is None else json.dumps(value) if field.type == "text" else value
 
 
-def check_round(seen, may_vary):
+def check_round(seen, may_vary, erases):
     drafts = [Draft(f"r{index}", may_vary) for index in range(rng.randint(1, 3))]
     data, holes = damaged_capture(drafts)
+    if erases:
+        byte, page_size = erase_some(data)
     with open("layouts", "w", encoding="utf-8") as file:
         file.writelines(f"{line}\n" for draft in drafts for line in draft.lines)
     with open("capture", "wb") as file:
@@ -286,6 +298,12 @@ def check_round(seen, may_vary):
     for start, size in holes:
         memory[start : start + size] = [None] * size
         options += ["--missing", f"{start:#x}+{size}"]
+
+    if erases:
+        options += ["--erased", rng.choice(["{:02x}:{}", "{:02X}:{:#x}"]).format(byte, page_size)]
+        for start in reference.erased_pages(memory, byte, page_size):
+            seen.update(["partly_declared_page" if len(set(memory[start : start + page_size])) > 1 else "erased_page"])
+            memory[start : start + page_size] = [None] * page_size
 
     layouts = [draft.layout() for draft in drafts]
     expected, candidate_count = reference.export(layouts, memory, allows_partial)
@@ -311,14 +329,14 @@ def check_round(seen, may_vary):
 
 
 seen = Counter()
-for seed in range(2 * ROUNDS):
+for seed in range(3 * ROUNDS):
     rng = random.Random(seed)
     try:
-        check_round(seen, may_vary=seed >= ROUNDS)
+        check_round(seen, may_vary=seed >= ROUNDS, erases=seed >= 2 * ROUNDS)
     except Exception:
         print(f"round {seed} failed, with these layouts:\n{open('layouts').read()}")
         raise
 
 # A generator that made nothing of interest would pass too.
 print(dict(seen))
-assert len(seen) == 12 and min(seen.values()) >= 20
+assert len(seen) == 14 and min(seen.values()) >= 20

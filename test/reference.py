@@ -254,6 +254,12 @@ def measure(layout, memory, start):
     return fields, cells_at(memory, start, end)
 
 
+# Returns the offsets of the erased pages. Nothing may depend on what a missing byte held.
+def erased_pages(memory, byte, size):
+    pages = {start: memory[start : start + size] for start in range(0, len(memory), size)}
+    return [start for start, page in pages.items() if len(page) == size and set(page) <= {byte, None}]
+
+
 def find_candidates(layouts, memory, allows_partial):
     found = []
     for index, layout in enumerate(layouts):

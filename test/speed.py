@@ -75,6 +75,16 @@ def test_varying_records():
         compare(f"{name} before 100 varying fields", seconds("n"), seconds(128))
 
 
+# Blank memory should be read once, however many pages it has and however many holes are in one.
+def test_erased_pages():
+    size, layouts = 64 << 20, "record r\nm: marker a5 5a"
+    capture = b"\xff" * (size - 1) + b"\0"
+    holes = [f"--missing={at}+1" for at in range(0, size, 2048)]
+    plain = processor_seconds(layouts, capture, *holes)
+    for page_size in [1, 512, size]:
+        compare(f"erased pages of {page_size}", processor_seconds(layouts, capture, *holes, f"--erased=ff:{page_size}"), plain)
+
+
 # Whatever a file can have many of, one long file should take as long as 32 short ones.
 def test_long_files():
     def lines(line, count):
@@ -98,5 +108,6 @@ test_long_ties()
 test_long_records()
 test_long_list_of_values()
 test_varying_records()
+test_erased_pages()
 test_long_files()
 assert not failures, f"too slow: {failures}"
