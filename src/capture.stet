@@ -9,7 +9,7 @@ pub data Span { start: Offset, end: Offset } where start <= end
 
 pub fn Span.size(self) -> Int { @end - @start }
 
-spec fn covers(spans: [Span], offset: Int) -> Bool {
+pub spec fn covers(spans: [Span], offset: Int) -> Bool {
   any span in spans { span.start <= offset < span.end }
 }
 
@@ -95,9 +95,14 @@ pub fn Capture.run_at(self, offset: Offset) -> Run {
 // Returns the first offset from `start` whose byte is there and isn't `value`, or else the size.
 pub fn Capture.find_other(self, start: Size, value: u8) -> Size {
   require start <= @size()
+  claim start <= result <= @size()
+  claim every offset in start..result { @cell(offset) is none or @cell(offset) == value }
+  claim result == @size() or (@cell(result) is some(byte) and byte != value)
 
   var at = start
   while at < @size() {
+    invariant every done in start..at { @cell(done) is none or @cell(done) == value }
+
     run = @run_at(at)
     end = min(run.end, @size())
     if not run.is_missing and @bytes[at..end].find_where(byte => byte != value) is some(index) {
