@@ -68,3 +68,100 @@ gets past `require v == 1700000000`, and an f32 of 2147483648 fails `== 21474836
 - Those 20,000 bursts: every intact one came back. The export was the same with the erased pages
   declared and filled with noise.
 - 6,000 rounds of test/compare.py with new seeds, which all agreed with the reference.
+
+## 2027-01-07, at 6537ba7
+A second review of the same code, looking where the first didn't. Two more bugs in speed, and one in
+memory. I found no panic, and no record or stretch that the documents rule out. But the first case for
+the owner, below, loses intact records. The first review's bug is still open.
+
+### Bug: many layouts take minutes if pages are erased
+A logger has 100 kinds of record, each of which fills a 512-byte page. This Python makes their layouts
+and a 256 MB dump, with every fourth page erased and no record damaged:
+
+    import struct, zlib
+    open("layouts", "w").write("".join(
+        f"record r{k}\nsync: marker a5 5a\nkind: u8 in {k}\nbody: bytes 505\n"
+        "crc: u32le\nrequire crc == crc32(sync..body)\n" for k in range(100)))
+    def record(k):
+        data = b"\xa5\x5a" + bytes([k]) + b"\x80" * 505
+        return data + struct.pack("<I", zlib.crc32(data))
+    open("dump", "wb").write(b"".join(record(k) * 3 + b"\xff" * 512 for k in range(100)) * 1310)
+
+With `--erased ff:512` it should take seconds, since the option leaves fewer bytes to search and the
+records are the same. **It took six minutes** on four cores. Unlike the first review's bug, this needs
+no list and no long record, and `--complete-only` doesn't cure it.
+
+| Run | Time |
+|-|-|
+| No options | 0.5 s |
+| `--erased ff:512` | **370 s** |
+| `--erased ff:512 --complete-only` | **100 s** |
+| `--erased ff:512`, with just the first 20 layouts | **60 s** |
+| `--erased ff:512`, with just the first layout | 3.5 s |
+
+The first three runs each find 393,000 complete records and no other candidate.
+
+### Bug: a long text is slow beside erased pages, as a long list is
+
+    record log
+      sync: marker a5 5a c3 3c
+      body: text 32760
+      crc:  u32le
+      require crc == crc32(sync..body)
+
+This makes a 64 MB dump:
+
+    import struct, zlib
+    page = bytes.fromhex("a55ac33c") + b"temp=21.5 " * 3276
+    page += struct.pack("<I", zlib.crc32(page))
+    open("dump", "wb").write((page * 3 + b"\xff" * 32768) * 512)
+
+With `--erased ff:32768` **it took 70 s**. It should take about a second: the same 1,536 records take
+0.6 s without the option, 0.3 s with `--complete-only` added, and 0.5 s with `bytes` in place of `text`.
+With `text 4088` and 4 KB pages, 64 MB took 10 s.
+
+### Bug, minor: long records take several times the memory that README.md gives
+Take `log` above with `body: i16le[16380]`, and the 256 MB dump `page * 8192`. README.md gives the
+capture's size, plus about 24 bytes for each candidate and 32 for each record, so about 260 MB. The
+peak was **1.0 GB, and 1.5 GB with `--format jsonl`**, with the report discarded. With 4 KB records
+the export took 425 MB.
+
+### For the owner to decide
+These follow the written rules, but lose records that are intact.
+
+1. **A partial record that was never written can beat a whole one whose CRC is right, on the evidence
+   of zeros alone.** Add this to examples/station.layouts:
+
+       record note
+         sync:    marker "NOTE"
+         id:      bytes 16
+         message: text 100
+         crc:     u32le
+         require crc == crc32(sync..message)
+
+   The capture is one intact reading, `a55a80e14e6801b400d700740e4968`, padded with zeros to 512 bytes.
+   With no options, the only record is a partial note at -4, with `message=""` and the reading as its
+   `id`. Its marker and CRC are untested, but 100 zeros earn 100 points as text, against the reading's
+   57. It also happens after an erased page. In 400 such pages with every fourth one erased,
+   `--erased ff:512` lost 100 of the 300 readings this way. `--complete-only` avoids it, but gives up
+   the real partial records too. Should a text's padding earn points, or count toward `partial needs`?
+2. **An f32 can fail an equation that it meets exactly, even at everyday values.** NOTES.md gives the
+   rule, but its only example is 2147483648. Take `marker "ADC"`, `raw: u16le`, `v: f32le` and
+   `require v == raw / 4096.0`. An f32 holds that quotient exactly for every `raw` from 0 to 4095, yet
+   only 297 of those 4,096 records came back. Likewise, the f32s 0.1, 0.2 and 0.3 fail `t == a + b`.
+   A tolerance works, as in `abs(v - raw / 4096.0) < 0.000001`. Should README.md warn of this?
+3. **`/` rounds down, where a logger written in C rounds toward zero.** With three `i8` fields and
+   `require mean == (a + b) / 2`, the record -5, -2, -3 is unexplained. So only readings below zero are
+   lost. NOTES.md has the rule, but README.md doesn't.
+
+### What else I tried
+- 105,600 layout files with a few tokens changed at random, of which 9,959 were accepted. None
+  panicked, and each export was valid JSON. Also 36 odd spellings of numbers, markers and rules.
+- 14,013 made-up layouts and damaged captures, each moved to lie across offset 128 KB or 8 MB, where
+  the search divides its work. Only the offsets changed. Records across offset 4 GB are right too.
+- Files: `<(…)`, /dev/stdin, a file in /proc, a folder, the two files swapped, 14 odd names, and `..`
+  after a link. Standard input that's closed or already partly read.
+- Output: a reader that stalls for 330 s, pipes that don't block, stopping and resuming, and one core.
+  Each gave the same report. A signal that ends the run never gives exit code 0.
+- Speed with only a checksum or a float relationship to go by, with bursts that have no marker, and
+  with pages of 1 or 2 bytes. None took over 3 s for 8 MB.
