@@ -1,7 +1,7 @@
 # Notes
 
 ## Open questions about the spec
-- Is a page erased if `--missing` covers part of it? Going by all that the file has there would make the answer depend on missing bytes, against rule 5. So I took it as erased if every byte of it that isn't declared missing is BYTE.
+None.
 
 ## Rules that must always hold
 1. No record that I get breaks a required rule, and a complete one passes them all.
