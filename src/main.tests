@@ -715,3 +715,130 @@ test "what a declared byte holds doesn't decide whether its page is erased" with
     ).stdout == "0x00000000  unexplained, 4 bytes: 61622e2e\n0x00000004  missing, 4 bytes\n"
   })
 }
+
+const noted_log = """
+  record reading
+    sync: marker "RD"
+    value: u16le in 0..1000
+    check: u8
+    require check == xor8(sync..value)
+  record note
+    sync: marker "NOTE"
+    id: bytes 8
+    message: text 40
+    check: u8
+    require check == xor8(sync..message)
+  """
+
+fn padded(bytes: [u8], size: Size, filler: u8 = 0) -> List<u8> {
+  var whole = copy bytes
+  whole.grow_to(size, filler)
+  whole
+}
+
+test "zeros after a reading don't make a note that displaces it" with scenarios {
+  lines: List<Text> = [
+    `{"kind":"record","offset":0,"size":5,"layout":"reading","partial":false,"score":30,`
+      + `"fields":{"sync":"5244","value":263,"check":16},`
+      + `"reasons":[{"rule":"sync is \"RD\"","required":true,"verdict":"passed","points":16},`
+      + `{"rule":"value in 0..1000","required":true,"verdict":"passed","points":6},`
+      + `{"rule":"check == xor8(sync..value)","required":true,"verdict":"passed","points":8}],`
+      + `"rivals":0,"bytes":"5244070110"}`,
+    `{"kind":"unexplained","offset":5,"size":59,"fill":"00"}`,
+  ]
+
+  expect_export(noted_log, padded("RD\u{7}\u{1}\u{10}", 64), lines)
+}
+
+test "nor do they after an erased page, and a real note earns its message's length" with scenarios {
+  lines: List<Text> = [
+    `{"kind":"record","offset":0,"size":53,"layout":"note","partial":false,"score":49,`
+      + `"fields":{"sync":"4e4f5445","id":"3132333435363738","message":"door open","check":58},`
+      + `"reasons":[{"rule":"sync is \"NOTE\"","required":true,"verdict":"passed","points":32},`
+      + `{"rule":"message is text","required":true,"verdict":"passed","points":9},`
+      + `{"rule":"check == xor8(sync..message)","required":true,"verdict":"passed","points":8}],`
+      + `"rivals":6,"best_rival_score":21,`
+      + `"bytes":"4e4f54453132333435363738646f6f72206f70656e00000000000000000000000000000`
+      + `0000000000000000000000000000000003a"}`,
+    `{"kind":"unexplained","offset":53,"size":11,"fill":"00"}`,
+    `{"kind":"missing","offset":64,"size":64}`,
+    `{"kind":"record","offset":128,"size":5,"layout":"reading","partial":false,"score":30,`
+      + `"fields":{"sync":"5244","value":263,"check":16},`
+      + `"reasons":[{"rule":"sync is \"RD\"","required":true,"verdict":"passed","points":16},`
+      + `{"rule":"value in 0..1000","required":true,"verdict":"passed","points":6},`
+      + `{"rule":"check == xor8(sync..value)","required":true,"verdict":"passed","points":8}],`
+      + `"rivals":0,"bytes":"5244070110"}`,
+    `{"kind":"unexplained","offset":133,"size":59,"fill":"00"}`,
+  ]
+
+  note = padded(padded("NOTE12345678door open", 52) + [u8(':')], 64)
+  bytes = padded(note, 128, 0x7f) + padded("RD\u{7}\u{1}\u{10}", 64)
+  expect_export(noted_log, bytes, lines, "--erased 7f:64")
+}
+
+test "a text earns the bytes before its padding, and at least 1 unless it has no size"
+    with scenarios {
+  layout_text = """
+    record label
+      sync: marker "L"
+      site: text 6
+      unit: text 4 score 9
+      length: u8 in 0..15
+      body: text length
+    """
+  lines: List<Text> = [
+    `{"kind":"record","offset":0,"size":17,"layout":"label","partial":false,"score":28,`
+      + `"fields":{"sync":"4c","site":"Ridge","unit":"C","length":5,"body":"ab"},`
+      + `"reasons":[{"rule":"sync is \"L\"","required":true,"verdict":"passed","points":8},`
+      + `{"rule":"site is text","required":true,"verdict":"passed","points":5},`
+      + `{"rule":"unit is text","required":true,"verdict":"passed","points":9},`
+      + `{"rule":"length in 0..15","required":true,"verdict":"passed","points":4},`
+      + `{"rule":"body is text","required":true,"verdict":"passed","points":2}],`
+      + `"rivals":0,"bytes":"4c52696467650043000000056162000000"}`,
+    `{"kind":"record","offset":17,"size":15,"layout":"label","partial":false,"score":23,`
+      + `"fields":{"sync":"4c","site":"","unit":"","length":3,"body":""},`
+      + `"reasons":[{"rule":"sync is \"L\"","required":true,"verdict":"passed","points":8},`
+      + `{"rule":"site is text","required":true,"verdict":"passed","points":1},`
+      + `{"rule":"unit is text","required":true,"verdict":"passed","points":9},`
+      + `{"rule":"length in 0..15","required":true,"verdict":"passed","points":4},`
+      + `{"rule":"body is text","required":true,"verdict":"passed","points":1}],`
+      + `"rivals":0,"bytes":"4c0000000000000000000003000000"}`,
+    `{"kind":"record","offset":32,"size":12,"layout":"label","partial":false,"score":27,`
+      + `"fields":{"sync":"4c","site":"Summit","unit":"degC","length":0,"body":""},`
+      + `"reasons":[{"rule":"sync is \"L\"","required":true,"verdict":"passed","points":8},`
+      + `{"rule":"site is text","required":true,"verdict":"passed","points":6},`
+      + `{"rule":"unit is text","required":true,"verdict":"passed","points":9},`
+      + `{"rule":"length in 0..15","required":true,"verdict":"passed","points":4},`
+      + `{"rule":"body is text","required":true,"verdict":"passed","points":0}],`
+      + `"rivals":0,"bytes":"4c53756d6d69746465674300"}`,
+  ]
+
+  bytes = concat([
+    concat([padded("LRidge", 7), padded("C", 4), padded("\u{5}ab", 6)]),
+    concat([padded("L", 11), padded("\u{3}", 4)]),
+    padded("LSummitdegC", 12),
+  ])
+
+  expect_export(layout_text, bytes, lines)
+}
+
+test "what a partial record needs counts a fixed text at its full size" with scenarios {
+  layout_text = """
+    record note
+      sync: marker "N"
+      kind: u8
+      message: text 12
+    """
+  lines: List<Text> = [
+    `{"kind":"record","offset":0,"size":14,"layout":"note","partial":true,"score":10,`
+      + `"fields":{"sync":null,"kind":1,"message":"door shuts"},`
+      + `"reasons":[{"rule":"sync is \"N\"","required":true,"verdict":"untested","points":0},`
+      + `{"rule":"message is text","required":true,"verdict":"passed","points":10}],`
+      + `"rivals":0,"bytes":"??01646f6f722073687574730000"}`,
+    `{"kind":"missing","offset":14,"size":1}`,
+    `{"kind":"unexplained","offset":15,"size":13}`,
+  ]
+
+  bytes = padded("?\u{1}door shuts", 14) + padded("?\u{1}door open", 14)
+  expect_export(layout_text, bytes, lines, "--missing 0+1 --missing 14+1")
+}

@@ -31,6 +31,20 @@ expect_text err '4 records (1 partial) from 4 candidates, total score 178, 47 of
 expect_exit 0 "$PROGRAM" "$station.layouts" "$station.bin" --missing 0x39+4 --format jsonl
 expect_text out '"high":28,"battery":null,"crc":null'
 
+# One reading in a page of zeros, which a note's text would fit too.
+cat "$station.layouts" - > noted <<END
+record note
+  sync:    marker "NOTE"
+  id:      bytes 16
+  message: text 100
+  crc:     u32le
+  require crc == crc32(sync..message)
+END
+python3 -c 'open("page", "wb").write(bytes.fromhex("a55a80e14e6801b400d700740e4968").ljust(512, b"\0"))'
+expect_exit 0 "$PROGRAM" noted page
+expect_text out '0x00000000  reading, 15 bytes, score 57'
+expect_text err '1 record (0 partial) from 1 candidate,'
+
 expect_exit 2 "$PROGRAM" layouts missing
 expect_text err 'no such file or folder'
 
