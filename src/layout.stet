@@ -283,6 +283,16 @@ spec fn Rule.worth(self, frame: Frame) -> Int {
 pub inline fn Rule.points_in(self, frame: Frame) -> Int {
   claim result == @worth(frame) and result >= 0
 
+  // Padding adds nothing to a text, beyond the points for one byte.
+  claim if @is_per_item
+      and @test is :text(extent)
+      and frame.span_of(extent) is some((at, size))
+      and @test.meaning(frame) == :passed {
+    every index in 0..size {
+      if frame.window.cell(at + index) == 0 { result <= @points * max(index, 1) }
+    }
+  }
+
   if not @is_per_item { return @points }
   (extent, width) = @test.items() else panic("only a text or a list has items")
   (_, size) = frame.locate_extent(extent) else panic("an unknown field passes no rule")

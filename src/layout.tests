@@ -162,3 +162,25 @@ test "a record can reach the limit on points, but not pass it" {
 test "a score replaces a rule's whole points, at any size" {
   expect score_with(each(0, 1, 99), each("text n score 1", "u8[n] in 97 score 1")) == 4_294_967_280
 }
+
+test "however much padding a text has, it earns its letters, or 1 if it has none" (
+  letters: u8,
+  padding: u8,
+  is_varying: Bool,
+  is_partial: Bool,
+) {
+  size = Int(letters) + Int(padding)
+  field = if is_varying or size == 0 { "text n" } else { "text {size}" }
+  layouts = "record r\nm: marker a5 5a\nn: u16le\nx: {field}\nend: u8"
+  bytes = concat([
+    [u8(0xa5), 0x5a],
+    u16(size).le_bytes(),
+    "a".repeat(letters),
+    List.filled(padding, u8(0)),
+    List.filled(if is_partial { 0 } else { 1 }, u8(0)),
+  ])
+
+  (layout, capture) = (layout_file.parse(layouts)[0], Capture.new(bytes, []))
+  frame = layout.sizing.measure(capture, 0) else panic("its size is known")
+  expect layout.score(frame) == u32(16 + if size == 0 { 0 } else { max(Int(letters), 1) })
+}

@@ -44,16 +44,19 @@ class Draft:
 
     # The rule is the one on the last line so far. If it's on a text or a list, the points are for each item.
     def add_rule(self, wording, judge, points, is_required=True, items=None):
-        def worth(fields):
-            return points * (fields[items.name].size // (items.width or 1) if items else 1)
+        def worth(fields, cells):
+            if items and items.type == "text":
+                return reference.text_points(fields[items.name], cells)
+            return points * (fields[items.name].size // items.width if items else 1)
 
+        most = points * (items.size // (items.width or 1) if items else 1)
         if rng.random() < 0.15:
-            score = rng.choice([1, 7, 300, 70_000])
-            self.lines[-1] += f" score {score}"
-            worth = lambda fields: score
+            most = rng.choice([1, 7, 300, 70_000])
+            self.lines[-1] += f" score {most}"
+            worth = lambda fields, cells: most
         self.rules.append(Rule(wording, judge, is_required, worth))
         if is_required and not (items and items.term):
-            self.fixed_required_points += worth(self.fields)
+            self.fixed_required_points += most
 
     def add_marker(self):
         data, quoted = rng.randbytes(any_size()), rng.choice(["", "", "a #\t", "é"])

@@ -99,6 +99,10 @@ def judge_text(field, cells):
     return all(32 <= byte < 127 for byte in left) and (None if None in part else True)
 
 
+def text_points(field, cells):
+    return max(len(value_of(field, cells)), 1) if field.size else 0
+
+
 def judge_ranges(field, ranges, cells):
     if field.width:
         return all_of(judge_ranges(item, ranges, cells) for item in items_of(field))
@@ -216,7 +220,7 @@ def usual_points(tree, fields):
     return max(min(limits), 1)
 
 
-# A rule's points are a function of the record's fields.
+# A rule's points are a function of the record's fields and cells.
 def score_of(layout, fields, cells):
     score = evidence = 0
     for rule in layout.rules:
@@ -224,8 +228,8 @@ def score_of(layout, fields, cells):
         if rule.is_required and verdict is False:
             return None
         if verdict:
-            score += rule.points(fields)
-            evidence += rule.points(fields) * rule.is_required
+            score += rule.points(fields, cells)
+            evidence += rule.points(fields, cells) * rule.is_required
     if None in cells and (evidence < layout.partial_needs or len(set(cells) - {None}) < 2):
         return None
     return score if score < 2**32 else None
@@ -303,7 +307,7 @@ def record_entry(layout, record, fields, cells, candidates):
         "fields": {field.name: value_of(field, cells) for field in fields.values()},
         "reasons": [
             {"rule": rule.wording, "required": rule.is_required, "verdict": VERDICTS[verdict],
-             "points": rule.points(fields) if verdict else 0}
+             "points": rule.points(fields, cells) if verdict else 0}
             for rule, verdict in zip(layout.rules, verdicts)
         ],
         "rivals": len(rivals), **({"best_rival_score": max(rivals)} if rivals else {}),
