@@ -15,6 +15,7 @@ None.
 9. A record's size is exactly what its surviving bytes say. No length is ever guessed.
 10. With `--erased`, I get exactly the answer that declaring each erased page would give.
 11. Without `--erased`, no page is taken as erased, and no time goes to looking for one.
+12. Unless I give it a `score`, a text never gets more than one point from its padding.
 
 ## Other rules
 - A partial record passes every required rule that can be tested, and lists the rest as untested. `--complete-only` gives just the records that pass them all.
@@ -35,4 +36,4 @@ None.
 - A negative zero is written as 0, and the export writes a NaN or an infinity as a string. Its `bytes` has the exact bits.
 - A `--missing` range that goes past the end of the capture is refused.
 - The SIZE of `--erased` has no upper limit, even at 64 bits. If the option is given twice, the earlier value isn't checked, as with `--format`.
-- A record has at most 65,535 bytes and 4,294,967,295 points, a file at most 65,536 layouts, and a relationship or a size at most 1,000 tokens. The limit on points is for what a record earns, and not what its rules could earn. A layout is refused if the bytes or points that don't vary are already too many.
+- A record has at most 65,535 bytes and 4,294,967,295 points, a file at most 65,536 layouts, and a relationship or a size at most 1,000 tokens. The limit on points is for what a record earns, and not what its rules could earn. A layout is refused if the bytes or points that don't vary are already too many, where a fixed text with no `score` counts as 1 point.

@@ -52,7 +52,7 @@ pub data Rule {
   test: Test,
   is_required: Bool,
   points: u32,
-  is_per_item: Bool = false,  // Whether it earns them for each item of a varying text or list.
+  is_per_item: Bool = false,  // Whether it earns them for each letter of a text, or item of a list.
 }
 
 // A partial record has to earn `partial_needs` points from required rules.
@@ -272,7 +272,8 @@ spec fn Rule.earned(self, frame: Frame) -> Int {
 spec fn Rule.worth(self, frame: Frame) -> Int {
   if not @is_per_item { return @points }
   match @test {
-    :text(extent) if frame.span_of(extent) is some((_, size)) => @points * size
+    :text(extent) if frame.span_of(extent) is some((at, size)) and size > 0 =>
+      @points * max(frame.window.bytes(at, size).find(0) else size, 1)
     :list(extent, legal) if frame.span_of(extent) is some((_, size)) =>
       @points * (size / legal.number.size)
     else => 0
@@ -295,8 +296,12 @@ pub inline fn Rule.points_in(self, frame: Frame) -> Int {
 
   if not @is_per_item { return @points }
   (extent, width) = @test.items() else panic("only a text or a list has items")
-  (_, size) = frame.locate_extent(extent) else panic("an unknown field passes no rule")
-  Int(@points) * (size / width)
+  bytes = frame.read(extent) else panic("a field that lacks a byte passes no rule")
+  if @test is :text(_) and not bytes.is_empty() {
+    return Int(@points) * max(bytes.find_or_end(0), 1)
+  }
+
+  Int(@points) * (bytes.size / width)
 }
 
 // Returns the points of the rules that pass, or none if this can't be such a record. It stops at

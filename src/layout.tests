@@ -159,6 +159,14 @@ test "a record can reach the limit on points, but not pass it" {
   expect score_with(3, "u8[n]\nprefer x in 98") == 4_294_967_279
 }
 
+test "the limit goes by what a fixed text earns, and not by its size" {
+  layout = layout_file.parse("record r\nn: u8 in 1 score 4294967293\nx: text 4")[0]
+  (text, score) = each(("ab\0\0", some(u32.max_value())), ("abc\0", none))
+  expect layout.score(Frame { window: Capture.new(concat([[u8(1)], text]), []).window(0, 5) })
+    == score
+  expect layout_file.parse("record r\nn: u8 in 1 score 4294967295\nx: text 4") fails _
+}
+
 test "a score replaces a rule's whole points, at any size" {
   expect score_with(each(0, 1, 99), each("text n score 1", "u8[n] in 97 score 1")) == 4_294_967_280
 }

@@ -28,7 +28,7 @@ data Draft {
   varying: List<VaryingField> = [],
   fields: Map<Text, Field> = Map(),
   rules: List<Rule> = [],
-  fixed_points: u32 = 0,  // Of all the rules whose points don't vary.
+  fixed_points: u32 = 0,  // What any record earns that passes all the rules.
   partial_needs: u32? = none,
 }
 
@@ -241,13 +241,14 @@ fn Draft.add_rule(
 ) {
   (points, is_per_item) = if words.eat("score") {
     (words.count("a score", max_points), false)
-  } else if fixed_item_count(test) is some(count) {
+  } else if test is not :text(_) and fixed_item_count(test) is some(count) {
     (usual_points * count, false)
   } else {
     (usual_points, true)
   }
 
-  if not is_per_item {
+  // A fixed text earns its points at least once.
+  if not is_per_item or fixed_item_count(test) is not none {
     @fixed_points = u32.of(Int(@fixed_points) + points)
       else fail mistake("a record's scores add up to more than {max_points}")
   }
@@ -265,9 +266,11 @@ fn fixed_item_count(test: Test) -> Int? {
 fn Draft.finish(self) -> Layout {
   head_size = RecordSize.of(@head_size) else fail mistake("{@name} has no fields")
 
-  // A varying text or list may be empty, and then its rule is no evidence.
-  required = @rules.sum(rule => {
-    if rule.is_required and fixed_item_count(rule.test) is not none { Int(rule.points) } else { 0 }
+  // A varying text or list may be empty, and then its rule is no evidence. A fixed text counts at
+  // its full size.
+  required = @rules.filter(rule => rule.is_required).sum(rule => {
+    count = fixed_item_count(rule.test) else return 0
+    Int(rule.points) * if rule.is_per_item { count } else { 1 }
   })
 
   if not @rules.any(rule => rule.is_required) {

@@ -25,9 +25,10 @@ test "fields follow one another, and each rule has its wording and points" {
     `sync is a5 "Z" 0102: 32 true`,
     "record in 1..4, 9: 5 true",
     "temp in -40..85.5: 3 true",
-    "site is text: 5 true",
+    "site is text: 1 true",
     "volts in 3000..0x1000: 5 false",
   ]
+  expect reading.rules.map(rule => rule.is_per_item) == [false, false, false, true, false]
   expect reading.rules[0].test == :marker(Place { at: 0 }, [0xa5, 'Z', 1, 2])
   expect tick.sizing.head_size == 1 and tick.partial_needs == 30 and tick.rules[0].is_required
 }

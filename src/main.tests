@@ -33,9 +33,9 @@ test "the report has each record with its reasons, and what's between them" with
                 untested: sync is a5 5a
                 bytes: ????2c015331
     0x00000004  unexplained, 3 bytes, all ff
-    0x00000007  reading, 6 bytes, score 23
+    0x00000007  reading, 6 bytes, score 22
                 sync=a55a temp=-100 site="N"
-                passed: sync is a5 5a (+16); temp in -400..850 (+5); site is text (+2)
+                passed: sync is a5 5a (+16); temp in -400..850 (+5); site is text (+1)
                 failed: prefer temp in 0..300
                 chosen over 1 candidate, scoring up to 8
     0x0000000d  unexplained, 2 bytes: 0102
@@ -49,7 +49,7 @@ test "the report has each record with its reasons, and what's between them" with
                 bytes: a55a07??????
 
     """
-  stderr = "4 records (2 partial) from 5 candidates, total score 83, 5 of 24 bytes unexplained\n"
+  stderr = "4 records (2 partial) from 5 candidates, total score 82, 5 of 24 bytes unexplained\n"
   with_tool(() => {
     expect run_command("layouts memory") == CommandResult { stdout, stderr }
   })
@@ -63,10 +63,10 @@ test "the export has a line of JSON for each record and stretch" with scenarios 
     expect lines[1] == `{"kind":"unexplained","offset":4,"size":3,"fill":"ff"}`
     expect lines[2]
       == `{"kind":"record","offset":7,"size":6,"layout":"reading","partial":false,`
-        + `"score":23,"fields":{"sync":"a55a","temp":-100,"site":"N"},"reasons":[`
+        + `"score":22,"fields":{"sync":"a55a","temp":-100,"site":"N"},"reasons":[`
         + `{"rule":"sync is a5 5a","required":true,"verdict":"passed","points":16},`
         + `{"rule":"temp in -400..850","required":true,"verdict":"passed","points":5},`
-        + `{"rule":"site is text","required":true,"verdict":"passed","points":2},`
+        + `{"rule":"site is text","required":true,"verdict":"passed","points":1},`
         + `{"rule":"temp in 0..300","required":false,"verdict":"failed","points":0}],`
         + `"rivals":1,"best_rival_score":8,"bytes":"a55a9cff4e00"}`
     expect lines[3] == `{"kind":"missing","offset":13,"size":1}`

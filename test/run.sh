@@ -27,7 +27,7 @@ expect_text out '0x00000001  beat, 1 byte, score 8'
 station=$(dirname "$0")/../examples/station
 expect_exit 0 "$PROGRAM" "$station.layouts" "$station.bin"
 expect_text out 'site="Ridge" altitude=1204.5'
-expect_text err '4 records (1 partial) from 4 candidates, total score 178, 47 of 100 bytes'
+expect_text err '4 records (1 partial) from 4 candidates, total score 177, 47 of 100 bytes'
 expect_exit 0 "$PROGRAM" "$station.layouts" "$station.bin" --missing 0x39+4 --format jsonl
 expect_text out '"high":28,"battery":null,"crc":null'
 
