@@ -842,3 +842,41 @@ test "what a partial record needs counts a fixed text at its full size" with sce
   bytes = padded("?\u{1}door shuts", 14) + padded("?\u{1}door open", 14)
   expect_export(layout_text, bytes, lines, "--missing 0+1 --missing 14+1")
 }
+
+test "a comma that looks like part of a number is refused" with scenarios {
+  (lines, message) = each(
+    ("value: u16le in 1,000..2,000", "bad:3: 1,000"),
+    ("value: u16le\nprefer value in 0..4,095 score 5", "bad:4: 4,095"),
+  )
+
+  with_tool(() => {
+    write_file("bad", "record reading\nsync: marker \"RD\"\n{lines}")
+    expect run_command("bad -", input: "RD12")
+      == refusal("{message} could be one number or two: drop the comma, or put a space after it")
+  })
+}
+
+test "other commas are legal, in ranges, markers and comments" with scenarios {
+  layout_text = """
+    record reading
+      sync: marker "1,000"
+      kind: u8 in 1,2,30    # up to 1,000 a day
+      value: u16le in 100, 300,1024
+    """
+  lines: List<Text> = [
+    `{"kind":"record","offset":0,"size":8,"layout":"reading","partial":false,"score":60,`
+      + `"fields":{"sync":"312c303030","kind":30,"value":1024},`
+      + `"reasons":[{"rule":"sync is \"1,000\"","required":true,"verdict":"passed","points":40},`
+      + `{"rule":"kind in 1,2,30","required":true,"verdict":"passed","points":6},`
+      + `{"rule":"value in 100, 300,1024","required":true,"verdict":"passed","points":14}],`
+      + `"rivals":0,"bytes":"312c3030301e0004"}`,
+    `{"kind":"record","offset":8,"size":8,"layout":"reading","partial":false,"score":60,`
+      + `"fields":{"sync":"312c303030","kind":2,"value":300},`
+      + `"reasons":[{"rule":"sync is \"1,000\"","required":true,"verdict":"passed","points":40},`
+      + `{"rule":"kind in 1,2,30","required":true,"verdict":"passed","points":6},`
+      + `{"rule":"value in 100, 300,1024","required":true,"verdict":"passed","points":14}],`
+      + `"rivals":0,"bytes":"312c303030022c01"}`,
+  ]
+
+  expect_export(layout_text, "1,000\u{1e}\0\u{4}1,000\u{2},\u{1}", lines)
+}
