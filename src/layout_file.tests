@@ -158,3 +158,46 @@ test "a varying list's legal values don't count as tokens of its size" {
   values = List.filled_by(1000, value => "{value}").join(", ")
   expect problem("record a\nn: u8 in 1\nx: u16le[n] in {values}") == "accepted"
 }
+
+test "a list of ranges is refused just if a comma has a digit before it and three after it" {
+  rule = each("x: f32le in", "x: f32le[2] in", "x: f32le\nrequire x in", "x: f32le\nprefer x in")
+  (before, ends_in_digit) = each(
+    ("1", true),
+    ("-1.5", true),
+    ("7, 8..100", true),
+    ("500..1", true),  // It only runs backwards if the comma ends it.
+    ("1 ", false),
+  )
+
+  (after, has_three_digits) = each(
+    ("000", true),
+    ("200..300", true),
+    ("000.5", true),
+    ("000,000 score 2", true),
+    ("20", false),
+    ("20.5", false),
+    ("1024", false),
+    (" 200", false),
+    ("-200", false),
+    ("2 # 1,000", false),
+  )
+
+  message = problem("record r\nm: marker \"1,000\"\n{rule} {before},{after}")
+  if ends_in_digit and has_three_digits {
+    expect message.starts_with("{2 + rule.lines().size}: ") and message.contains("drop the comma")
+  } else if before == "500..1" {
+    expect message.ends_with("runs backwards")
+  } else {
+    expect message == "accepted"
+  }
+}
+
+test "no number is misread for being written with commas" (value: u32, is_low: Bool) {
+  written = Int(value).with_commas()
+  range = if is_low { "{written}..0xffffffff" } else { "0..{written}" }
+  if value < 1000 {
+    expect problem("record r\nx: u32le in {range}") == "accepted"
+  } else {
+    expect problem("record r\nx: u32le in {range}").contains("drop the comma")
+  }
+}
