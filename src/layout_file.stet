@@ -226,7 +226,15 @@ fn Draft.read_ranges(edit self, edit words: Tokens, name: Str, is_required: Bool
 
 fn read_bound(edit words: Tokens) -> Text {
   sign = if words.eat("-") { "-" } else { "" }
-  "{sign}{words.next("a number")}"
+  bound = "{sign}{words.next("a number")}"
+
+  // Read as two numbers, 1,000 would silently change the range.
+  if words.is_at_thousands_comma() {
+    written = "{bound},{words.peek(1)}"
+    fail mistake("{written} could be one number or two: drop the comma, or put a space after it")
+  }
+
+  bound
 }
 
 // Adds a rule, with the score that ends its line if there is one. The usual points of a text or a

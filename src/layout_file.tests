@@ -173,7 +173,7 @@ test "a list of ranges is refused just if a comma has a digit before it and thre
     ("000", true),
     ("200..300", true),
     ("000.5", true),
-    ("000,000 score 2", true),
+    ("000, 5 score 2", true),
     ("20", false),
     ("20.5", false),
     ("1024", false),

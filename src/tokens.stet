@@ -12,6 +12,7 @@ data Token { start: Size, end: Size }
 pub type Tokens { line: Str, items: List<Token>, pub readonly position: Size = 0 }
 
 const blanks = ascii_set(" \t")
+const digits = ascii_set("0123456789")
 const word_bytes = ascii_set_where(c => c is 'a'..='z' | 'A'..='Z' | '0'..='9' | '_')
 const long_symbols: List<Text> = ["..", "==", "!=", "<=", ">=", ">>"]
 
@@ -107,6 +108,13 @@ pub fn Tokens.count(edit self, what: Str, most: Int) -> Int {
   }
 
   fail @unexpected("{what} from 1 to {most}")
+}
+
+// Whether the next token is a comma with a digit just before it, and exactly three just after it.
+pub fn Tokens.is_at_thousands_comma(self) -> Bool {
+  if @peek() != "," { return false }
+  at = @items[@position].start
+  at > 0 and @line[at - 1].is_digit() and @line.skip(at + 1, digits) == at + 4
 }
 
 pub fn Tokens.finish(self) {
