@@ -190,3 +190,31 @@ test "the batches make no difference" {
   (bytes, _) = build(List.filled(100, Step.event(:zero, :one)))
   expect export(bytes, [], each(1, 2, 3, 100)) == export(bytes, [])
 }
+
+// A record's entry is long if it has many bytes, or if its layout has many words.
+test "the report is held a little at a time, whatever makes its entries long" {
+  (fields, size) = each(
+    ("x: i8[2000]", 2000),
+    ("x: f64le[250]", 2000),
+    ("x: bytes 2000", 2000),
+    ("x: i8[n + 2000]", 2000),
+    ("{"x".repeat(4000)}: u8", 1),
+    ("prefer n in 0{", 0".repeat(1500)}", 0),
+    ("prefer n in 0\n".repeat(200), 0),
+    (List.filled_by(400, index => "f{index}: bytes n").join("\n"), 0),
+  )
+
+  layouts = layout_file.parse("record short\nm: marker 01\nrecord r\nm: marker a5\nn: u8\n{fields}")
+  record = [u8(0xa5), 0] + List.filled(size, u8(0x80))
+  bytes = List.filled(300, u8(1)) + List.filled(300, record).flat_map(one => one)
+  capture = Capture.new(bytes, [])
+  found = recovery.recover(layouts, capture, false)
+  expect found.records.size == 600
+
+  var longest = 0
+  Report { layouts, capture, recovery: found, format: each(Format.all) }.write(piece => {
+    longest = max(longest, piece.size)
+  })
+
+  expect longest < 400_000
+}
