@@ -16,22 +16,48 @@ pub data Report {
 }
 
 // Formatting takes longer than the search, so batches of records are formatted on all cores, a few
-// batches at a time.
-const usual_batch_size = 256
+// batches at a time. A batch's size is in bytes, since one record's entry can be very long.
+const usual_batch_size = 256 * 1024
 const batches_at_once = 32
 
+// Generous guesses at what either format writes for each byte of a record, and around each name and
+// rule.
+const size_per_byte = 8
+const size_per_name = 16
+const size_per_rule = 64
+
 pub fn Report.write<E>(self, add: fn([u8]) fails E, batch_size: Size = usual_batch_size) {
-  entry_count = @recovery.records.size + 1
-  var batches: List<Text> = List.filled(batches_at_once, "")
-  for first in 0..entry_count by batch_size * batches_at_once {
+  (records, word_sizes) = (@recovery.records[..], @layouts.map(size_of_words))
+  var batches: List<Text> = List.filled(batches_at_once, ""), next = 0
+  while next <= records.size {
+    var starts: List<Int> = [next]
+    for _ in 0..batches_at_once {
+      var size = 0
+      while next <= records.size and size < batch_size {
+        if records.get(next) is some(record) {
+          size += word_sizes[record.layout] + size_per_byte * Int(record.size)
+        }
+
+        next += 1
+      }
+
+      starts.push(next)
+    }
+
     batches.parallel_each((batch, edit out) => {
       out.clear()
-      start = first + batch * batch_size
-      for index in start..min(start + batch_size, entry_count) { @add_entry(edit out, index) }
+      for index in starts[batch]..starts[batch + 1] { @add_entry(edit out, index) }
     })
 
     for batch in batches { add(batch) }
   }
+}
+
+// Roughly how much of a record's entry is the same for every record of its layout.
+fn size_of_words(layout: Layout) -> Int {
+  layout.name.size
+    + layout.fields.sum(field => size_per_name + field.name.size)
+    + layout.rules.sum(rule => size_per_rule + rule.wording.size)
 }
 
 // Adds a record, after the stretches that come before it. The last entry has only stretches.

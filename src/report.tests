@@ -94,7 +94,7 @@ fn model_best_total(candidates: [Expected]) -> Int {
   best_from.max() else 0
 }
 
-fn export(bytes: [u8], unreadable: [Span], batch_size: Size = 256) -> (Text, Int) {
+fn export(bytes: [u8], unreadable: [Span], batch_size: Size = usual_batch_size) -> (Text, Int) {
   (layouts, capture) = (layout_file.parse(layout_text), Capture.new(bytes, unreadable))
   found = recovery.recover(layouts, capture, true)
   var out = List<u8>()
@@ -188,7 +188,7 @@ test "what a missing byte holds makes no difference" (steps: List<Step>, other: 
 
 test "the batches make no difference" {
   (bytes, _) = build(List.filled(100, Step.event(:zero, :one)))
-  expect export(bytes, [], each(1, 2, 3, 100)) == export(bytes, [])
+  expect export(bytes, [], each(1, 300, 600, 25_000)) == export(bytes, [])
 }
 
 // A record's entry is long if it has many bytes, or if its layout has many words.
