@@ -1,7 +1,7 @@
 #!/usr/bin/env python3
 # Checks that the built program's work doesn't grow faster than its input. Each case is timed against
 # a plain one that should take about as long, so that the machine's own speed doesn't count.
-import itertools, os, random, resource, subprocess
+import itertools, os, random, resource, struct, subprocess, zlib
 
 failures = []
 
@@ -85,6 +85,34 @@ def test_erased_pages():
         compare(f"erased pages of {page_size}", processor_seconds(layouts, capture, *holes, f"--erased=ff:{page_size}"), plain)
 
 
+def with_crc(data):
+    return data + struct.pack("<I", zlib.crc32(data))
+
+
+CRC = "crc: u32le\nrequire crc == crc32(sync..body)\n"
+
+
+# Each record fills a page, and every fourth page is erased.
+def compare_erased(name, layouts, records, count, *options):
+    size = len(records[0])
+    capture = b"".join(record * 3 + b"\xff" * size for record in records) * count
+    compare(name, processor_seconds(layouts, capture, f"--erased=ff:{size}", *options), processor_seconds(layouts, capture))
+
+
+def test_long_fields_beside_erased_pages():
+    def samples(count, rule="in -400..850"):
+        layouts = f'record page\nsync: marker "PAGE"\ntime: u32le\nbody: i16le[{count}] {rule}\n{CRC}'
+        return layouts, with_crc(b"PAGE" + struct.pack(f"<I{count}h", 1_700_000_000, *[215] * count))
+
+    layouts, record = samples(2042)
+    compare_erased("128 MB of 4 KB lists", layouts, [record], 8192)
+
+    record = with_crc(bytes.fromhex("a55ac33c") + b"temp=21.5 " * 3276)
+    compare_erased("64 MB of 32 KB texts", f"record log\nsync: marker a5 5a c3 3c\nbody: text 32760\n{CRC}", [record], 512)
+
+    compare("one list of 64 KB", processor_seconds(*samples(32_761)), processor_seconds(*samples(32_761, "")))
+
+
 # Whatever a file can have many of, one long file should take as long as 32 short ones.
 def test_long_files():
     def lines(line, count):
@@ -109,5 +137,6 @@ test_long_records()
 test_long_list_of_values()
 test_varying_records()
 test_erased_pages()
+test_long_fields_beside_erased_pages()
 test_long_files()
 assert not failures, f"too slow: {failures}"
