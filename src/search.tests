@@ -138,3 +138,50 @@ test "it does with varying fields too, and keeps their ends in order across chun
       == plain_search(layouts[..count], capture, allows_partial)
   }
 }
+
+// Each has a long field that can be cut while the rest earns enough for a partial record.
+const loose_long = """
+  record texts
+    first: text 70
+    second: text 66
+    partial needs 1
+  record lists
+    wide: u24be[23] in 0..0x41ffff
+    narrow: i16le[35]
+    end: u8 in 0..0x41
+    prefer narrow in 0..0x4100, 0x4141
+    partial needs 1
+  record counted
+    first: text 65
+    count: u8
+    items: u16be[count] in 0..0x4141
+    end: u8 in 0..0x41
+    partial needs 1
+  """
+
+// Long runs of one byte, so that long fields often pass.
+fn drawn_runs(seed: u32) -> List<u8> {
+  var rng = random.new(Int(seed)), bytes = List<u8>()
+  while bytes.size < 300 {
+    bytes.grow_by(
+      1 + rng.below([2, 150][rng.below(2)]),
+      [u8(0), 0x41, 0x41, 0x21, 0xc0][rng.below(5)],
+    )
+  }
+
+  bytes
+}
+
+test "it does with long texts and lists too, wherever they're cut" (
+  seed: u32,
+  holes: List<(u8, u8)>,
+  chunk: u8,
+) {
+  unreadable = holes.first_items(4)
+    .map(((at, length)) => Span { start: Int(at), end: Int(at) + Int(length % 90) })
+  (layouts, bytes) = (layout_file.parse(loose_long), drawn_runs(seed))
+  capture = Capture.new(bytes, unreadable)
+  expect find_candidates(layouts, capture, true, 2 * Int(chunk) + 1)
+      .sorted_by(candidate => (candidate.end(), candidate.layout, candidate.start))
+    == plain_search(layouts, capture, true)
+}

@@ -113,6 +113,32 @@ def test_long_fields_beside_erased_pages():
     compare("one list of 64 KB", processor_seconds(*samples(32_761)), processor_seconds(*samples(32_761, "")))
 
 
+# The same amount of damaged memory should take as long in 32 KB records as in short ones. With two
+# long fields, the one that survives makes a real candidate at most offsets.
+def test_long_fields_beside_any_damage():
+    bodies = {
+        "a list": lambda size: f"body: i16le[{size // 2}] in -400..9000",
+        "a preferred list": lambda size: f"body: i16le[{size // 2}]\nprefer body in -400..9000",
+        "a text": lambda size: f"body: text {size}",
+        "two lists": lambda size: f"first: i16le[{size // 4}] in -400..9000\nbody: u8[{size // 2}] in 1..255",
+        "two texts": lambda size: f"first: text {size // 2}\nbody: text {size // 2}",
+        "a text and an end": lambda size: f"first: text {size - 4}\nbody: u32le in 0x21202120",
+        "a text before a length": lambda size: f"first: text {size - 34}\nn: u8 in 32..33\nbody: text n + 1",
+    }
+    damages = {
+        "erased pages": lambda record: (record * 3 + b"\xff" * len(record), len(record)),
+        "a hole in each record": lambda record: (record[:99] + b"\xff" + record[100:], 1),
+        "many holes in each record": lambda record: (record[:8] + record[8:].replace(b" !" * 32, b" !" * 31 + b"\xff!"), 1),
+    }
+    for (name, body), (damage, spoil) in itertools.product(bodies.items(), damages.items()):
+        def seconds(size):
+            piece, page_size = spoil(with_crc(b"PAGE" + b" !" * (size // 2 - 4)))
+            layouts = f'record page\nsync: marker "PAGE"\n{body(size - 8)}\n{CRC}'
+            return processor_seconds(layouts, piece * ((4 << 20) // len(piece)), f"--erased=ff:{page_size}")
+
+        compare(f"{name}, with {damage}", seconds(32_768), seconds(256))
+
+
 # Whatever a file can have many of, one long file should take as long as 32 short ones.
 def test_long_files():
     def lines(line, count):
@@ -138,5 +164,6 @@ test_long_list_of_values()
 test_varying_records()
 test_erased_pages()
 test_long_fields_beside_erased_pages()
+test_long_fields_beside_any_damage()
 test_long_files()
 assert not failures, f"too slow: {failures}"
