@@ -121,9 +121,8 @@ pub type Window {
   pub readonly holes: [Span],  // Those that reach into it, with their offsets in the capture.
   capture_bytes: [u8],
 }
-  claim every hole in @holes {
-    hole.start < hole.end and hole.start < @span.end and @span.start < hole.end
-  }
+  claim are_separate(@holes)
+  claim every hole in @holes { hole.start < @span.end and @span.start < hole.end }
 
   claim every offset in @span.start..@span.end {
     0 <= offset < @capture_bytes.size or covers(@holes, offset)
@@ -180,9 +179,16 @@ pub fn Capture.window(self, start: Offset, size: Size) -> Window {
 
   span = Span { start, end: start + size }
   first = @holes.partition_point(hole => hole.end <= span.start)
-  var last = first
-  while last < @holes.size and @holes[last].start < span.end { last += 1 }
-  Window { span, holes: @holes[first..last], capture_bytes: @bytes }
+
+  // Most windows have one hole or none, but a long one can have thousands.
+  var reach = 0
+  while first + reach < @holes.size and @holes[first + reach].start < span.end {
+    reach = 2 * reach + 1
+  }
+
+  near = @holes[first..min(first + reach, @holes.size)]
+  holes = near[..near.partition_point(hole => hole.start < span.end)]
+  Window { span, holes, capture_bytes: @bytes }
 }
 
 pub fn Window.is_complete(self) -> Bool {
@@ -209,12 +215,22 @@ pub inline fn Window.read(self, at: Size, size: Size) -> [u8]? {
   }
 
   (start, end) = (@span.start + at, @span.start + at + size)
-  prove every hole in @holes {
-    if hole.start < end and start < hole.end { @cell(max(hole.start, start) - @span.start) is none }
+  if @next_hole(start) is some(hole) and hole.start < end {
+    prove @cell(max(hole.start, start) - @span.start) is none
+    return none
   }
 
-  if @holes.any(hole => hole.start < end and start < hole.end) { return none }
   @capture_bytes[start..end]
+}
+
+// Returns the first hole that ends after this offset of the capture.
+inline fn Window.next_hole(self, offset: Int) -> Span? {
+  claim if result is some(hole) { @holes.has(hole) and offset < hole.end }
+  claim every other in @holes {
+    other.end <= offset or (result is some(hole) and hole.start <= other.start)
+  }
+
+  @holes.get(@holes.partition_point(hole => hole.end <= offset))
 }
 
 pub fn Window.all(self) -> [u8]? { @read(0, @span.size()) }
@@ -252,22 +268,14 @@ pub fn Window.fill(self) -> u8? {
 }
 
 // Returns where a stretch that's all there, or all missing, ends.
-fn Window.run_end(self, at: Size) -> Size {
+pub fn Window.run_end(self, at: Size) -> Size {
   require at < @span.size()
   claim at < result <= @span.size()
   claim every place in at..result { (@cell(place) is none) == (@cell(at) is none) }
 
   offset = @span.start + at
-  var end = @span.end
-  for index, hole in @holes {
-    invariant every done in @holes[..index] { done.end <= offset or end <= done.start }
-
-    if hole.end <= offset { continue }
-    if hole.start <= offset { return min(hole.end, @span.end) - @span.start }
-    end = min(end, hole.start)
-  }
-
-  end - @span.start
+  hole = @next_hole(offset) else return @span.size()
+  min(if hole.start <= offset { hole.end } else { hole.start }, @span.end) - @span.start
 }
 
 // Comparing each byte with the next lets them be taken many at a time.
