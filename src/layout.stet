@@ -1,5 +1,7 @@
 // A record's layout, and how the bytes at one offset are judged and scored against it.
 
+part items
+
 import ./capture { Window }
 import ./frame { Extent, Frame, Place }
 import ./number { Legal, Number, NumberType, Width }
@@ -177,18 +179,11 @@ pub fn Test.verdict(self, frame: Frame) -> Verdict {
       at = frame.locate(place) else return :untested
       marker_verdict(frame.window, at, expected)
     }
-    :text(extent) => {
-      (at, size) = frame.locate_extent(extent) else return :untested
-      text_verdict(frame.window, at, size)
-    }
     :range(place, legal) => {
       at = frame.locate(place) else return :untested
       range_verdict(frame.window, at, legal)
     }
-    :list(extent, legal) => {
-      (at, size) = frame.locate_extent(extent) else return :untested
-      list_verdict(frame.window, at, size, legal)
-    }
+    :text(_) | :list(_, _) => @items_verdict(frame)
     :relation(condition) => condition.verdict(frame)
   }
 }
@@ -200,19 +195,15 @@ inline fn range_verdict(window: Window, at: Size, legal: Legal) -> Verdict {
   if legal.accepts(bytes) { :passed } else { :failed }
 }
 
-fn list_verdict(window: Window, at: Size, size: Size, legal: Legal) -> Verdict {
-  claim result == list_meaning(window, at, size, legal)
+fn Test.items_verdict(self, frame: Frame) -> Verdict {
+  require self is :text(_) | :list(_, _)
+  claim result == @meaning(frame)
 
-  var verdict = Verdict.passed
-  for item in 0..size / legal.number.size {
-    match range_verdict(window, at + item * legal.number.size, legal) {
-      :failed => return :failed
-      :untested => verdict = :untested
-      :passed => {}
-    }
-  }
-
-  verdict
+  (extent, width) = @items() else panic("a text or a list has items")
+  (at, size) = frame.locate_extent(extent) else return :untested
+  count = size / width
+  if @read_items(frame.window, at, 0, count).is_wrong { return :failed }
+  passed_if_there(frame.window, at, count * width)
 }
 
 // The verdict on a number that lacks some of its bytes.
@@ -228,19 +219,6 @@ fn marker_verdict(window: Window, at: Size, expected: [u8]) -> Verdict {
   for index, wanted in expected {
     match window.byte(at + index) {
       some(byte) => if byte != wanted { return :failed }
-      none => verdict = :untested
-    }
-  }
-
-  verdict
-}
-
-fn text_verdict(window: Window, at: Size, size: Size) -> Verdict {
-  var verdict = Verdict.passed, has_ended = false
-  for index in 0..size {
-    match window.byte(at + index) {
-      some(0) => has_ended = true
-      some(byte) => if has_ended or not is_printable(byte) { return :failed }
       none => verdict = :untested
     }
   }

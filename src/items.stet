@@ -1,0 +1,121 @@
+// Reads the items of a text or a list, a run of surviving or missing bytes at a time. The items are
+// numbered from `origin`, a place in the window, and those from `first` up to `end` are read.
+
+part of layout
+
+// A longer reading, or one that begins at a later item, can take up from item `resume`.
+data Reading { is_wrong: Bool, resume: Size }
+
+// Whether these items would fail the test, if they were all of its field.
+spec fn Test.refuses(self, window: Window, origin: Int, first: Int, end: Int) -> Bool {
+  if self is :list(_, legal) {
+    has_illegal(window, origin, first, end, legal)
+  } else {
+    is_spoiled(window, origin + first, origin + end)
+  }
+}
+
+// Whether the items before `resume` can't help to fail the test.
+spec fn Test.clears(self, window: Window, origin: Int, first: Int, resume: Int) -> Bool {
+  first <= resume
+    and if self is :list(_, legal) {
+      not has_illegal(window, origin, first, resume, legal)
+    } else {
+      text_resumes(window, origin + first, origin + resume)
+    }
+}
+
+spec fn has_illegal(window: Window, origin: Int, first: Int, end: Int, legal: Legal) -> Bool {
+  any item in first..end {
+    range_meaning(window, origin + item * legal.number.size, legal) == :failed
+  }
+}
+
+spec fn is_spoiled(window: Window, start: Int, end: Int) -> Bool {
+  any at in start..end {
+    window.cell(at) is some(byte)
+      and byte != 0
+      and (byte < 0x20 or byte > 0x7e or any earlier in start..at { window.cell(earlier) == 0 })
+  }
+}
+
+// If the padding has begun, the byte at `resume` has to show that.
+spec fn text_resumes(window: Window, start: Int, resume: Int) -> Bool {
+  not is_spoiled(window, start, resume)
+    and every at in start..resume { window.cell(at) != 0 or window.cell(resume) == 0 }
+}
+
+inline fn Test.read_items(self, window: Window, origin: Size, first: Size, end: Size) -> Reading {
+  require first <= end
+  claim result.is_wrong == @refuses(window, origin, first, end)
+  claim @clears(window, origin, first, result.resume)
+
+  if self is :list(_, legal) { return read_list(window, origin, first, end, legal) }
+  reading = read_text(window, origin + first, origin + end)
+  Reading { ..reading, resume: reading.resume - origin }
+}
+
+fn read_list(window: Window, origin: Size, first: Size, end: Size, legal: Legal) -> Reading {
+  require first <= end
+  claim result.is_wrong == has_illegal(window, origin, first, end, legal)
+  claim first <= result.resume and not has_illegal(window, origin, first, result.resume, legal)
+
+  width = legal.number.size
+  var item = first
+  while item < end {
+    invariant first <= item <= end and not has_illegal(window, origin, first, item, legal)
+
+    // These are the items that lie in one run, or else the one that crosses its end.
+    at = origin + item * width
+    count = max(min((window.run_end(at) - at) / width, end - item), 1)
+    if window.read(at, count * width) is some(bytes) {
+      for index in 0..count {
+        invariant not has_illegal(window, origin, first, item + index, legal)
+
+        if not legal.accepts(bytes[index * width..(index + 1) * width]) {
+          return Reading { is_wrong: true, resume: item + index }
+        }
+      }
+    } else if cut_verdict(window, at, legal) is :failed {
+      // If there are several, they've lost every byte, so the first speaks for them all.
+      return Reading { is_wrong: true, resume: item }
+    }
+
+    item += count
+  }
+
+  Reading { is_wrong: false, resume: end }
+}
+
+fn read_text(window: Window, start: Size, end: Size) -> Reading {
+  require start <= end
+  claim result.is_wrong == is_spoiled(window, start, end)
+  claim start <= result.resume and text_resumes(window, start, result.resume)
+
+  var at = start, resume = start, has_ended = false
+  while at < end {
+    run_end = min(window.run_end(at), end)
+    if window.read(at, run_end - at) is some(bytes) {
+      for index, byte in bytes {
+        if byte == 0 {
+          has_ended = true
+        } else if has_ended or not is_printable(byte) {
+          return Reading { is_wrong: true, resume }
+        }
+
+        resume = at + index
+      }
+    }
+
+    at = run_end
+  }
+
+  Reading { is_wrong: false, resume }
+}
+
+// The verdict on a text or a list that has no wrong item.
+inline fn passed_if_there(window: Window, at: Size, size: Size) -> Verdict {
+  claim result == verdict_of(false, window.has(at, size))
+
+  if size == 0 or window.read(at, size) is not none { :passed } else { :untested }
+}
