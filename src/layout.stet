@@ -1,6 +1,6 @@
 // A record's layout, and how the bytes at one offset are judged and scored against it.
 
-part items
+part items, memo
 
 import ./capture { Window }
 import ./frame { Extent, Frame, Place }
@@ -284,7 +284,8 @@ pub inline fn Rule.points_in(self, frame: Frame) -> Int {
 
 // Returns the points of the rules that pass, or none if this can't be such a record. It stops at
 // the first required rule that fails, so the order of the rules changes only its speed.
-pub fn Layout.score(self, frame: Frame) -> u32? {
+pub fn Layout.score(self, frame: Frame, edit memo: Memo) -> u32? {
+  proved require memo.serves(self, frame.window)
   claim (result is not none) == @fits(frame)
   claim if result is some(total) { total == @points(frame) }
 
@@ -308,8 +309,8 @@ pub fn Layout.score(self, frame: Frame) -> u32? {
   }
 
   var score = 0, required_points = 0
-  for rule in @rules {
-    verdict = rule.test.verdict(frame)
+  for index, rule in @rules {
+    verdict = memo.verdict(index, frame)
     if verdict is :failed and rule.is_required { return none }
     if verdict is :passed {
       points = rule.points_in(frame)

@@ -26,8 +26,13 @@ fn sample() -> Layout {
   Layout { name: "sample", sizing: Sizing { head_size: 6 }, fields: [], rules, partial_needs: 7 }
 }
 
+fn Layout.score_alone(self, frame: Frame) -> u32? {
+  var memo = Memo.new(self, frame.window)
+  @score(frame, edit memo)
+}
+
 fn score_at(start: Int, bytes: [u8], unreadable: [Span] = []) -> u32? {
-  sample().score(Frame { window: Capture.new(bytes, unreadable).window(start, 6) })
+  sample().score_alone(Frame { window: Capture.new(bytes, unreadable).window(start, 6) })
 }
 
 test "a complete record has to pass every required rule, and the others add points" {
@@ -60,8 +65,9 @@ test "a partial record needs enough points from required rules, and can't be bla
 
 test "a record can't be made of missing bytes alone, even if a rule passes without them" {
   layout = layout_file.parse("record r\na: u8\nrequire a == 1 or 1 < 2")[0]
-  expect layout.score(Frame { window: Capture.new([1], [Span { start: 0, end: 1 }]).window(0, 1) })
-    is none
+  expect layout.score_alone(Frame {
+    window: Capture.new([1], [Span { start: 0, end: 1 }]).window(0, 1),
+  }) is none
 }
 
 fn verdict_on(test: Test, bytes: [u8], unreadable: [Span] = []) -> Verdict {
@@ -149,7 +155,7 @@ fn score_with(count: u8, field: Str) -> u32? {
   layout = layout_file.parse("record r\nn: u8 in 0..99 score 4294967279\nx: {field}")[0]
   bytes = [count] + List.filled(count, u8('a'))
   capture = Capture.new(bytes, [])
-  layout.score(try layout.sizing.measure(capture, 0))
+  layout.score_alone(try layout.sizing.measure(capture, 0))
 }
 
 test "a record can reach the limit on points, but not pass it" {
@@ -162,7 +168,7 @@ test "a record can reach the limit on points, but not pass it" {
 test "the limit goes by what a fixed text earns, and not by its size" {
   layout = layout_file.parse("record r\nn: u8 in 1 score 4294967293\nx: text 4")[0]
   (text, score) = each(("ab\0\0", some(u32.max_value())), ("abc\0", none))
-  expect layout.score(Frame { window: Capture.new(concat([[u8(1)], text]), []).window(0, 5) })
+  expect layout.score_alone(Frame { window: Capture.new(concat([[u8(1)], text]), []).window(0, 5) })
     == score
   expect layout_file.parse("record r\nn: u8 in 1 score 4294967295\nx: text 4") fails _
 }
@@ -190,5 +196,26 @@ test "however much padding a text has, it earns its letters, or 1 if it has none
 
   (layout, capture) = (layout_file.parse(layouts)[0], Capture.new(bytes, []))
   frame = layout.sizing.measure(capture, 0) else panic("its size is known")
-  expect layout.score(frame) == u32(16 + if size == 0 { 0 } else { max(Int(letters), 1) })
+  expect layout.score_alone(frame) == u32(16 + if size == 0 { 0 } else { max(Int(letters), 1) })
+}
+
+test "a memo never changes a verdict, in whatever order the offsets come" (
+  runs: List<(u8, u8)>,
+  holes: List<(u8, u8)>,
+  steps: List<i8>,
+) {
+  var bytes = List<u8>()
+  for (kind, size) in runs { bytes.grow_by(size % 100, [u8(0), 'a', 'a', 0xc0][kind % 4]) }
+  unreadable = holes.map(((at, size)) => Span { start: at, end: Int(at) + Int(size % 20) })
+  capture = Capture.new(bytes, unreadable)
+  layout = layout_file.parse("record r\nt: text 64\nl: u24le[22] in 0, 0x6100..0x616161")[0]
+
+  var memo = Memo.new(layout, capture.window(-200, bytes.size + 400)), start = -64
+  for step in steps {
+    start = (start + Int(step) / 4 + 8).clamp(-200, bytes.size)
+    frame = Frame { window: capture.window(start, 130) }
+    for index, rule in layout.rules {
+      expect memo.verdict(index, frame) == rule.test.verdict(frame)
+    }
+  }
 }

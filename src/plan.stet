@@ -21,7 +21,7 @@ const varying_items_steps = 8
 const varying_checksum_steps = 256
 
 // The layout is the owner's, with its rules in the order to test them. The first `early_count`
-// of them need only the head, and are tried before any size is worked out.
+// of them need only a little of the head, and are tried before any size is worked out.
 pub data Plan { layout: Layout, probes: List<Probe>, early_count: Size }
 
 // Whether the plan's copy accepts and scores just what the owner's layout does.
@@ -41,7 +41,8 @@ pub fn Plan.new(layout: Layout, capture: Capture) -> Plan {
   frames = measure_survivors(layout, heads, capture)
   ranked = layout.rules.map(rule => (rejections_per_step(rule, heads, frames), rule))
   rules = ranked.sorted_by(entry => -entry.0).map(entry => entry.1)
-  early_count = rules.find_where(rule => not screens_head(rule)) else rules.size
+  early_count =
+    rules.find_where(rule => not screens_head(rule) or rule.test.is_long()) else rules.size
   Plan { layout: Layout { ..layout, rules }, probes: best_probes(layout, windows), early_count }
 }
 

@@ -1,6 +1,6 @@
 import ./bounds { Bounds }
 import ./capture { Capture }
-import ./layout { Rule }
+import ./layout { Memo, Rule }
 import ./layout_file { LayoutError }
 
 const fields = "record r\na: u8\nb: i8\nf: f32be\nnan: f32be\nbig: u64le\nm: bytes 1\nlost: u8"
@@ -195,8 +195,9 @@ test "a checksum can be written as a sum of many words" {
   words = names.map(name => "{name}: u16le").join("\n")
   text = "record r\n{words}\nsum: u16le\nrequire sum == ({names.join(" + ")}) & 0xffff"
   bytes = List.filled(256, u8(0xff)) + [0x80, 0xff]
-  expect layout_file.parse(text)[0].score(Frame { window: Capture.new(bytes, []).window(0, 258) })
-    == 16
+  (layout, window) = (layout_file.parse(text)[0], Capture.new(bytes, []).window(0, 258))
+  var memo = Memo.new(layout, window)
+  expect layout.score(Frame { window }, edit memo) == 16
 }
 
 type Gentle = Operator where it != :multiply

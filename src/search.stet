@@ -5,11 +5,11 @@ part proofs/search
 import parallel
 import ./capture { Capture }
 import ./frame { Frame }
-import ./layout { Layout }
+import ./layout { Layout, Memo }
 import ./plan { Plan }
 import ./schedule { Candidate, RecordSize }
 import ./sieve
-import ./sizing
+import ./sizing { max_record_size }
 
 // Small enough to stay in a core's cache while each layout passes over it.
 const usual_chunk_size = 128 * 1024
@@ -164,7 +164,8 @@ fn Search.try_offsets(
 
   plan = @plans[index]
   size = Int(plan.layout.sizing.head_size)
-  var start = first
+  memory = @capture.window(-max_record_size, @capture.size() + 2 * max_record_size)
+  var start = first, memo = Memo.new(plan.layout, memory)
   while start < limit {
     invariant first <= start <= max(first, limit)
     invariant every candidate: Candidate {
@@ -179,7 +180,7 @@ fn Search.try_offsets(
       // The head crosses the run's end, and one side of that is missing.
       prove not @capture.window(start, size).is_complete()
 
-      if @allows_partial { @try_offset(index, start, edit found) }
+      if @allows_partial { @try_offset(index, start, edit memo, edit found) }
       start += 1
       continue
     }
@@ -208,7 +209,7 @@ fn Search.try_offsets(
                 and survivors[..done].has(candidate.start - start)))
         }
 
-        @try_offset(index, start + offset, edit found)
+        @try_offset(index, start + offset, edit memo, edit found)
       }
     } else {
       // These heads have no surviving byte, so they give no size, and are all of their records.
@@ -223,7 +224,7 @@ fn Search.try_offsets(
   }
 }
 
-fn Search.try_offset(self, index: Size, start: Int, edit found: List<Candidate>) {
+fn Search.try_offset(self, index: Size, start: Int, edit memo: Memo, edit found: List<Candidate>) {
   proved require index < @plans.size
     and -@plans[index].layout.sizing.head_size < start < @capture.size()
   claim every candidate: Candidate {
@@ -236,15 +237,21 @@ fn Search.try_offset(self, index: Size, start: Int, edit found: List<Candidate>)
   prove if plan.layout.sizing.frame_at(@capture, start) is some(whole) { head.is_remnant_of(whole) }
   if plan.layout.sizing.is_fixed() {
     // Measuring would give the same frame, more slowly.
-    @try_frame(index, head, edit found)
+    @try_frame(index, head, edit memo, edit found)
   } else if not plan.rejects(head) and plan.layout.sizing.measure(@capture, start) is some(frame) {
-    @try_frame(index, frame, edit found)
+    @try_frame(index, frame, edit memo, edit found)
   }
 }
 
-inline fn Search.try_frame(self, index: Size, frame: Frame, edit found: List<Candidate>) {
+inline fn Search.try_frame(
+  self,
+  index: Size,
+  frame: Frame,
+  edit memo: Memo,
+  edit found: List<Candidate>,
+) {
   if not @allows_partial and not frame.window.is_complete() { return }
-  score = @plans[index].layout.score(frame) else return
+  score = @plans[index].layout.score(frame, edit memo) else return
   span = frame.window.span
   found.push(Candidate {
     start: span.start,

@@ -46,7 +46,7 @@ test "candidates that end together come in the order of their layouts" {
   expect found.map(candidate => Int(candidate.layout)) == [0, 1, 2]
 }
 
-// Every layout at every offset, with no plan, sieve or chunks.
+// Every layout at every offset, with no plan, sieve or chunks, and nothing remembered between them.
 fn plain_search(layouts: [Layout], capture: Capture, allows_partial: Bool) -> List<Candidate> {
   var found = List<Candidate>()
   for index, layout in layouts {
@@ -54,7 +54,8 @@ fn plain_search(layouts: [Layout], capture: Capture, allows_partial: Bool) -> Li
     for start in -20 - Int(layout.sizing.head_size)..capture.size() {
       frame = layout.sizing.measure(capture, start) else continue
       if not allows_partial and not frame.window.is_complete() { continue }
-      score = layout.score(frame) else continue
+      var memo = Memo.new(layout, frame.window)
+      score = layout.score(frame, edit memo) else continue
       found.push(Candidate {
         start,
         size: u16(frame.window.span.size()),
