@@ -139,6 +139,17 @@ def test_long_fields_beside_any_damage():
         compare(f"{name}, with {damage}", seconds(32_768), seconds(256))
 
 
+def many_layouts(fields):
+    return "".join(f"record r{kind}\n{fields.format(kind=kind)}\n{CRC}" for kind in range(100))
+
+
+def test_many_layouts_beside_erased_pages():
+    layouts = many_layouts("sync: marker a5 5a\nkind: u8 in {kind}\nbody: bytes 505")
+    records = [with_crc(b"\xa5\x5a" + bytes([kind]) + b"\x80" * 505) for kind in range(100)]
+    for options in [[], ["--complete-only"]]:
+        compare_erased(f"256 MB of 100 layouts, with {options}", layouts, records, 1310, *options)
+
+
 # Whatever a file can have many of, one long file should take as long as 32 short ones.
 def test_long_files():
     def lines(line, count):
@@ -165,5 +176,6 @@ test_varying_records()
 test_erased_pages()
 test_long_fields_beside_erased_pages()
 test_long_fields_beside_any_damage()
+test_many_layouts_beside_erased_pages()
 test_long_files()
 assert not failures, f"too slow: {failures}"
