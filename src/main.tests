@@ -880,3 +880,48 @@ test "other commas are legal, in ranges, markers and comments" with scenarios {
 
   expect_export(layout_text, "1,000\u{1e}\0\u{4}1,000\u{2},\u{1}", lines)
 }
+
+test "layouts that share a marker keep their partial records and rivals beside an erased page"
+    with scenarios {
+  layout_text = """
+    record wind
+      sync: marker "PG"
+      kind: u8 in 1
+      samples: u8[5] in 48..57
+    record rain
+      sync: marker "PG"
+      kind: u8 in 2
+      samples: u8[5] in 48..57
+    """
+  lines: List<Text> = [
+    `{"kind":"record","offset":0,"size":8,"layout":"wind","partial":false,"score":44,`
+      + `"fields":{"sync":"5047","kind":1,"samples":[49,50,51,52,53]},`
+      + `"reasons":[{"rule":"sync is \"PG\"","required":true,"verdict":"passed","points":16},`
+      + `{"rule":"kind in 1","required":true,"verdict":"passed","points":8},`
+      + `{"rule":"samples in 48..57","required":true,"verdict":"passed","points":20}],`
+      + `"rivals":0,"bytes":"5047013132333435"}`,
+    `{"kind":"unexplained","offset":8,"size":5,"fill":"2e"}`,
+    `{"kind":"record","offset":13,"size":8,"layout":"rain","partial":true,"score":24,`
+      + `"fields":{"sync":"5047","kind":2,"samples":[null,null,null,null,null]},`
+      + `"reasons":[{"rule":"sync is \"PG\"","required":true,"verdict":"passed","points":16},`
+      + `{"rule":"kind in 2","required":true,"verdict":"passed","points":8},`
+      + `{"rule":"samples in 48..57","required":true,"verdict":"untested","points":0}],`
+      + `"rivals":0,"bytes":"504702??????????"}`,
+    `{"kind":"record","offset":21,"size":8,"layout":"wind","partial":true,"score":20,`
+      + `"fields":{"sync":null,"kind":null,"samples":[54,55,56,57,48]},`
+      + `"reasons":[{"rule":"sync is \"PG\"","required":true,"verdict":"untested","points":0},`
+      + `{"rule":"kind in 1","required":true,"verdict":"untested","points":0},`
+      + `{"rule":"samples in 48..57","required":true,"verdict":"passed","points":20}],`
+      + `"rivals":1,"best_rival_score":20,"bytes":"??????3637383930"}`,
+    `{"kind":"unexplained","offset":29,"size":3,"fill":"2e"}`,
+    `{"kind":"record","offset":32,"size":8,"layout":"rain","partial":false,"score":44,`
+      + `"fields":{"sync":"5047","kind":2,"samples":[53,52,51,50,49]},`
+      + `"reasons":[{"rule":"sync is \"PG\"","required":true,"verdict":"passed","points":16},`
+      + `{"rule":"kind in 2","required":true,"verdict":"passed","points":8},`
+      + `{"rule":"samples in 48..57","required":true,"verdict":"passed","points":20}],`
+      + `"rivals":0,"bytes":"5047023534333231"}`,
+  ]
+
+  bytes = padded("PG\u{1}12345.....PG\u{2}", 24, 0x7f) + padded("67890...PG\u{2}54321", 16)
+  expect_export(layout_text, bytes, lines, "--erased 7f:8")
+}

@@ -186,3 +186,40 @@ test "it does with long texts and lists too, wherever they're cut" (
       .sorted_by(candidate => (candidate.end(), candidate.layout, candidate.start))
     == plain_search(layouts, capture, true)
 }
+
+type Needs = Int where 1 <= it <= 40
+
+test "it does whatever a partial record needs, and whichever of its rules survive" (
+  seed: u32,
+  size: u8,
+  holes: List<(u8, u8)>,
+  chunk: u8,
+  needs: Needs,
+) {
+  text = """
+    record ends
+      first: u8
+      sync: marker 41
+      gap: bytes 9
+      level: i16be in -300..300, 0x4141
+      name: text 2
+      last: u8
+      require first <= last score 5
+      require sum8(gap) != 7 score 11
+      require first != 1 or last != 1 score 3
+      partial needs {needs}
+    record counted
+      count: u8
+      gap: bytes 5
+      flag: u8 in 0..0x41
+      body: text count % 8
+      end: u8 in 0..0x7f score 9
+      require xor8(gap..body) != 7 score 12
+      partial needs {needs}
+    """
+  (bytes, unreadable) = drawn_memory(seed, size, holes)
+  (layouts, capture) = (layout_file.parse(text), Capture.new(bytes, unreadable))
+  expect find_candidates(layouts, capture, true, Int(chunk) + 1)
+      .sorted_by(candidate => (candidate.end(), candidate.layout, candidate.start))
+    == plain_search(layouts, capture, true)
+}

@@ -150,6 +150,34 @@ def test_many_layouts_beside_erased_pages():
         compare_erased(f"256 MB of 100 layouts, with {options}", layouts, records, 1310, *options)
 
 
+# Offsets beside a hole should be ruled out in bulk, as others are, whichever part of a record is left
+# to tell them by. So with the same number of holes, long records should take no longer than short
+# ones that are spread as thinly.
+def test_many_layouts_of_any_shape():
+    head = "sync: marker a5 5a\nkind: u8 in {kind}\n"
+    weak = "".join(f"f{index}: u8 in 32..47\n" for index in range(7))
+    shapes = {
+        "a head": (head + "body: bytes SIZE", b"\xa5\x5aK", b""),
+        "a tail": ("sync: bytes SIZE\nkind: u8 in {kind}\nbody: marker a5 5a", b"", b"K\xa5\x5a"),
+        "both ends": (head + "rest: bytes SIZE\nbody: marker c3 3c", b"\xa5\x5aK", b"\xc3\x3c"),
+        "a weak tail": (head + "rest: bytes SIZE\nbody: u8 in 32..127", b"\xa5\x5aK", b"."),
+        "weak fields": ("sync: bytes SIZE\n" + weak + "body: u8 in {kind}, 64..127", b"", b".......K"),
+        "a repeated count": (head + "n: u16le\nrest: bytes SIZE\nbody: u16le\nrequire n == body", b"\xa5\x5aK12", b"12"),
+        "a text": (head + "body: text SIZE", b"\xa5\x5aK", b""),
+        "an early length": (head + "n: u8\nrest: bytes SIZE\nbody: text n", b"\xa5\x5aK\4", b"...."),
+        "a late length": (head + "rest: bytes SIZE\nn: u8\nbody: bytes n", b"\xa5\x5aK", b"\4...."),
+    }
+    filler = bytes(random.Random(1).choices(b"abc. 123", k=2036))
+    for name, (fields, before, after) in shapes.items():
+        def seconds(size):
+            layouts = many_layouts(fields.replace("SIZE", str(size)))
+            records = (with_crc((before + filler[:size] + after).replace(b"K", bytes([kind]))) for kind in range(100))
+            capture = b"".join(record.ljust(2048, b"~") * 3 + b"\xff" * 2048 for record in records) * 10
+            return processor_seconds(layouts, capture, "--erased=ff:2048")
+
+        compare(f"100 layouts with {name}", seconds(2036), seconds(4))
+
+
 # Whatever a file can have many of, one long file should take as long as 32 short ones.
 def test_long_files():
     def lines(line, count):
@@ -177,5 +205,6 @@ test_erased_pages()
 test_long_fields_beside_erased_pages()
 test_long_fields_beside_any_damage()
 test_many_layouts_beside_erased_pages()
+test_many_layouts_of_any_shape()
 test_long_files()
 assert not failures, f"too slow: {failures}"
