@@ -11,9 +11,6 @@ import ./sieve { Probe }
 
 const max_samples = 1024
 
-// By then nearly all that's left are real records, which further probes would only slow down.
-const max_probes = 8
-
 // Guesses at the work that varying fields take, in reads of one number. A text or a list stops at
 // its first bad item, but a checksum reads every byte.
 const steps_to_measure = 3
@@ -148,6 +145,7 @@ fn term_steps(term: Term) -> Int {
 
 fn steps_to_read(size: Size) -> Int { size.ceil_div(8) }
 
+// Each rule keeps its best few, since a hole can take the bytes that another's would look at.
 fn best_probes(layout: Layout, windows: [Window]) -> List<Probe> {
   claim every probe in result { probe.spares(layout) }
 
@@ -155,17 +153,24 @@ fn best_probes(layout: Layout, windows: [Window]) -> List<Probe> {
   var seen = [1; 256]
   for window in windows { seen[window.byte(0) else panic("a sample is complete")] += 1 }
 
-  var ranked = List<(Int, Probe)>()
-  for probe in sieve.probes_for(layout) {
-    invariant every entry in ranked { entry.1.spares(layout) }
+  var best = List<(Int, Probe)>()
+  for index in 0..layout.rules.size {
+    invariant every entry in best { entry.1.spares(layout) }
 
-    var passes = 0
-    for value, count in seen {
-      if probe.allowed.has(u8(value)) { passes += count }
-    }
-
-    if passes < seen.sum() { ranked.push((passes, probe)) }
+    ranked = sieve.probes_for(layout, index).map(probe => (passes(probe, seen), probe))
+    best.extend(ranked.sorted_by(entry => entry.0).first_items(sieve.max_probes))
   }
 
-  ranked.sorted_by(entry => entry.0).first_items(max_probes).map(entry => entry.1)
+  total = seen.sum()
+  best.filter(entry => entry.0 < total).sorted_by(entry => entry.0).map(entry => entry.1)
+}
+
+// How many of the bytes that were seen get past the probe.
+fn passes(probe: Probe, seen: [Int; 256]) -> Int {
+  var total = 0
+  for value, count in seen {
+    if probe.allowed.has(u8(value)) { total += count }
+  }
+
+  total
 }

@@ -162,66 +162,69 @@ fn Search.try_offsets(
       == ((old found).has(candidate) or @wants_in(candidate, index, first, limit))
   }
 
+  if limit <= first { return }
   plan = @plans[index]
   size = Int(plan.layout.sizing.head_size)
-  memory = @capture.window(-max_record_size, @capture.size() + 2 * max_record_size)
-  var start = first, memo = Memo.new(plan.layout, memory)
+  var start = first
+  var memo = Memo.new(plan.layout, @capture.window(first, limit - first + max_record_size))
   while start < limit {
-    invariant first <= start <= max(first, limit)
+    invariant first <= start <= limit
     invariant every candidate: Candidate {
       found.has(candidate)
         == ((old found).has(candidate) or @wants_in(candidate, index, first, start))
     }
 
-    // At this many offsets, the head lies wholly inside the run.
+    // A head lies wholly inside the run, or else crosses its end and so lacks a byte.
     run = @capture.run_at(start)
-    count = min(run.end - size + 1, limit) - start
-    if count <= 0 {
-      // The head crosses the run's end, and one side of that is missing.
-      prove not @capture.window(start, size).is_complete()
-
-      if @allows_partial { @try_offset(index, start, edit memo, edit found) }
-      start += 1
-      continue
-    }
-
-    if @capture.window(start, count + size - 1).all() is some(bytes) {
-      sieve.sift(plan.probes, bytes, count, edit survivors)
-
-      // The sieve loses no candidate.
-      prove every candidate: Candidate {
-        if @wants_in(candidate, index, start, start + count) {
-          sieve.gets_through(plan.probes, bytes, candidate.start - start)
-        }
-      } by {
-        if plan.layout.sizing.frame_at(@capture, candidate.start) is some(frame) {
-          prove frame.window.has(0, size)
-          prove every at in 0..size { frame.window.cell(at) == bytes[candidate.start - start + at] }
-        }
-      }
-
-      spec before = found
-      for done, offset in survivors {
-        invariant every candidate: Candidate {
-          found.has(candidate)
-            == (before.has(candidate)
-              or (@wants_in(candidate, index, start, start + count)
-                and survivors[..done].has(candidate.start - start)))
-        }
-
-        @try_offset(index, start + offset, edit memo, edit found)
-      }
-    } else {
+    is_cut = start + size > run.end
+    count = min(if is_cut { run.end } else { run.end - size + 1 }, limit) - start
+    if is_cut and not @allows_partial {
+      start += count
+    } else if run.is_missing and not is_cut {
       // These heads have no surviving byte, so they give no size, and are all of their records.
       prove every candidate: Candidate {
         not @wants_in(candidate, index, start, start + count)
       } by {
         head_survives(self, candidate)
       }
+
+      start += count
+    } else {
+      start += @try_sifted(index, start, count, edit survivors, edit memo, edit found)
+    }
+  }
+}
+
+// Tries one layout at up to `most` offsets from `start`, and returns how many.
+fn Search.try_sifted(
+  self,
+  index: Size,
+  start: Int,
+  most: Size,
+  edit survivors: List<Size>,
+  edit memo: Memo,
+  edit found: List<Candidate>,
+) -> Size {
+  claim 0 < result <= most
+  claim every candidate: Candidate {
+    found.has(candidate)
+      == ((old found).has(candidate) or @wants_in(candidate, index, start, start + result))
+  }
+
+  at = start - memo.memory.span.start
+  count = sieve.sift_window(@plans[index].probes, memo.memory, at, most, edit survivors)
+  for done, offset in survivors {
+    invariant every candidate: Candidate {
+      found.has(candidate)
+        == ((old found).has(candidate)
+          or (@wants_in(candidate, index, start, start + count)
+            and survivors[..done].has(candidate.start - start)))
     }
 
-    start += count
+    @try_offset(index, start + offset, edit memo, edit found)
   }
+
+  count
 }
 
 fn Search.try_offset(self, index: Size, start: Int, edit memo: Memo, edit found: List<Candidate>) {

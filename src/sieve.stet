@@ -37,32 +37,31 @@ pub inline fn ByteSet.has(self, byte: u8) -> Bool { @bits[byte >> 3] & bit_of[by
 // The values that one byte of a record can have.
 pub data Probe { at: u16, allowed: ByteSet }
 
-spec fn Probe.admits(self, window: Window) -> Bool {
-  window.cell(@at) is some(byte) and @allowed.has(byte)
+// A byte that's missing could be any.
+pub spec fn Probe.admits(self, window: Window, start: Int) -> Bool {
+  byte = window.cell(start + @at) else return true
+  @allowed.has(byte)
 }
 
-// Whether every record of this layout whose head is complete gets past the probe.
+// Whether every record of this layout gets past the probe, be it complete or partial.
 pub spec fn Probe.spares(self, layout: Layout) -> Bool {
-  every frame: Frame {
-    if frame.window.has(0, layout.sizing.head_size) and layout.fits(frame) { @admits(frame.window) }
+  @at < layout.sizing.head_size and every frame: Frame {
+    if layout.fits(frame) { @admits(frame.window, 0) }
   }
 }
 
-// Returns all that the required rules say about single bytes before the first varying field.
-pub fn probes_for(layout: Layout) -> List<Probe> {
+// Returns all that a required rule says about single bytes before the first varying field.
+pub fn probes_for(layout: Layout, index: Size) -> List<Probe> {
   claim every probe in result { probe.spares(layout) }
 
-  layout.rules
-    .filter(rule => rule.is_required)
-    .flat_map(rule => probes_for_test(rule.test, layout.sizing.head_size))
+  rule = layout.rules[index]
+  if rule.is_required { probes_for_test(rule.test, layout.sizing.head_size) } else { [] }
 }
 
 fn probes_for_test(test: Test, head_size: Size) -> List<Probe> {
   claim every probe in result {
-    every frame: Frame {
-      if frame.window.has(0, head_size) and test.meaning(frame) != :failed {
-        probe.admits(frame.window)
-      }
+    probe.at < head_size and every frame: Frame {
+      if test.meaning(frame) != :failed { probe.admits(frame.window, 0) }
     }
   }
 
@@ -110,9 +109,7 @@ fn probes_for_numbers(at: u16, count: Size, legal: Legal) -> List<Probe> {
       added = Probe { at: u16(start + index), allowed }
       prove start + width <= at + count * width
       prove every window: Window {
-        if window.has(start, width) and layout.range_meaning(window, start, legal) != :failed {
-          added.admits(window)
-        }
+        if layout.range_meaning(window, start, legal) != :failed { added.admits(window, 0) }
       }
 
       prove added.spares_numbers(at, count, legal)
@@ -123,46 +120,80 @@ fn probes_for_numbers(at: u16, count: Size, legal: Legal) -> List<Probe> {
   probes
 }
 
-// Whether the probe lets through any row of numbers that are all there and all legal.
+// Whether the probe lets through any row of numbers of which none fails.
 spec fn Probe.spares_numbers(self, at: Int, count: Int, legal: Legal) -> Bool {
   width = legal.number.size
-  every window: Window {
+  @at < at + count * width and every window: Window {
     are_legal = every item in 0..count {
       layout.range_meaning(window, at + item * width, legal) != :failed
     }
 
-    not (window.has(at, count * width) and are_legal) or @admits(window)
+    not are_legal or @admits(window, 0)
   }
 }
 
-pub spec fn gets_through(probes: [Probe], bytes: [u8], offset: Int) -> Bool {
-  every probe in probes {
-    bytes.get(offset + probe.at) is some(byte) and probe.allowed.has(byte)
+// By then nearly all that's left are real records, which further probes would only slow down.
+pub const max_probes = 8
+
+// Sifts the offsets from `start` in the window with the first few probes whose bytes are there. It
+// goes as far as those all are, for at most `most` offsets, and returns how many that was.
+// `survivors` gets the ones that aren't ruled out, in order and counted from `start`.
+pub fn sift_window(
+  probes: [Probe],
+  window: Window,
+  start: Size,
+  most: Size,
+  edit survivors: List<Size>,
+) -> Size {
+  require most > 0
+  claim 0 < result <= most
+  claim every survivor in survivors { survivor < result }
+  claim every offset in 0..result {
+    if every probe in probes { probe.admits(window, start + offset) } { survivors.has(offset) }
+  }
+
+  var columns = List<Column>(), count = most
+  for probe in probes {
+    at = start + probe.at
+    bytes = window.read(at, window.run_end(at) - at) else continue
+    count = min(count, bytes.size)
+    columns.push(Column { bytes, allowed: probe.allowed })
+    if columns.size == max_probes { break }
+  }
+
+  sift(columns, count, edit survivors)
+  count
+}
+
+// The byte that a probe looks at, for each offset in turn.
+data Column { bytes: [u8], allowed: ByteSet }
+
+spec fn gets_through(columns: [Column], offset: Int) -> Bool {
+  every column in columns {
+    column.bytes.get(offset) is some(byte) and column.allowed.has(byte)
   }
 }
 
 const block = 64
 
-// Fills `survivors` with the offsets below `count` that the probes don't rule out, in order.
-pub simd fn sift(probes: [Probe], bytes: [u8], count: Size, edit survivors: List<Size>) {
-  require every probe in probes { count + probe.at <= bytes.size }
+// Fills `survivors` with the offsets below `count` that the columns don't rule out, in order.
+simd fn sift(columns: [Column], count: Size, edit survivors: List<Size>) {
+  require every column in columns { count <= column.bytes.size }
   claim every survivor in survivors { survivor < count }
-  claim every offset in 0..count { survivors.has(offset) == gets_through(probes, bytes, offset) }
+  claim every offset in 0..count { survivors.has(offset) == gets_through(columns, offset) }
 
   survivors.clear()
   var start: Size = 0
   while start + block <= count {
-    invariant every offset in 0..start {
-      survivors.has(offset) == gets_through(probes, bytes, offset)
-    }
+    invariant every offset in 0..start { survivors.has(offset) == gets_through(columns, offset) }
 
     var alive = u64.max_value()
-    for index, probe in probes {
+    for index, column in columns {
       invariant every lane in 0..block {
-        has_bit(alive, lane) == gets_through(probes[..index], bytes, start + lane)
+        has_bit(alive, lane) == gets_through(columns[..index], start + lane)
       }
 
-      alive &= allowed_mask(probe.allowed, bytes[start + probe.at..start + probe.at + block])
+      alive &= allowed_mask(column.allowed, column.bytes[start..start + block])
       if alive == 0 { break }
     }
 
@@ -170,12 +201,12 @@ pub simd fn sift(probes: [Probe], bytes: [u8], count: Size, edit survivors: List
     while alive != 0 {
       invariant 0 <= from <= block
       invariant every lane in 0..block {
-        has_bit(alive, lane) == (lane >= from and gets_through(probes, bytes, start + lane))
+        has_bit(alive, lane) == (lane >= from and gets_through(columns, start + lane))
       }
 
       invariant every survivor in survivors { survivor < start + from }
       invariant every offset in 0..start + from {
-        survivors.has(offset) == gets_through(probes, bytes, offset)
+        survivors.has(offset) == gets_through(columns, offset)
       }
 
       spec from = masks.first_set_bit(alive) + 1
@@ -188,9 +219,9 @@ pub simd fn sift(probes: [Probe], bytes: [u8], count: Size, edit survivors: List
 
   for offset in start..count {
     invariant every survivor in survivors { survivor < offset }
-    invariant every done in 0..offset { survivors.has(done) == gets_through(probes, bytes, done) }
+    invariant every done in 0..offset { survivors.has(done) == gets_through(columns, done) }
 
-    if probes.all(probe => probe.allowed.has(bytes[offset + probe.at])) { survivors.push(offset) }
+    if columns.all(column => column.allowed.has(column.bytes[offset])) { survivors.push(offset) }
   }
 }
 

@@ -1,7 +1,13 @@
+import ./capture { Capture, Span }
 import ./layout_file
 
+fn all_probes(text: Str) -> List<Probe> {
+  layout = layout_file.parse(text)[0]
+  List.filled_by(layout.rules.size, index => probes_for(layout, index)).flat_map(probes => probes)
+}
+
 fn allowed_values(field: Str) -> List<List<Int>> {
-  probes_for(layout_file.parse("record r\nx: {field}\ny: u8\nprefer y in 3")[0]).map(probe => {
+  all_probes("record r\nx: {field}\ny: u8\nprefer y in 3").map(probe => {
     List.filled_by(256, value => value).filter(value => probe.allowed.has(u8(value)))
   })
 }
@@ -19,7 +25,7 @@ test "no probe refuses a legal value" (a: Int, b: Int, c: Int, is_big_endian: Bo
   [low, value, high] = [a, b, c].sorted() else panic("three were sorted")
   field = "x: i64{if is_big_endian { "be" } else { "le" }} in {low}..{high}"
   bytes = if is_big_endian { u64.wrap(value).be_bytes() } else { u64.wrap(value).le_bytes() }
-  probes = probes_for(layout_file.parse("record r\n{field}")[0])
+  probes = all_probes("record r\n{field}")
   expect probes.all(probe => probe.allowed.has(bytes[probe.at]))
 }
 
@@ -29,7 +35,8 @@ test "sifting agrees with testing each offset" (drawn: Few, step: u8, count: u8)
   bytes = List.filled_by(Int(count) + 255, at => u8.wrap(at * at + at * Int(step)))
   probes = drawn.map(((at, limit)) => Probe { at, allowed: ByteSet.of(byte => byte >= limit) })
   var survivors: List<Size> = [9]
-  sift(probes, bytes, count, edit survivors)
+  columns = probes.map(probe => Column { bytes: bytes[probe.at..], allowed: probe.allowed })
+  sift(columns, count, edit survivors)
   expected = List
     .filled_by(count, at => Size(at))
     .filter(offset => { drawn.all(((at, limit)) => bytes[offset + Int(at)] >= limit) })
@@ -40,4 +47,13 @@ test "sifting agrees with testing each offset" (drawn: Few, step: u8, count: u8)
 test "only the fields before the first varying one get probes" {
   rest = "a: u8[x] in 1\nb: marker 02\nc: u8 in 3\nd: text 1\ne: u8[1] in 5"
   expect allowed_values("u8 in 7\n{each("", "t: text x")}\n{rest}") == [[7]]
+}
+
+test "a probe whose byte is missing is left out, and the others go as far as their bytes do" {
+  probes = all_probes("record r\na: marker 01\ngap: bytes 3\nb: marker 02")
+  bytes: List<u8> = [1, 9, 9, 9, 2, 9, 2, 9, 9, 9, 2]
+  capture = Capture.new(bytes, [Span { start: 1, end: 4 }])
+  var survivors = List<Size>()
+  expect sift_window(probes, capture.window(0, 11), 0, 7, edit survivors) == 1 and survivors == [0]
+  expect sift_window(probes, capture.window(0, 11), 1, 3, edit survivors) == 3 and survivors == [1]
 }
