@@ -178,17 +178,31 @@ pub fn Capture.window(self, start: Offset, size: Size) -> Window {
   claim every at in 0..size { result.cell(at) == @cell(start + at) }
 
   span = Span { start, end: start + size }
-  first = @holes.partition_point(hole => hole.end <= span.start)
+  Window { span, holes: holes_in(span, @holes), capture_bytes: @bytes }
+}
+
+// A smaller window is quicker to read, since it has fewer holes to look through.
+pub inline fn Window.part(self, at: Size, size: Size) -> Window {
+  require at <= @span.size() - size
+  claim result.span == Span { start: @span.start + at, end: @span.start + at + size }
+  claim every place in 0..size { result.cell(place) == @cell(at + place) }
+
+  span = Span { start: @span.start + at, end: @span.start + at + size }
+  Window { span, holes: holes_in(span, @holes), capture_bytes: @capture_bytes }
+}
+
+inline fn holes_in(span: Span, holes: [Span]) -> [Span] {
+  first = holes.partition_point(hole => hole.end <= span.start)
 
   // Most windows have one hole or none, but a long one can have thousands.
   var reach = 0
-  while first + reach < @holes.size and @holes[first + reach].start < span.end {
+  while first + reach < holes.size and holes[first + reach].start < span.end {
     reach = 2 * reach + 1
   }
 
-  near = @holes[first..min(first + reach, @holes.size)]
-  holes = near[..near.partition_point(hole => hole.start < span.end)]
-  Window { span, holes, capture_bytes: @bytes }
+  if reach <= 1 { return holes[first..first + reach] }
+  near = holes[first..min(first + reach, holes.size)]
+  near[..near.partition_point(hole => hole.start < span.end)]
 }
 
 pub fn Window.is_complete(self) -> Bool {
@@ -215,7 +229,7 @@ pub inline fn Window.read(self, at: Size, size: Size) -> [u8]? {
   }
 
   (start, end) = (@span.start + at, @span.start + at + size)
-  if @next_hole(start) is some(hole) and hole.start < end {
+  if not @holes.is_empty() and @next_hole(start) is some(hole) and hole.start < end {
     prove @cell(max(hole.start, start) - @span.start) is none
     return none
   }
@@ -231,6 +245,25 @@ inline fn Window.next_hole(self, offset: Int) -> Span? {
   }
 
   @holes.get(@holes.partition_point(hole => hole.end <= offset))
+}
+
+// Whether some bytes meet a hole, and for how many steps forward that's sure to stay the same.
+pub data Slide { is_cut: Bool, steps: Size }
+
+pub inline fn Window.slide(self, at: Size, size: Size) -> Slide {
+  require size > 0, at <= @span.size() - size
+  claim result.steps > 0
+  claim if result.is_cut {
+    every step in 0..result.steps { not @has(at + step, size) }
+  }
+
+  (start, end) = (@span.start + at, @span.start + at + size)
+  hole = @next_hole(start) else return Slide { is_cut: false, steps: @span.end - end + 1 }
+  if hole.start < end {
+    return Slide { is_cut: true, steps: min(hole.end, @span.end) - start }
+  }
+
+  Slide { is_cut: false, steps: hole.start - end + 1 }
 }
 
 pub fn Window.all(self) -> [u8]? { @read(0, @span.size()) }
@@ -276,6 +309,17 @@ pub fn Window.run_end(self, at: Size) -> Size {
   offset = @span.start + at
   hole = @next_hole(offset) else return @span.size()
   min(if hole.start <= offset { hole.end } else { hole.start }, @span.end) - @span.start
+}
+
+// Returns the bytes from this place up to the next hole, which are none at all if it's in one.
+pub inline fn Window.run_from(self, at: Size) -> [u8] {
+  require at < @span.size()
+  claim every index in 0..result.size { @cell(at + index) == result[index] }
+  claim @cell(at + result.size) is none
+
+  start = @span.start + at
+  end = min(@next_hole(start)?.start else @span.end, @span.end)
+  if start < end { @capture_bytes[start..end] } else { [] }
 }
 
 // Comparing each byte with the next lets them be taken many at a time.

@@ -87,7 +87,7 @@ fn read_list(window: Window, origin: Size, first: Size, end: Size, legal: Legal)
   Reading { is_wrong: false, resume: end }
 }
 
-fn read_text(window: Window, start: Size, end: Size) -> Reading {
+inline fn read_text(window: Window, start: Size, end: Size) -> Reading {
   require start <= end
   claim result.is_wrong == is_spoiled(window, start, end)
   claim start <= result.resume and text_resumes(window, start, result.resume)

@@ -284,7 +284,7 @@ pub inline fn Rule.points_in(self, frame: Frame) -> Int {
 
 // Returns the points of the rules that pass, or none if this can't be such a record. It stops at
 // the first required rule that fails, so the order of the rules changes only its speed.
-pub fn Layout.score(self, frame: Frame, edit memo: Memo) -> u32? {
+pub inline fn Layout.score(self, frame: Frame, edit memo: Memo) -> u32? {
   proved require memo.serves(self, frame.window)
   claim (result is not none) == @fits(frame)
   claim if result is some(total) { total == @points(frame) }

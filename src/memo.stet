@@ -11,11 +11,7 @@ data Cleared { first: Size, resume: Size }
 
 // `memory` has every place where a record could lie. A list can be read in as many ways as an item
 // has bytes, so `cleared` goes by the index of the rule and by where in `memory` its item 0 begins.
-pub type Memo {
-  rules: [Rule],
-  pub readonly memory: Window,
-  cleared: Map<(Size, Size), Cleared> = Map(),
-}
+pub type Memo { rules: [Rule], memory: Window, cleared: Map<(Size, Size), Cleared> = Map() }
   claim every (index, origin), items in @cleared {
     index < @rules.size and @rules[index].test.clears(@memory, origin, items.first, items.resume)
   }

@@ -4,6 +4,7 @@
 
 import random
 import ./capture { Capture, Window }
+import ./clue { Clue }
 import ./frame { Frame }
 import ./layout { Layout, Rule, Test }
 import ./relation { Term }
@@ -19,7 +20,7 @@ const varying_checksum_steps = 256
 
 // The layout is the owner's, with its rules in the order to test them. The first `early_count`
 // of them need only a little of the head, and are tried before any size is worked out.
-pub data Plan { layout: Layout, probes: List<Probe>, early_count: Size }
+pub data Plan { layout: Layout, probes: List<Probe>, clues: List<Clue>, early_count: Size }
 
 // Whether the plan's copy accepts and scores just what the owner's layout does.
 pub spec fn Plan.judges_as(self, layout: Layout) -> Bool {
@@ -40,7 +41,13 @@ pub fn Plan.new(layout: Layout, capture: Capture) -> Plan {
   rules = ranked.sorted_by(entry => -entry.0).map(entry => entry.1)
   early_count =
     rules.find_where(rule => not screens_head(rule) or rule.test.is_long()) else rules.size
-  Plan { layout: Layout { ..layout, rules }, probes: best_probes(layout, windows), early_count }
+  clues = rules.map(rule => Clue.new(rule, layout.sizing))
+  Plan {
+    layout: Layout { ..layout, rules },
+    probes: best_probes(layout, windows),
+    clues,
+    early_count,
+  }
 }
 
 // Whether one of the early rules fails.

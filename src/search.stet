@@ -3,7 +3,8 @@
 part proofs/search
 
 import parallel
-import ./capture { Capture }
+import ./capture { Capture, Window }
+import ./clue
 import ./frame { Frame }
 import ./layout { Layout, Memo }
 import ./plan { Plan }
@@ -165,8 +166,8 @@ fn Search.try_offsets(
   if limit <= first { return }
   plan = @plans[index]
   size = Int(plan.layout.sizing.head_size)
-  var start = first
-  var memo = Memo.new(plan.layout, @capture.window(first, limit - first + max_record_size))
+  memory = @capture.window(first, limit - first + max_record_size)
+  var start = first, memo = Memo.new(plan.layout, memory)
   while start < limit {
     invariant first <= start <= limit
     invariant every candidate: Candidate {
@@ -175,68 +176,79 @@ fn Search.try_offsets(
     }
 
     // A head lies wholly inside the run, or else crosses its end and so lacks a byte.
-    run = @capture.run_at(start)
-    is_cut = start + size > run.end
-    count = min(if is_cut { run.end } else { run.end - size + 1 }, limit) - start
-    if is_cut and not @allows_partial {
-      start += count
-    } else if run.is_missing and not is_cut {
-      // These heads have no surviving byte, so they give no size, and are all of their records.
-      prove every candidate: Candidate {
-        not @wants_in(candidate, index, start, start + count)
-      } by {
-        head_survives(self, candidate)
+    at = start - first
+    run_size = memory.run_end(at) - at
+    is_cut = size > run_size
+    count = min(if is_cut { run_size } else { run_size - size + 1 }, limit - start)
+    if @allows_partial or not is_cut {
+      heads = memory.part(at, count + size - 1)
+      if is_cut or heads.is_complete() {
+        @try_heads(index, heads, edit survivors, edit memo, edit found)
+      } else {
+        // These heads have no surviving byte, so they give no size, and are all of their records.
+        prove every candidate: Candidate {
+          not @wants_in(candidate, index, start, start + count)
+        } by {
+          head_survives(self, candidate)
+        }
       }
-
-      start += count
-    } else {
-      start += @try_sifted(index, start, count, edit survivors, edit memo, edit found)
     }
+
+    start += count
   }
 }
 
-// Tries one layout at up to `most` offsets from `start`, and returns how many.
-fn Search.try_sifted(
+// Tries one layout wherever its head fits in the window. Either all those heads lack a byte, or
+// none does.
+fn Search.try_heads(
   self,
   index: Size,
-  start: Int,
-  most: Size,
+  heads: Window,
   edit survivors: List<Size>,
   edit memo: Memo,
   edit found: List<Candidate>,
-) -> Size {
-  claim 0 < result <= most
-  claim every candidate: Candidate {
-    found.has(candidate)
-      == ((old found).has(candidate) or @wants_in(candidate, index, start, start + result))
-  }
-
-  at = start - memo.memory.span.start
-  count = sieve.sift_window(@plans[index].probes, memo.memory, at, most, edit survivors)
-  for done, offset in survivors {
-    invariant every candidate: Candidate {
-      found.has(candidate)
-        == ((old found).has(candidate)
-          or (@wants_in(candidate, index, start, start + count)
-            and survivors[..done].has(candidate.start - start)))
+) {
+  plan = @plans[index]
+  limit = heads.span.size() - Int(plan.layout.sizing.head_size) + 1
+  var at = 0
+  while at < limit {
+    var count = limit - at
+    if not heads.is_complete() {
+      outlook = clue.outlook(plan.clues, plan.layout.partial_needs, heads, at, count)
+      count = outlook.count
+      if outlook.is_hopeless {
+        at += count
+        continue
+      }
     }
 
-    @try_offset(index, start + offset, edit memo, edit found)
-  }
+    count = sieve.sift_window(plan.probes, heads, at, count, edit survivors)
+    for offset in survivors {
+      @try_offset(index, heads, at + offset, edit memo, edit found)
+    }
 
-  count
+    at += count
+  }
 }
 
-fn Search.try_offset(self, index: Size, start: Int, edit memo: Memo, edit found: List<Candidate>) {
+inline fn Search.try_offset(
+  self,
+  index: Size,
+  heads: Window,
+  at: Size,
+  edit memo: Memo,
+  edit found: List<Candidate>,
+) {
+  spec offset = heads.span.start + at
   proved require index < @plans.size
-    and -@plans[index].layout.sizing.head_size < start < @capture.size()
+    and -@plans[index].layout.sizing.head_size < offset < @capture.size()
   claim every candidate: Candidate {
     found.has(candidate)
-      == ((old found).has(candidate) or @wants_in(candidate, index, start, start + 1))
+      == ((old found).has(candidate) or @wants_in(candidate, index, offset, offset + 1))
   }
 
-  plan = @plans[index]
-  head = Frame { window: @capture.window(start, plan.layout.sizing.head_size) }
+  (plan, start) = (@plans[index], heads.span.start + at)
+  head = Frame { window: heads.part(at, plan.layout.sizing.head_size) }
   prove if plan.layout.sizing.frame_at(@capture, start) is some(whole) { head.is_remnant_of(whole) }
   if plan.layout.sizing.is_fixed() {
     // Measuring would give the same frame, more slowly.

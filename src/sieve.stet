@@ -153,9 +153,10 @@ pub fn sift_window(
   }
 
   var columns = List<Column>(), count = most
+  columns.reserve(max_probes)
   for probe in probes {
-    at = start + probe.at
-    bytes = window.read(at, window.run_end(at) - at) else continue
+    bytes = window.run_from(start + probe.at)
+    if bytes.is_empty() { continue }
     count = min(count, bytes.size)
     columns.push(Column { bytes, allowed: probe.allowed })
     if columns.size == max_probes { break }
