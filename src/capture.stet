@@ -9,6 +9,8 @@ pub data Span { start: Offset, end: Offset } where start <= end
 
 pub fn Span.size(self) -> Int { @end - @start }
 
+spec fn Span.meets(self, other: Span) -> Bool { @start < other.end and other.start < @end }
+
 pub spec fn covers(spans: [Span], offset: Int) -> Bool {
   any span in spans { span.start <= offset < span.end }
 }
@@ -162,6 +164,11 @@ pub proof fn same_bytes(damaged: Window, whole: Window, at: Int, size: Int) {
   }
 }
 
+// Whether the window is this capture's own, at its span.
+pub spec fn Capture.shows(self, window: Window) -> Bool {
+  window.capture_bytes == @bytes and window.holes == @holes.filter(hole => hole.meets(window.span))
+}
+
 pub fn Capture.window(self, start: Offset, size: Size) -> Window {
   require start + size <= far
   claim never panics
@@ -176,6 +183,7 @@ pub fn Capture.window(self, start: Offset, size: Size) -> Window {
   }
 
   claim every at in 0..size { result.cell(at) == @cell(start + at) }
+  claim @shows(result)
 
   span = Span { start, end: start + size }
   Window { span, holes: holes_in(span, @holes), capture_bytes: @bytes }
@@ -186,12 +194,29 @@ pub inline fn Window.part(self, at: Size, size: Size) -> Window {
   require at <= @span.size() - size
   claim result.span == Span { start: @span.start + at, end: @span.start + at + size }
   claim every place in 0..size { result.cell(place) == @cell(at + place) }
+  claim every capture: Capture {
+    if capture.shows(self) { capture.shows(result) }
+  } by {
+    if capture.shows(self) { narrowing(capture.holes, @span, result.span) }
+  }
 
   span = Span { start: @span.start + at, end: @span.start + at + size }
   Window { span, holes: holes_in(span, @holes), capture_bytes: @capture_bytes }
 }
 
+proof fn narrowing(holes: [Span], outer: Span, inner: Span) {
+  require outer.start <= inner.start, inner.end <= outer.end
+  claim holes.filter(hole => hole.meets(outer)).filter(hole => hole.meets(inner))
+    == holes.filter(hole => hole.meets(inner))
+
+  if holes.size > 0 { narrowing(holes[..holes.size - 1], outer, inner) }
+}
+
 inline fn holes_in(span: Span, holes: [Span]) -> [Span] {
+  proved require are_separate(holes)
+  claim result == holes.filter(hole => hole.meets(span))
+  claim are_separate(result)
+
   first = holes.partition_point(hole => hole.end <= span.start)
 
   // Most windows have one hole or none, but a long one can have thousands.
@@ -259,11 +284,11 @@ pub inline fn Window.slide(self, at: Size, size: Size) -> Slide {
 
   (start, end) = (@span.start + at, @span.start + at + size)
   hole = @next_hole(start) else return Slide { is_cut: false, steps: @span.end - end + 1 }
-  if hole.start < end {
-    return Slide { is_cut: true, steps: min(hole.end, @span.end) - start }
-  }
+  if end <= hole.start { return Slide { is_cut: false, steps: hole.start - end + 1 } }
 
-  Slide { is_cut: false, steps: hole.start - end + 1 }
+  steps = min(hole.end, @span.end) - start
+  prove every step in 0..steps { @cell(max(hole.start - @span.start, at + step)) is none }
+  Slide { is_cut: true, steps }
 }
 
 pub fn Window.all(self) -> [u8]? { @read(0, @span.size()) }
@@ -305,6 +330,9 @@ pub fn Window.run_end(self, at: Size) -> Size {
   require at < @span.size()
   claim at < result <= @span.size()
   claim every place in at..result { (@cell(place) is none) == (@cell(at) is none) }
+
+  // It's the whole stretch.
+  claim result == @span.size() or (@cell(result) is none) != (@cell(at) is none)
 
   offset = @span.start + at
   hole = @next_hole(offset) else return @span.size()

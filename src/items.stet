@@ -72,9 +72,10 @@ fn read_list(window: Window, origin: Size, first: Size, end: Size, legal: Legal)
       for index in 0..count {
         invariant not has_illegal(window, origin, first, item + index, legal)
 
-        if not legal.accepts(bytes[index * width..(index + 1) * width]) {
-          return Reading { is_wrong: true, resume: item + index }
-        }
+        stored = bytes[index * width..(index + 1) * width]
+        prove window.has(origin + (item + index) * width, width)
+        prove stored == window.bytes(origin + (item + index) * width, width)
+        if not legal.accepts(stored) { return Reading { is_wrong: true, resume: item + index } }
       }
     } else if cut_verdict(window, at, legal) is :failed {
       // If there are several, they've lost every byte, so the first speaks for them all.
@@ -94,9 +95,13 @@ inline fn read_text(window: Window, start: Size, end: Size) -> Reading {
 
   var at = start, resume = start, has_ended = false
   while at < end {
+    invariant start <= at <= end and is_read_to(window, start, at, resume, has_ended)
+
     run_end = min(window.run_end(at), end)
     if window.read(at, run_end - at) is some(bytes) {
       for index, byte in bytes {
+        invariant is_read_to(window, start, at + index, resume, has_ended)
+
         if byte == 0 {
           has_ended = true
         } else if has_ended or not is_printable(byte) {
@@ -113,8 +118,17 @@ inline fn read_text(window: Window, start: Size, end: Size) -> Reading {
   Reading { is_wrong: false, resume }
 }
 
+// What `read_text` knows of the bytes before `at`.
+spec fn is_read_to(window: Window, start: Int, at: Int, resume: Int, has_ended: Bool) -> Bool {
+  start <= resume <= at
+    and not is_spoiled(window, start, at)
+    and has_ended == (any earlier in start..at { window.cell(earlier) == 0 })
+    and (not has_ended or window.cell(resume) == 0)
+}
+
 // The verdict on a text or a list that has no wrong item.
 inline fn passed_if_there(window: Window, at: Size, size: Size) -> Verdict {
+  require size == 0 or at <= window.span.size() - size
   claim result == verdict_of(false, window.has(at, size))
 
   if size == 0 or window.read(at, size) is not none { :passed } else { :untested }

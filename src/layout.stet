@@ -1,12 +1,12 @@
 // A record's layout, and how the bytes at one offset are judged and scored against it.
 
-part items, memo
+part items, memo, proofs/items
 
-import ./capture { Window }
+import ./capture { Capture, Window }
 import ./frame { Extent, Frame, Place }
 import ./number { Legal, Number, NumberType, Width }
 import ./relation { Relation }
-import ./sizing { Sizing }
+import ./sizing { Sizing, max_record_size }
 import ./verdict { Verdict }
 
 pub type FieldKind = number(NumberType) | list(NumberType) | marker | text | bytes
@@ -202,6 +202,7 @@ fn Test.items_verdict(self, frame: Frame) -> Verdict {
   (extent, width) = @items() else panic("a text or a list has items")
   (at, size) = frame.locate_extent(extent) else return :untested
   count = size / width
+  proof items_decide(self, frame, frame.window, at, 0)
   if @read_items(frame.window, at, 0, count).is_wrong { return :failed }
   passed_if_there(frame.window, at, count * width)
 }
@@ -235,13 +236,17 @@ pub spec fn Layout.fits(self, frame: Frame) -> Bool {
     return every rule in @rules { not rule.is_required or rule.test.meaning(frame) == :passed }
   }
 
-  evidence = @rules.sum(rule => if rule.is_required { rule.earned(frame) } else { 0 })
   (every rule in @rules { not rule.is_required or rule.test.meaning(frame) != :failed })
-    and evidence >= @partial_needs
+    and @rules.sum(rule => rule.evidence(frame)) >= @partial_needs
     and frame.window.is_varied()
 }
 
 pub spec fn Layout.points(self, frame: Frame) -> Int { @rules.sum(rule => rule.earned(frame)) }
+
+// What the rule earns toward the points that a partial record needs.
+pub spec fn Rule.evidence(self, frame: Frame) -> Int {
+  if @is_required { @earned(frame) } else { 0 }
+}
 
 spec fn Rule.earned(self, frame: Frame) -> Int {
   if @test.meaning(frame) == :passed { @worth(frame) } else { 0 }
@@ -282,6 +287,19 @@ pub inline fn Rule.points_in(self, frame: Frame) -> Int {
   Int(@points) * (bytes.size / width)
 }
 
+// No record gets more than this from the rule.
+pub fn Rule.most_points(self) -> Size {
+  claim every frame: Frame {
+    if frame.window.span.size() <= max_record_size { @evidence(frame) <= result }
+  } by {
+    passing_items_are_there(@test, frame)
+  }
+
+  if not @is_per_item { return @points }
+  (extent, _) = @test.items() else panic("only a text or a list has items")
+  Int(@points) * (extent.fixed_size() else max_record_size)
+}
+
 // Returns the points of the rules that pass, or none if this can't be such a record. It stops at
 // the first required rule that fails, so the order of the rules changes only its speed.
 pub inline fn Layout.score(self, frame: Frame, edit memo: Memo) -> u32? {
@@ -291,7 +309,7 @@ pub inline fn Layout.score(self, frame: Frame, edit memo: Memo) -> u32? {
 
   // No record breaks a required rule.
   claim if result is not none {
-    every rule in @rules { not rule.is_required or rule.test.verdict(frame) != :failed }
+    every rule in @rules { not rule.is_required or rule.test.meaning(frame) != :failed }
   }
 
   // A complete record is accepted exactly when it passes them all, and is within the limit on
@@ -299,17 +317,24 @@ pub inline fn Layout.score(self, frame: Frame, edit memo: Memo) -> u32? {
   claim if frame.window.is_complete() {
     (result is not none)
       == (@points(frame) <= 4_294_967_295
-        and every rule in @rules { not rule.is_required or rule.test.verdict(frame) == :passed })
+        and every rule in @rules { not rule.is_required or rule.test.meaning(frame) == :passed })
   }
 
   // Only a rule that passed earns points.
   claim if result is some(total) {
     total
-      == @rules.sum(rule => if rule.test.verdict(frame) == :passed { rule.worth(frame) } else { 0 })
+      == @rules.sum(rule => if rule.test.meaning(frame) == :passed { rule.worth(frame) } else { 0 })
   }
 
   var score = 0, required_points = 0
   for index, rule in @rules {
+    invariant memo.serves(self, frame.window)
+    invariant score == @rules[..index].sum(done => done.earned(frame))
+    invariant required_points == @rules[..index].sum(done => done.evidence(frame))
+    invariant every done in @rules[..index] {
+      not done.is_required or done.test.meaning(frame) != :failed
+    }
+
     verdict = memo.verdict(index, frame)
     if verdict is :failed and rule.is_required { return none }
     if verdict is :passed {

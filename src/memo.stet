@@ -18,10 +18,20 @@ pub type Memo { rules: [Rule], memory: Window, cleared: Map<(Size, Size), Cleare
 
 pub fn Memo.new(layout: Layout, memory: Window) -> Memo { Memo { rules: layout.rules, memory } }
 
+// Whether it can judge this window by this layout.
 pub spec fn Memo.serves(self, layout: Layout, window: Window) -> Bool {
-  identical(@rules, layout.rules[..]) and every at in 0..window.span.size() {
-    window.cell(at) == @memory.cell(window.span.start - @memory.span.start + at)
+  identical(@rules, layout.rules[..]) and @has_cells_of(window)
+}
+
+// The same for any window of the capture that lies between these offsets.
+pub spec fn Memo.covers(self, layout: Layout, capture: Capture, start: Int, end: Int) -> Bool {
+  identical(@rules, layout.rules[..]) and every offset in start..end {
+    capture.cell(offset) == @memory.cell(offset - @memory.span.start)
   }
+}
+
+spec fn Memo.has_cells_of(self, window: Window) -> Bool {
+  same_cells(window, 0, @memory, window.span.start - @memory.span.start, window.span.size())
 }
 
 // Whether it's a text or a list that should only be judged through a Memo.
@@ -30,6 +40,7 @@ pub fn Test.is_long(self) -> Bool {
 }
 
 inline fn Memo.verdict(edit self, index: Size, frame: Frame) -> Verdict {
+  proved require index < @rules.size and @has_cells_of(frame.window)
   claim result == @rules[index].test.meaning(frame)
 
   test = @rules[index].test
@@ -38,21 +49,26 @@ inline fn Memo.verdict(edit self, index: Size, frame: Frame) -> Verdict {
       and size >= long_size {
     start = frame.window.span.start - @memory.span.start + at
     (first, count) = (start / width, size / width)
-    if @refuses(index, start % width, first, first + count) { return :failed }
-    return passed_if_there(frame.window, at, count * width)
+    if_sound = passed_if_there(frame.window, at, count * width)
+    proof items_decide(test, frame, @memory, start % width, first)
+    return if @refuses(index, start % width, first, first + count) { :failed } else { if_sound }
   }
 
   test.verdict(frame)
 }
 
 fn Memo.refuses(edit self, index: Size, origin: Size, first: Size, end: Size) -> Bool {
+  proved require index < @rules.size
   claim result == @rules[index].test.refuses(@memory, origin, first, end)
 
   edit items = @cleared.get_or_insert((index, origin), Cleared { first, resume: first })
   if not (items.first <= first <= items.resume) { items = Cleared { first, resume: first } }
+  test = @rules[index].test
+  proof reading_resumes(test, @memory, origin, items.first, first, items.resume, end)
   if end <= items.resume { return false }
 
-  reading = @rules[index].test.read_items(@memory, origin, items.resume, end)
+  reading = test.read_items(@memory, origin, items.resume, end)
+  proof readings_join(test, @memory, origin, items.first, items.resume, reading.resume)
   items.resume = reading.resume
   reading.is_wrong
 }

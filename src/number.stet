@@ -216,6 +216,13 @@ pub fn Legal.can_have(self, index: Size, byte: u8) -> Bool {
     }
   }
 
+  // That goes for what's left of a number too.
+  claim every cells: List<u8?> {
+    if cells.size == @number.size and cells[index] == byte and @could_leave(cells) { result }
+  } by {
+    if cells.size == @number.size and cells[index] == byte { left_byte(self, cells, index, byte) }
+  }
+
   shift = 8 * if @number.is_big_endian { @number.size - 1 - index } else { index }
   prove every bytes: List<u8> {
     if bytes.size == @number.size { (@number.pattern(bytes) >> shift) % 256 == bytes[index] }

@@ -33,6 +33,7 @@ pub fn Plan.new(layout: Layout, capture: Capture) -> Plan {
   claim is_permutation(result.layout.rules, layout.rules)
   claim result.judges_as(layout)
   claim every probe in result.probes { probe.spares(layout) }
+  claim clue.describe(result.clues, result.layout.rules, layout.sizing)
 
   windows = sample(capture, layout.sizing.head_size)
   heads = windows.map(window => Frame { window })

@@ -20,7 +20,8 @@ const chunks_at_once = 64
 
 type Search { plans: List<Plan>, capture: read Capture, allows_partial: Bool }
   claim every plan in @plans {
-    every probe in plan.probes { probe.spares(plan.layout) }
+    clue.describe(plan.clues, plan.layout.rules, plan.layout.sizing)
+      and every probe in plan.probes { probe.spares(plan.layout) }
   }
 
 // Whether the layout that the candidate names fits at its offset, and gives it its size and score.
@@ -170,6 +171,7 @@ fn Search.try_offsets(
   var start = first, memo = Memo.new(plan.layout, memory)
   while start < limit {
     invariant first <= start <= limit
+      and memo.covers(plan.layout, @capture, first, limit + max_record_size)
     invariant every candidate: Candidate {
       found.has(candidate)
         == ((old found).has(candidate) or @wants_in(candidate, index, first, start))
@@ -182,6 +184,10 @@ fn Search.try_offsets(
     count = min(if is_cut { run_size } else { run_size - size + 1 }, limit - start)
     if @allows_partial or not is_cut {
       heads = memory.part(at, count + size - 1)
+      prove every step in 0..count {
+        if is_cut { heads.cell(step) is none or heads.cell(run_size) is none }
+      }
+
       if is_cut or heads.is_complete() {
         @try_heads(index, heads, edit survivors, edit memo, edit found)
       } else {
@@ -208,22 +214,65 @@ fn Search.try_heads(
   edit memo: Memo,
   edit found: List<Candidate>,
 ) {
-  plan = @plans[index]
+  proved require @can_try(index, heads, memo)
+  proved require heads.is_complete()
+    or every at in 0..@last_start(index, heads) - heads.span.start + 1 {
+      not heads.has(at, @plans[index].layout.sizing.head_size)
+    }
+
+  claim every candidate: Candidate {
+    found.has(candidate)
+      == ((old found).has(candidate)
+        or @wants_in(candidate, index, heads.span.start, @last_start(index, heads) + 1))
+  }
+
+  (plan, first) = (@plans[index], heads.span.start)
   limit = heads.span.size() - Int(plan.layout.sizing.head_size) + 1
   var at = 0
   while at < limit {
+    invariant 0 <= at <= limit and @can_try(index, heads, memo)
+    invariant every candidate: Candidate {
+      found.has(candidate)
+        == ((old found).has(candidate) or @wants_in(candidate, index, first, first + at))
+    }
+
     var count = limit - at
     if not heads.is_complete() {
       outlook = clue.outlook(plan.clues, plan.layout.partial_needs, heads, at, count)
       count = outlook.count
       if outlook.is_hopeless {
+        prove every candidate: Candidate {
+          not @wants_in(candidate, index, first + at, first + at + count)
+        } by {
+          head_is_shown(self, index, heads, candidate)
+        }
+
         at += count
         continue
       }
     }
 
     count = sieve.sift_window(plan.probes, heads, at, count, edit survivors)
-    for offset in survivors {
+
+    // The sieve loses no candidate.
+    prove every candidate: Candidate {
+      if @wants_in(candidate, index, first + at, first + at + count) {
+        survivors.has(candidate.start - first - at)
+      }
+    } by {
+      head_is_shown(self, index, heads, candidate)
+    }
+
+    spec before = found
+    for done, offset in survivors {
+      invariant @can_try(index, heads, memo)
+      invariant every candidate: Candidate {
+        found.has(candidate)
+          == (before.has(candidate)
+            or (@wants_in(candidate, index, first + at, first + at + count)
+              and survivors[..done].has(candidate.start - first - at)))
+      }
+
       @try_offset(index, heads, at + offset, edit memo, edit found)
     }
 
@@ -240,8 +289,7 @@ inline fn Search.try_offset(
   edit found: List<Candidate>,
 ) {
   spec offset = heads.span.start + at
-  proved require index < @plans.size
-    and -@plans[index].layout.sizing.head_size < offset < @capture.size()
+  proved require @can_try(index, heads, memo), offset <= @last_start(index, heads)
   claim every candidate: Candidate {
     found.has(candidate)
       == ((old found).has(candidate) or @wants_in(candidate, index, offset, offset + 1))
@@ -265,6 +313,8 @@ inline fn Search.try_frame(
   edit memo: Memo,
   edit found: List<Candidate>,
 ) {
+  proved require index < @plans.size and memo.serves(@plans[index].layout, frame.window)
+
   if not @allows_partial and not frame.window.is_complete() { return }
   score = @plans[index].layout.score(frame, edit memo) else return
   span = frame.window.span

@@ -32,6 +32,14 @@ pub spec fn Sizing.frame_at(self, capture: Capture, start: Offset) -> Frame? {
   extended(Frame { window: capture.window(start, @head_size) }, @varying, capture)
 }
 
+// What every record's frame has in common.
+pub spec fn Sizing.allows(self, frame: Frame) -> Bool {
+  frame.window.span.size() <= max_record_size
+    and (every end in frame.ends { end >= @head_size })
+    and (frame.ends.is_empty()
+      or (@varying.first() is some(field) and field.count.meaning(frame) is :known(_)))
+}
+
 // The frame reaches up to the first of these fields.
 spec fn extended(frame: Frame, fields: [VaryingField], capture: Capture) -> Frame? {
   require frame.window.span.start < capture.size(),
@@ -41,6 +49,9 @@ spec fn extended(frame: Frame, fields: [VaryingField], capture: Capture) -> Fram
     frame.window.span.size() <= size <= 65_535
       and identical(longer.window, capture.window(frame.window.span.start, size))
       and frame.ends.is_prefix_of(longer.ends)
+      and every index in frame.ends.size..longer.ends.size {
+        longer.ends[index] >= frame.window.span.size()
+      }
   }
 
   field = fields.first() else return frame

@@ -8,6 +8,31 @@ proof fn byte_of_pattern(number: NumberType, bytes: [u8], index: Int, shift: Int
   claim (number.pattern(bytes) >> shift) % 256 == bytes[index]
 }
 
+proof fn left_byte(legal: Legal, cells: [u8?], index: Int, byte: u8) {
+  require cells.size == legal.number.size, 0 <= index < cells.size, cells[index] == byte
+
+  spec place = if legal.number.is_big_endian { cells.size - 1 - index } else { index }
+  claim if legal.could_leave(cells) {
+    any pattern: u64 {
+      legal.has(pattern) and (pattern >> (8 * place)) % 256 == byte
+    }
+  }
+
+  digits = if legal.number.is_big_endian { cells.reversed() } else { cells }
+  prove every pattern: u64 {
+    if has_digits(pattern, digits) { (pattern >> (8 * place)) % 256 == byte }
+  } by {
+    digit_at(pattern, digits, place, byte)
+  }
+}
+
+proof fn digit_at(number: u64, digits: [u8?], place: Int, byte: u8) {
+  require 0 <= place < digits.size <= 8, digits[place] == byte
+  claim if has_digits(number, digits) { (number >> (8 * place)) % 256 == byte }
+
+  if place > 0 { digit_at(number / 256, digits[1..], place - 1, byte) }
+}
+
 // A legal value could leave any of its own bytes.
 pub proof fn value_leaves_its_bytes(legal: Legal, bytes: [u8], cells: [u8?]) {
   require bytes.size == legal.number.size, cells.size == bytes.size

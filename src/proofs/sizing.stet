@@ -16,6 +16,15 @@ pub proof fn lost_head_has_no_sizes(sizing: Sizing, capture: Capture, start: Off
   if sizing.varying.first() is some(field) { relation.lost_fields_give_no_value(field.count, head) }
 }
 
+pub proof fn frames_are_allowed(sizing: Sizing, capture: Capture, start: Offset) {
+  require start < capture.size()
+  claim if sizing.frame_at(capture, start) is some(frame) { sizing.allows(frame) }
+
+  head = Frame { window: capture.window(start, sizing.head_size) }
+  frame = sizing.frame_at(capture, start) else return
+  if sizing.varying.first() is some(field) { relation.no_term_guesses(field.count, head, frame) }
+}
+
 proof fn extends_alike(
   left: Frame,
   full: Frame,
