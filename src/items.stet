@@ -95,8 +95,6 @@ inline fn read_text(window: Window, start: Size, end: Size) -> Reading {
 
   var at = start, resume = start, has_ended = false
   while at < end {
-    invariant start <= at <= end and is_read_to(window, start, at, resume, has_ended)
-
     run_end = min(window.run_end(at), end)
     if window.read(at, run_end - at) is some(bytes) {
       for index, byte in bytes {

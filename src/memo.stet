@@ -64,6 +64,8 @@ fn Memo.refuses(edit self, index: Size, origin: Size, first: Size, end: Size) ->
   edit items = @cleared.get_or_insert((index, origin), Cleared { first, resume: first })
   if not (items.first <= first <= items.resume) { items = Cleared { first, resume: first } }
   test = @rules[index].test
+
+  // What's been cleared can be skipped, though that reading began at an earlier item.
   proof reading_resumes(test, @memory, origin, items.first, first, items.resume, end)
   if end <= items.resume { return false }
 

@@ -230,7 +230,6 @@ fn Search.try_heads(
   limit = heads.span.size() - Int(plan.layout.sizing.head_size) + 1
   var at = 0
   while at < limit {
-    invariant 0 <= at <= limit and @can_try(index, heads, memo)
     invariant every candidate: Candidate {
       found.has(candidate)
         == ((old found).has(candidate) or @wants_in(candidate, index, first, first + at))
@@ -265,7 +264,6 @@ fn Search.try_heads(
 
     spec before = found
     for done, offset in survivors {
-      invariant @can_try(index, heads, memo)
       invariant every candidate: Candidate {
         found.has(candidate)
           == (before.has(candidate)

@@ -155,7 +155,6 @@ pub fn sift_window(
   var columns = List<Column>(), count = most
   columns.reserve(max_probes)
   for probe in probes {
-    invariant 0 < count <= most
     invariant every offset in 0..count {
       if every other in probes { other.admits(window, start + offset) } {
         gets_through(columns, offset)

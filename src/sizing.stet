@@ -105,7 +105,6 @@ pub inline fn Sizing.measure(self, capture: Capture, start: Offset) -> Frame? {
   var frame = Frame { window: capture.window(start, @head_size) }
   for index, field in @varying {
     invariant frame.window.span.start == start and frame.ends.size == index
-    invariant frame.window.span.size() > 0
     invariant identical(extended(frame, @varying[index..], capture), @frame_at(capture, start))
 
     outcome = field.count.evaluate(frame)

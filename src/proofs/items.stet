@@ -24,8 +24,6 @@ proof fn items_decide(test: Test, frame: Frame, other: Window, origin: Int, firs
   if test is :list(_, legal) {
     same_list(frame.window, at, other, origin, first, count, legal)
     list_is_there(frame.window, at, count, legal)
-  } else {
-    same_text(frame.window, at, other, origin + first, size)
   }
 }
 
@@ -41,14 +39,6 @@ pub proof fn passing_items_are_there(test: Test, frame: Frame) {
 
 spec fn same_cells(a: Window, a_start: Int, b: Window, b_start: Int, size: Int) -> Bool {
   every at in a_start..a_start + size { a.cell(at) == b.cell(at - a_start + b_start) }
-}
-
-proof fn same_text(a: Window, at: Int, b: Window, start: Int, size: Int) {
-  require same_cells(a, at, b, start, size)
-  claim (any index in 0..size { spoils_text(a, at, index) }) == is_spoiled(b, start, start + size)
-
-  prove every place in start..start + size { b.cell(place) == a.cell(at + (place - start)) }
-  prove every index in 0..size { a.cell(at + index) == b.cell(start + index) }
 }
 
 proof fn same_list(
@@ -76,10 +66,6 @@ proof fn same_list(
 proof fn same_number(a: Window, at: Int, b: Window, start: Int, legal: Legal) {
   require same_cells(a, at, b, start, legal.number.size)
   claim range_meaning(a, at, legal) == range_meaning(b, start, legal)
-
-  size = legal.number.size
-  prove a.cells(at, size) == b.cells(start, size)
-  prove a.bytes(at, size) == b.bytes(start, size)
 }
 
 proof fn list_is_there(window: Window, at: Int, count: Int, legal: Legal) {

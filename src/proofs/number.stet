@@ -21,16 +21,7 @@ proof fn left_byte(legal: Legal, cells: [u8?], index: Int, byte: u8) {
   digits = if legal.number.is_big_endian { cells.reversed() } else { cells }
   prove every pattern: u64 {
     if has_digits(pattern, digits) { (pattern >> (8 * place)) % 256 == byte }
-  } by {
-    digit_at(pattern, digits, place, byte)
   }
-}
-
-proof fn digit_at(number: u64, digits: [u8?], place: Int, byte: u8) {
-  require 0 <= place < digits.size <= 8, digits[place] == byte
-  claim if has_digits(number, digits) { (number >> (8 * place)) % 256 == byte }
-
-  if place > 0 { digit_at(number / 256, digits[1..], place - 1, byte) }
 }
 
 // A legal value could leave any of its own bytes.

@@ -60,9 +60,6 @@ proof fn head_is_shown(search: Search, index: Size, heads: Window, candidate: Ca
 
   rules = plan.layout.rules
   frame = plan.layout.sizing.frame_at(search.capture, candidate.start) else return
-  prove every place in 0..plan.layout.sizing.head_size {
-    frame.window.cell(place) == heads.cell(at + place)
-  }
 
   sizing.frames_are_allowed(plan.layout.sizing, search.capture, candidate.start)
   clue.offers_are_the_most(plan.clues, rules, plan.layout.sizing, frame, heads, at)
