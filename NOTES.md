@@ -27,6 +27,7 @@ None.
 - A size needs every byte of the fields that it names, even as `n * 0`, or if `n` has one legal value. But it's undefined if a part of it that lacks no byte divides by zero or shifts by a negative count.
 - A size that names no field has to be a plain number, so `bytes 2 + 2` is refused.
 - An empty field lacks no byte, even inside a missing range or past the end of the capture.
+- The digits around a refused comma are 0 to 9, even in hex, so `0x10,100` is refused and `0x1f,100` isn't.
 - A list's item that's cut fails its range as a single number does, when no legal value has the bytes that are left.
 - A rule on a varying text or list is left out of the default `partial needs` even if it has a `score`. One on a list of a fixed size counts like any other. So does a checksum of a varying field, which isn't a rule on that field, and can be a layout's one required rule.
 - Arithmetic on whole numbers is exact, and `/` and `%` round down. A relationship is refused if the types of its fields would let a term need more than 126 bits. With a float on either side, both sides are 64-bit floats.

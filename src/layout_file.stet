@@ -28,7 +28,7 @@ data Draft {
   varying: List<VaryingField> = [],
   fields: Map<Text, Field> = Map(),
   rules: List<Rule> = [],
-  fixed_points: u32 = 0,  // What any record earns that passes all the rules.
+  fixed_points: u32 = 0,  // The least that a record earns by passing all the rules.
   partial_needs: u32? = none,
 }
 

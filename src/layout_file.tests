@@ -201,3 +201,8 @@ test "no number is misread for being written with commas" (value: u32, is_low: B
     expect problem("record r\nx: u32le in {range}").contains("drop the comma")
   }
 }
+
+test "a hex letter before a comma isn't a digit" {
+  expect problem("record r\nx: u8 in 0x1f,100") == "accepted"
+  expect problem("record r\nx: u8 in 0x10,100").contains("drop the comma")
+}

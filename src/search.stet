@@ -204,8 +204,8 @@ fn Search.try_offsets(
   }
 }
 
-// Tries one layout wherever its head fits in the window. Either all those heads lack a byte, or
-// none does.
+// Tries one layout at each offset where the window holds its head. Either all those heads lack a
+// byte, or none does.
 fn Search.try_heads(
   self,
   index: Size,
