@@ -925,3 +925,218 @@ test "layouts that share a marker keep their partial records and rivals beside a
   bytes = padded("PG\u{1}12345.....PG\u{2}", 24, 0x7f) + padded("67890...PG\u{2}54321", 16)
   expect_export(layout_text, bytes, lines, "--erased 7f:8")
 }
+
+test "a report from standard input has every kind of line" with scenarios {
+  layout_text = """
+    record reading
+      sync: marker "RD"
+      level: u16le in 0..999
+      site: text 2
+      prefer level in 0..255
+      partial needs 6
+    record beat
+      sync: marker "N"
+    """
+  stdout = """
+    -0x0000002  partial reading, 6 bytes, score 16
+                sync=? level=7 site="S1"
+                passed: level in 0..999 (+6); site is text (+2); prefer level in 0..255 (+8)
+                untested: sync is "RD"
+                bytes: ????07005331
+    0x00000004  unexplained, 17 bytes: 30313233343536373839616263646566...
+    0x00000015  reading, 6 bytes, score 23
+                sync=5244 level=300 site="N"
+                passed: sync is "RD" (+16); level in 0..999 (+6); site is text (+1)
+                failed: prefer level in 0..255
+                chosen over 1 candidate, scoring up to 8
+
+    """
+  expect_report(layout_text, "\u{7}\0S10123456789abcdefgRD,\u{1}N\0", stdout, "")
+}
+
+test "a quotient below zero is rounded down, and not toward zero" with scenarios {
+  layout_text = """
+    record step
+      sync: marker "ST"
+      before: u8
+      after: u8
+      fall: u8
+      require (after - before) / 2 == -fall
+    """
+  lines: List<Text> = [
+    `{"kind":"record","offset":0,"size":5,"layout":"step","partial":false,"score":24,`
+      + `"fields":{"sync":"5354","before":9,"after":2,"fall":4},`
+      + `"reasons":[{"rule":"sync is \"ST\"","required":true,"verdict":"passed","points":16},`
+      + `{"rule":"(after - before) / 2 == -fall","required":true,"verdict":"passed","points":8}],`
+      + `"rivals":0,"bytes":"5354090204"}`,
+    `{"kind":"unexplained","offset":5,"size":5}`,
+  ]
+
+  expect_export(layout_text, [u8('S'), 'T', 9, 2, 4, 'S', 'T', 9, 2, 3], lines)
+}
+
+test "an f32 can fail an equation that it passes with a tolerance" with scenarios {
+  layout_text = """
+    record sample
+      sync: marker "ADC"
+      raw: u16le
+      v: f32le
+      require abs(v - raw / 4096.0) < 0.000001
+      prefer v == raw / 4096.0
+    """
+  lines: List<Text> = [
+    `{"kind":"record","offset":0,"size":9,"layout":"sample","partial":false,"score":41,`
+      + `"fields":{"sync":"414443","raw":2048,"v":0.5},`
+      + `"reasons":[{"rule":"sync is \"ADC\"","required":true,"verdict":"passed","points":24},`
+      + `{"rule":"abs(v - raw / 4096.0) < 0.000001","required":true,"verdict":"passed","points":1},`
+      + `{"rule":"v == raw / 4096.0","required":false,"verdict":"passed","points":16}],`
+      + `"rivals":0,"bytes":"41444300080000003f"}`,
+    `{"kind":"record","offset":9,"size":9,"layout":"sample","partial":false,"score":25,`
+      + `"fields":{"sync":"414443","raw":2049,"v":0.50024414},`
+      + `"reasons":[{"rule":"sync is \"ADC\"","required":true,"verdict":"passed","points":24},`
+      + `{"rule":"abs(v - raw / 4096.0) < 0.000001","required":true,"verdict":"passed","points":1},`
+      + `{"rule":"v == raw / 4096.0","required":false,"verdict":"failed","points":0}],`
+      + `"rivals":0,"bytes":"41444301080010003f"}`,
+  ]
+
+  expect_export(layout_text, "ADC\0\u{8}\0\0\0?ADC\u{1}\u{8}\0\u{10}\0?", lines)
+}
+
+test "records inside a payload can outscore the intact record that holds them" with scenarios {
+  layout_text = """
+    record outer
+      sync: marker "OU"
+      n: u8 in 1..200
+      body: bytes n
+      check: u8
+      require check == xor8(sync..body)
+    record inner
+      sync: marker "RD"
+      value: u16le
+    """
+  lines: List<Text> = [
+    `{"kind":"unexplained","offset":0,"size":3}`,
+    `{"kind":"record","offset":3,"size":4,"layout":"inner","partial":false,"score":16,`
+      + `"fields":{"sync":"5244","value":12849},`
+      + `"reasons":[{"rule":"sync is \"RD\"","required":true,"verdict":"passed","points":16}],`
+      + `"rivals":1,"best_rival_score":25,"bytes":"52443132"}`,
+    `{"kind":"record","offset":7,"size":4,"layout":"inner","partial":false,"score":16,`
+      + `"fields":{"sync":"5244","value":13363},`
+      + `"reasons":[{"rule":"sync is \"RD\"","required":true,"verdict":"passed","points":16}],`
+      + `"rivals":1,"best_rival_score":25,"bytes":"52443334"}`,
+    `{"kind":"record","offset":11,"size":4,"layout":"inner","partial":false,"score":16,`
+      + `"fields":{"sync":"5244","value":13877},`
+      + `"reasons":[{"rule":"sync is \"RD\"","required":true,"verdict":"passed","points":16}],`
+      + `"rivals":1,"best_rival_score":25,"bytes":"52443536"}`,
+    `{"kind":"unexplained","offset":15,"size":1,"fill":"07"}`,
+  ]
+
+  expect_export(layout_text, "OU\u{c}RD12RD34RD56\u{7}", lines)
+}
+
+test "the tail of a burst whose marker is missing can pass for a partial burst" with scenarios {
+  layout_text = """
+    record burst
+      sync: marker "BU"
+      count: u8 in 1..200
+      samples: i16le[count] in -400..850
+      check: u8
+      require check == xor8(sync..samples)
+    """
+  lines: List<Text> = [
+    `{"kind":"missing","offset":0,"size":2}`,
+    `{"kind":"record","offset":2,"size":10,"layout":"burst","partial":true,"score":16,`
+      + `"fields":{"sync":null,"count":3,"samples":[801,802,803],"check":36},`
+      + `"reasons":[{"rule":"sync is \"BU\"","required":true,"verdict":"untested","points":0},`
+      + `{"rule":"count in 1..200","required":true,"verdict":"passed","points":1},`
+      + `{"rule":"samples in -400..850","required":true,"verdict":"passed","points":15},`
+      + `{"rule":"check == xor8(sync..samples)","required":true,"verdict":"untested","points":0}],`
+      + `"rivals":0,"bytes":"????0321032203230324"}`,
+    `{"kind":"unexplained","offset":12,"size":8}`,
+  ]
+
+  expect_export(
+    layout_text,
+    concat(["BU\u{8}", counting(800, 8), "\u{1f}"]),
+    lines,
+    "--missing 0+4",
+  )
+}
+
+// The numbers from `first` up, each as a u16le.
+fn counting(first: Int, count: Size) -> List<u8> {
+  List.filled_by(count, index => u16(first + index)).flat_map(number => copy number.le_bytes()[..])
+}
+
+test "a long text or list that's cut is untested, unless what's left rules it out" with scenarios {
+  layout_text = """
+    record page
+      sync: marker "PG"
+      note: text 64
+      levels: u16le[32] in 256..511
+    """
+  later_levels = List.filled_by(28, index => "{261 + index}").join(",")
+  lines: List<Text> = [
+    `{"kind":"record","offset":0,"size":130,"layout":"page","partial":true,"score":25,`
+      + `"fields":{"sync":"5047","note":"door open","levels":[257,258,null,null,`
+      + later_levels
+      + `]},"reasons":[{"rule":"sync is \"PG\"","required":true,"verdict":"passed","points":16},`
+      + `{"rule":"note is text","required":true,"verdict":"passed","points":9},`
+      + `{"rule":"levels in 256..511","required":true,"verdict":"untested","points":0}],`
+      + `"rivals":0,"bytes":"5047646f6f72206f70656e`
+      + "{"00".repeat(55)}01010201??????01{codec.hex(counting(261, 28))}\"}",
+    `{"kind":"record","offset":130,"size":130,"layout":"page","partial":true,"score":272,`
+      + `"fields":{"sync":"5047","note":null,"levels":[257,258,259,260,`
+      + later_levels
+      + `]},"reasons":[{"rule":"sync is \"PG\"","required":true,"verdict":"passed","points":16},`
+      + `{"rule":"note is text","required":true,"verdict":"untested","points":0},`
+      + `{"rule":"levels in 256..511","required":true,"verdict":"passed","points":256}],`
+      + `"rivals":0,"bytes":"5047646f6f????73687574`
+      + "{"00".repeat(55)}{codec.hex(counting(257, 32))}\"}",
+    `{"kind":"unexplained","offset":260,"size":3}`,
+    `{"kind":"missing","offset":263,"size":1}`,
+    `{"kind":"unexplained","offset":264,"size":126}`,
+  ]
+
+  notes: List<Text> = ["door open", "door shut", "ab\0\0x"]
+  bytes = notes.flat_map(note => padded("PG{note}", 66) + counting(257, 32))
+  expect_export(layout_text, bytes, lines, "--missing 70+3 --missing 135+2 --missing 263+1")
+}
+
+test "an `or` can pass without a cut number, which can still fail its range" with scenarios {
+  layout_text = """
+    record reading
+      sync: marker "RD"
+      kind: u8
+      time: u32be in 0x31000000..0x31ffffff
+      require kind != 2 or time % 2 == 0
+    """
+  lines: List<Text> = [
+    `{"kind":"record","offset":0,"size":7,"layout":"reading","partial":true,"score":17,`
+      + `"fields":{"sync":"5244","kind":1,"time":null},`
+      + `"reasons":[{"rule":"sync is \"RD\"","required":true,"verdict":"passed","points":16},`
+      + `{"rule":"time in 0x31000000..0x31ffffff","required":true,"verdict":"untested","points":0},`
+      + `{"rule":"kind != 2 or time % 2 == 0","required":true,"verdict":"passed","points":1}],`
+      + `"rivals":0,"bytes":"524401316162??"}`,
+    `{"kind":"record","offset":7,"size":7,"layout":"reading","partial":true,"score":16,`
+      + `"fields":{"sync":"5244","kind":2,"time":null},`
+      + `"reasons":[{"rule":"sync is \"RD\"","required":true,"verdict":"passed","points":16},`
+      + `{"rule":"time in 0x31000000..0x31ffffff","required":true,"verdict":"untested","points":0},`
+      + `{"rule":"kind != 2 or time % 2 == 0","required":true,"verdict":"untested","points":0}],`
+      + `"rivals":0,"bytes":"524402316162??"}`,
+    `{"kind":"unexplained","offset":14,"size":6}`,
+    `{"kind":"missing","offset":20,"size":1}`,
+  ]
+
+  options = "--missing 6+1 --missing 13+1 --missing 20+1"
+  expect_export(layout_text, "RD\u{1}1abcRD\u{2}1abcRD\u{1}2abc", lines, options)
+}
+
+test "a missing range that begins in the capture can't end past it" with scenarios {
+  with_tool(() => {
+    write_file("log.layouts", "record reading\nsync: marker \"RD\"\nvalue: u16le")
+    write_file("log.bin", "RD12")
+    expect run_command("log.layouts log.bin --missing 2+3")
+      == refusal("--missing 2+3: the capture ends at 4")
+  })
+}
