@@ -48,14 +48,17 @@ pub fn Test.items(self) -> (Extent, Width)? {
   }
 }
 
-// `wording` is how the rule is shown to the owner. A rule that isn't required only adds its points.
-pub data Rule {
-  wording: Text,
-  test: Test,
-  is_required: Bool,
-  points: u32,
-  is_per_item: Bool = false,  // Whether it earns them for each letter of a text, or item of a list.
+// Whether it tests a varying text or list.
+pub fn Test.is_varying(self) -> Bool {
+  @items() is some((extent, _)) and extent.fixed_size() is none
 }
+
+// What a rule earns in a record that passes it. The items that earn are those of a list, or the
+// bytes of a text before its padding, whether or not its size varies. Any other test is one item.
+pub type Points = in_all(u32) | per_item(u32)
+
+// `wording` is how the rule is shown to the owner. A rule that isn't required only adds its points.
+pub data Rule { wording: Text, test: Test, is_required: Bool, points: Points }
 
 // A partial record has to earn `partial_needs` points from required rules.
 pub data Layout {
@@ -253,13 +256,19 @@ spec fn Rule.earned(self, frame: Frame) -> Int {
 }
 
 spec fn Rule.worth(self, frame: Frame) -> Int {
-  if not @is_per_item { return @points }
-  match @test {
+  match @points {
+    :in_all(points) => points
+    :per_item(points) => points * earning_items(@test, frame)
+  }
+}
+
+spec fn earning_items(test: Test, frame: Frame) -> Int {
+  match test {
     :text(extent) if frame.span_of(extent) is some((at, size)) and size > 0 =>
-      @points * max(frame.window.bytes(at, size).find(0) else size, 1)
-    :list(extent, legal) if frame.span_of(extent) is some((_, size)) =>
-      @points * (size / legal.number.size)
-    else => 0
+      max(frame.window.bytes(at, size).find(0) else size, 1)
+    :list(extent, legal) if frame.span_of(extent) is some((_, size)) => size / legal.number.size
+    :text(_) | :list(_, _) => 0
+    :marker(_, _) | :range(_, _) | :relation(_) => 1
   }
 }
 
@@ -268,23 +277,28 @@ pub inline fn Rule.points_in(self, frame: Frame) -> Int {
   claim result == @worth(frame) and result >= 0
 
   // Padding adds nothing to a text, beyond the points for one byte.
-  claim if @is_per_item
+  claim if @points is :per_item(points)
       and @test is :text(extent)
       and frame.span_of(extent) is some((at, size))
       and @test.meaning(frame) == :passed {
     every index in 0..size {
-      if frame.window.cell(at + index) == 0 { result <= @points * max(index, 1) }
+      if frame.window.cell(at + index) == 0 { result <= points * max(index, 1) }
     }
   }
 
-  if not @is_per_item { return @points }
-  (extent, width) = @test.items() else panic("only a text or a list has items")
-  bytes = frame.read(extent) else panic("a field that lacks a byte passes no rule")
-  if @test is :text(_) and not bytes.is_empty() {
-    return Int(@points) * max(bytes.find_or_end(0), 1)
+  match @points {
+    :in_all(points) => points
+    :per_item(points) => Int(points) * count_items(@test, frame)
   }
+}
 
-  Int(@points) * (bytes.size / width)
+inline fn count_items(test: Test, frame: Frame) -> Size {
+  claim result == earning_items(test, frame)
+
+  (extent, width) = test.items() else return 1
+  bytes = frame.read(extent) else panic("a field that lacks a byte passes no rule")
+  if test is :text(_) and not bytes.is_empty() { return max(bytes.find_or_end(0), 1) }
+  bytes.size / width
 }
 
 // No record gets more than this from the rule.
@@ -295,9 +309,29 @@ pub fn Rule.most_points(self) -> Size {
     passing_items_are_there(@test, frame)
   }
 
-  if not @is_per_item { return @points }
-  (extent, _) = @test.items() else panic("only a text or a list has items")
-  Int(@points) * (extent.fixed_size() else max_record_size)
+  match @points {
+    :in_all(points) => points
+    :per_item(points) => Int(points) * most_items(@test)
+  }
+}
+
+// No record that passes the rule gets less than this from it.
+pub fn Rule.least_points(self) -> Size {
+  match @points {
+    :in_all(points) => points
+    :per_item(points) => Int(points) * fewest_items(@test)
+  }
+}
+
+// A varying field could be as long as a record can be.
+fn most_items(test: Test) -> Size {
+  (extent, width) = test.items() else return 1
+  (extent.fixed_size() else max_record_size) / width
+}
+
+// A varying field may be empty, and a text that's all padding earns for one byte.
+fn fewest_items(test: Test) -> Size {
+  if test.is_varying() { 0 } else if test is :text(_) { 1 } else { most_items(test) }
 }
 
 // Returns the points of the rules that pass, or none if this can't be such a record. It stops at

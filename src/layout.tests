@@ -16,11 +16,21 @@ fn sample() -> Layout {
       wording: "",
       test: :marker(Place { at: 0 }, [0xa5, 0x5a]),
       is_required: true,
-      points: 16,
+      points: :in_all(16),
     },
-    Rule { wording: "", test: :range(Place { at: 2 }, digit), is_required: true, points: 4 },
-    Rule { wording: "", test: :range(Place { at: 2 }, five), is_required: false, points: 100 },
-    Rule { wording: "", test: text_at(3, 3), is_required: true, points: 3 },
+    Rule {
+      wording: "",
+      test: :range(Place { at: 2 }, digit),
+      is_required: true,
+      points: :in_all(4),
+    },
+    Rule {
+      wording: "",
+      test: :range(Place { at: 2 }, five),
+      is_required: false,
+      points: :in_all(100),
+    },
+    Rule { wording: "", test: text_at(3, 3), is_required: true, points: :in_all(3) },
   ]
 
   Layout { name: "sample", sizing: Sizing { head_size: 6 }, fields: [], rules, partial_needs: 7 }

@@ -2,7 +2,7 @@
 
 import codec
 import ./frame { Extent, Place }
-import ./layout { Field, FieldKind, Layout, Rule, Test }
+import ./layout { Field, FieldKind, Layout, Points, Rule, Test }
 import ./number { Interval, Legal, NumberType, Width }
 import ./relation { Operator }
 import ./relation_parser
@@ -28,7 +28,7 @@ data Draft {
   varying: List<VaryingField> = [],
   fields: Map<Text, Field> = Map(),
   rules: List<Rule> = [],
-  fixed_points: u32 = 0,  // The least that a record earns by passing all the rules.
+  least_points: u32 = 0,  // The least that a record earns by passing all the rules.
   partial_needs: u32? = none,
 }
 
@@ -77,10 +77,11 @@ fn Draft.read_field(edit self, edit words: Tokens) {
     from = words.position
     expected = read_marker(edit words)
     at = @add_field(name, :marker, expected.size).start
-    @add_rule(edit words, "{name} is {words.since(from)}", :marker(at, expected), 8 * expected.size)
+    points = Points.in_all(u32(8 * expected.size))
+    @add_rule(edit words, "{name} is {words.since(from)}", :marker(at, expected), points)
   } else if words.eat("text") {
     extent = @read_sized_field(edit words, name, :text)
-    @add_rule(edit words, "{name} is text", :text(extent), 1)
+    @add_rule(edit words, "{name} is text", :text(extent), :per_item(1))
   } else if words.eat("bytes") {
     _ = @read_sized_field(edit words, name, :bytes)
   } else {
@@ -185,7 +186,7 @@ fn Draft.read_statement(edit self, edit words: Tokens) {
     from = words.position
     (condition, points) = relation_parser.parse(edit words, @fields)
     wording = copy words.since(from)
-    @add_rule(edit words, wording, :relation(condition), points, is_required)
+    @add_rule(edit words, wording, :relation(condition), :in_all(u32(points)), is_required)
   }
 }
 
@@ -214,11 +215,11 @@ fn Draft.read_ranges(edit self, edit words: Tokens, name: Str, is_required: Bool
   }
 
   legal = Legal.new(number_type, allowed)
-  points = max(legal.bits_of_evidence(), 1)
-  test: Test = if field.kind is :list(_) {
-    :list(field.extent, legal)
+  bits = u32(max(legal.bits_of_evidence(), 1))
+  (test, points): (Test, Points) = if field.kind is :list(_) {
+    (:list(field.extent, legal), :per_item(bits))
   } else {
-    :range(field.extent.start, legal)
+    (:range(field.extent.start, legal), :in_all(bits))
   }
 
   @add_rule(edit words, "{name} {words.since(from)}", test, points, is_required)
@@ -237,38 +238,25 @@ fn read_bound(edit words: Tokens) -> Text {
   bound
 }
 
-// Adds a rule, with the score that ends its line if there is one. The usual points of a text or a
-// list are for each item.
+// Adds a rule. A score at the end of its line replaces all of its usual points.
 fn Draft.add_rule(
   edit self,
   edit words: Tokens,
   take wording: Text,
   take test: Test,
-  usual_points: Int,
+  usual: Points,
   is_required: Bool = true,
 ) {
-  (points, is_per_item) = if words.eat("score") {
-    (words.count("a score", max_points), false)
-  } else if test is not :text(_) and fixed_item_count(test) is some(count) {
-    (usual_points * count, false)
+  points: Points = if words.eat("score") {
+    :in_all(u32(words.count("a score", max_points)))
   } else {
-    (usual_points, true)
+    usual
   }
 
-  // A fixed text earns its points at least once.
-  if not is_per_item or fixed_item_count(test) is not none {
-    @fixed_points = u32.of(Int(@fixed_points) + points)
-      else fail mistake("a record's scores add up to more than {max_points}")
-  }
-
-  @rules.push(Rule { wording, test, is_required, points: u32(points), is_per_item })
-}
-
-// Returns none for a test of a varying text or list, and 1 for a test of anything but a text or
-// list.
-fn fixed_item_count(test: Test) -> Int? {
-  (extent, width) = test.items() else return 1
-  (try extent.fixed_size()) / width
+  rule = Rule { wording, test, is_required, points }
+  @least_points = u32.of(Int(@least_points) + rule.least_points())
+    else fail mistake("a record's scores add up to more than {max_points}")
+  @rules.push(rule)
 }
 
 fn Draft.finish(self) -> Layout {
@@ -276,9 +264,10 @@ fn Draft.finish(self) -> Layout {
 
   // A varying text or list may be empty, and then its rule is no evidence. A fixed text counts at
   // its full size.
-  required = @rules.filter(rule => rule.is_required).sum(rule => {
-    count = fixed_item_count(rule.test) else return 0
-    Int(rule.points) * if rule.is_per_item { count } else { 1 }
+  required = @rules.sum(rule => if rule.is_required and not rule.test.is_varying() {
+    rule.most_points()
+  } else {
+    0
   })
 
   if not @rules.any(rule => rule.is_required) {

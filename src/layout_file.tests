@@ -21,14 +21,15 @@ test "fields follow one another, and each rule has its wording and points" {
     and reading.sizing.head_size == 18
     and reading.partial_needs == 16
   expect reading.fields.map(field => Int(field.extent.start.at)) == [0, 4, 5, 9, 14, 16]
-  expect reading.rules.map(rule => "{rule.wording}: {rule.points} {rule.is_required}") == [
-    `sync is a5 "Z" 0102: 32 true`,
-    "record in 1..4, 9: 5 true",
-    "temp in -40..85.5: 3 true",
-    "site is text: 1 true",
-    "volts in 3000..0x1000: 5 false",
+  expect reading.rules.map(rule => "{rule.wording}: {rule.is_required}") == [
+    `sync is a5 "Z" 0102: true`,
+    "record in 1..4, 9: true",
+    "temp in -40..85.5: true",
+    "site is text: true",
+    "volts in 3000..0x1000: false",
   ]
-  expect reading.rules.map(rule => rule.is_per_item) == [false, false, false, true, false]
+  expect reading.rules.map(rule => rule.points)
+    == [:in_all(32), :in_all(5), :in_all(3), :per_item(1), :in_all(5)]
   expect reading.rules[0].test == :marker(Place { at: 0 }, [0xa5, 'Z', 1, 2])
   expect tick.sizing.head_size == 1 and tick.partial_needs == 30 and tick.rules[0].is_required
 }
@@ -98,8 +99,24 @@ test "a list's range is one rule, which earns its points for each item" {
   layout =
     parse("record a\nx: u16le[3] in 0..999\nprefer x in 1 score 5\nrequire x in 0..0x7fff")[0]
   expect layout.sizing.head_size == 6 and layout.partial_needs == 11
-  expect layout.rules.map(rule => "{rule.wording}: {rule.points}")
+  expect layout.rules.map(rule => rule.points) == [:per_item(6), :in_all(5), :per_item(1)]
+  expect layout.rules.map(rule => "{rule.wording}: {rule.most_points()}")
     == ["x in 0..999: 18", "x in 1: 5", "x in 0..0x7fff: 3"]
+}
+
+fn least_and_most(field: Str) -> (Int, Int) {
+  rule = parse("record a\nn: u8 in 1\nx: {field}")[0].rules[1]
+  (rule.least_points(), rule.most_points())
+}
+
+test least_and_most {
+  "marker a5 5a"       => (16, 16)
+  "u16le[3] in 0..999" => (18, 18)
+  "u16le[n] in 0..999" => (0, 196_602)
+  "text 5"             => (1, 5)
+  "text n"             => (0, 65_535)
+  "text 5 score 9"     => (9, 9)
+  "text n score 9"     => (9, 9)
 }
 
 test "a list needs a size that a record can hold, and isn't a number" {

@@ -8,6 +8,11 @@ const record: List<u8> = [7, 0xfe, 0x3d, 0xcc, 0xcc, 0xcd] + List.filled(13, u8(
 
 fn rule(text: Str) -> Rule { layout_file.parse("{fields}\nrequire {text}")[0].rules[0] }
 
+fn points(text: Str) -> Int {
+  :in_all(whole) = rule(text).points else panic("a relationship has no items")
+  whole
+}
+
 // Here a is 7, b is -2, f is 0.1, big is 2^64 - 1, and the last field is missing.
 fn judged(text: Str) -> Verdict {
   rule(text).test.verdict(Frame { window: Capture.new(record, []).window(0, 20) })
@@ -60,17 +65,15 @@ test "a checksum covers its first and last fields, and needs all their bytes" {
   expect judged("sum16(a..b) == 261 and sum8(a..b) == 5 and xor8(m) == 0xff") == :passed
   expect judged("sum16(a..f) == 261") == :failed
   expect judged("crc32(a..lost) == 0") == :untested
-  expect rule("big == crc16_modbus(a..f)").points == 16
+  expect points("big == crc16_modbus(a..f)") == 16
   expect problem("crc8(b..a) == 0") == "a comes before b"
 }
 
 test "an equation scores the bits of its narrowest field, and another relationship scores 1" {
-  expect rule("big == a + 1").points == 8 and rule("big == 5").points == 64
-  expect rule("a < b").points == 1 and rule("a == 1 or a == 2").points == 1
-  expect rule("a < b score 9").points == 9 and rule("a < b score 9").wording == "a < b"
+  expect points("big == a + 1") == 8 and points("big == 5") == 64
+  expect points("a < b") == 1 and points("a == 1 or a == 2") == 1
+  expect points("a < b score 9") == 9 and rule("a < b score 9").wording == "a < b"
 }
-
-fn points(text: Str) -> Int { Int(rule(text).points) }
 
 test points {
   "big & 0xffffffffffffffff == 0"  => 64
@@ -134,8 +137,8 @@ test "an equation earns the bits that its side can vary in, and is judged by its
   equation = rule(text)
 
   // With n points, it has to tell at least 2^n values apart.
-  count = Set.of(values).size
-  expect (equation.points == 1 or 1 << equation.points <= count) and count < 2 << equation.points
+  (count, bits) = (Set.of(values).size, points(text))
+  expect (bits == 1 or 1 << bits <= count) and count < 2 << bits
 
   for a, value in values {
     verdict = equation.test.verdict(Frame { window: Capture.new([u8(a)], []).window(0, 20) })
