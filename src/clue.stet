@@ -5,13 +5,10 @@
 part proofs/clue
 
 import ./capture { Window }
-import ./frame { Frame, Place }
-import ./layout { Rule, Test }
-import ./relation { Term }
+import ./frame { Frame }
+import ./head { Part }
+import ./layout { Rule }
 import ./sizing { Sizing }
-
-// Some bytes of a record's head.
-data Part { at: Size, size: Size } where size > 0
 
 // A rule earns at most `points` toward a partial record, and none unless all its parts are there.
 pub type Clue { parts: List<Part>, points: Size }
@@ -35,71 +32,46 @@ spec fn are_within(parts: [Part], size: Int) -> Bool {
   every part in parts { part.at + part.size <= size }
 }
 
-pub fn Clue.new(rule: Rule, sizing: Sizing) -> Clue {
+// Returns a clue for each rule, in the same order.
+pub fn of_rules(rules: [Rule], sizing: Sizing) -> List<Clue> {
+  claim describe(result, rules, sizing)
+
+  first_size = part_of_first_size(sizing)
+  rules.map(rule => Clue.new(rule, sizing, first_size))
+}
+
+fn Clue.new(rule: Rule, sizing: Sizing, first_size: Part?) -> Clue {
+  proved require if first_size is some(part) { gives_first_size(part, sizing) }
   claim result.describes(rule, sizing)
 
   if not rule.is_required { return Clue { parts: [], points: 0 } }
 
-  // No field after the head can be found without the first size.
-  head = Head { size: sizing.head_size, first_size: [] }
-  first_size = sizing.varying.first_items(1).flat_map(field => head.parts_of_term(field.count))
-  parts = Head { ..head, first_size: first_size.first_items(1) }.parts_of_test(rule.test)
+  // With an `or`, it may pass without any one of its fields.
+  if rule.test.has_alternatives() { return Clue { parts: [], points: rule.most_points() } }
+
+  parts = head.needs_of(rule.test, sizing.head_size).filter_map(need => match need {
+    :bytes(part) => some(part)
+    :first_size => first_size
+  })
+
   Clue { parts, points: rule.most_points() }
 }
 
-// `first_size` is a field that the first varying size names, if there is one.
-data Head { size: Size, first_size: [Part] }
+// Returns one field that the first varying size names. One is enough, since a clue that leaves out
+// a part only passes over fewer offsets, and never loses a record. A size rarely names more, but it
+// could name hundreds, which each rule after the head would then look for.
+fn part_of_first_size(sizing: Sizing) -> Part? {
+  claim if result is some(part) { gives_first_size(part, sizing) }
 
-spec fn Head.suits(self, frame: Frame) -> Bool {
-  (every end in frame.ends { end >= @size })
-    and (frame.ends.is_empty() or are_there(@first_size, frame.window, 0))
+  needs = head.needs_of_term((try sizing.varying.first()).count, sizing.head_size)
+  if needs.first() is some(:bytes(part)) { part } else { none }
 }
 
-fn Head.parts_of_test(self, test: Test) -> List<Part> {
-  claim if are_within(@first_size, @size) { are_within(result, @size) }
-  claim every frame: Frame {
-    if @suits(frame) and test.meaning(frame) == :passed { are_there(result, frame.window, 0) }
-  } by {
-    layout.passing_items_are_there(test, frame)
+// Whether the first varying size can't be known without this part of the head.
+spec fn gives_first_size(part: Part, sizing: Sizing) -> Bool {
+  part.at + part.size <= sizing.head_size and every frame: Frame {
+    if sizing.allows(frame) and not frame.ends.is_empty() { frame.window.has(part.at, part.size) }
   }
-
-  match test {
-    :marker(place, expected) => @parts_at(place, expected.size)
-    :range(place, legal) => @parts_at(place, legal.number.size)
-    :text(_) | :list(_, _) => {
-      (extent, width) = test.items() else panic("a text or a list has items")
-      size = extent.fixed_size() else return @first_size
-      @parts_at(extent.start, size / width * width)
-    }
-    :relation(condition) => {
-      // With an `or`, it may pass without any one of its fields.
-      [comparisons] = condition.alternatives else return []
-      comparisons.flat_map(one => @parts_of_term(one.left) + @parts_of_term(one.right))
-    }
-  }
-}
-
-fn Head.parts_of_term(self, term: Term) -> List<Part> {
-  claim if are_within(@first_size, @size) { are_within(result, @size) }
-  claim every frame: Frame {
-    if @suits(frame) and term.meaning(frame) is :known(_) { are_there(result, frame.window, 0) }
-  }
-
-  match term {
-    :constant(_) => []
-    :field(place, number) => @parts_at(place, number.size)
-    :checksum(_, extent) if extent.fixed_size() is some(size) => @parts_at(extent.start, size)
-    :checksum(_, extent) if extent.start.section > 0 => copy @first_size
-    :checksum(_, extent) => @parts_at(extent.start, @size - extent.start.at) + @first_size
-    :absolute(inner) => @parts_of_term(inner)
-    :operation(_, left, right) => @parts_of_term(left) + @parts_of_term(right)
-  }
-}
-
-fn Head.parts_at(self, place: Place, size: Size) -> List<Part> {
-  if place.section > 0 { return @first_size }
-  if Int(place.at) + size > @size { panic("the first section ends with the head") }
-  if size > 0 { [Part { at: place.at, size }] } else { [] }
 }
 
 pub spec fn offers(clues: [Clue], window: Window, start: Int) -> Int {

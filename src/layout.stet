@@ -53,6 +53,11 @@ pub fn Test.is_varying(self) -> Bool {
   @items() is some((extent, _)) and extent.fixed_size() is none
 }
 
+// Whether it's a relationship with an `or`.
+pub fn Test.has_alternatives(self) -> Bool {
+  self is :relation(condition) and condition.alternatives.size > 1
+}
+
 // What a rule earns in a record that passes it. The items that earn are those of a list, or the
 // bytes of a text before its padding, whether or not its size varies. Any other test is one item.
 pub type Points = in_all(u32) | per_item(u32)
@@ -295,10 +300,17 @@ pub inline fn Rule.points_in(self, frame: Frame) -> Int {
 inline fn count_items(test: Test, frame: Frame) -> Size {
   claim result == earning_items(test, frame)
 
-  (extent, width) = test.items() else return 1
-  bytes = frame.read(extent) else panic("a field that lacks a byte passes no rule")
-  if test is :text(_) and not bytes.is_empty() { return max(bytes.find_or_end(0), 1) }
-  bytes.size / width
+  match test {
+    :text(extent) => {
+      bytes = frame.read(extent) else panic("a text that lacks a byte doesn't pass")
+      if bytes.is_empty() { 0 } else { max(bytes.find_or_end(0), 1) }
+    }
+    :list(extent, legal) => {
+      (_, size) = frame.locate_extent(extent) else panic("a list of unknown size doesn't pass")
+      size / legal.number.size
+    }
+    :marker(_, _) | :range(_, _) | :relation(_) => 1
+  }
 }
 
 // No record gets more than this from the rule.

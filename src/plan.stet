@@ -6,6 +6,7 @@ import random
 import ./capture { Capture, Window }
 import ./clue { Clue }
 import ./frame { Frame }
+import ./head
 import ./layout { Layout, Rule, Test }
 import ./relation { Term }
 import ./sieve { Probe }
@@ -38,11 +39,11 @@ pub fn Plan.new(layout: Layout, capture: Capture) -> Plan {
   windows = sample(capture, layout.sizing.head_size)
   heads = windows.map(window => Frame { window })
   frames = measure_survivors(layout, heads, capture)
-  ranked = layout.rules.map(rule => (rejections_per_step(rule, heads, frames), rule))
+  ranked = layout.rules.map(rule => (rejections_per_step(rule, layout, heads, frames), rule))
   rules = ranked.sorted_by(entry => -entry.0).map(entry => entry.1)
   early_count =
-    rules.find_where(rule => not screens_head(rule) or rule.test.is_long()) else rules.size
-  clues = rules.map(rule => Clue.new(rule, layout.sizing))
+    rules.find_where(rule => not screens_head(rule, layout) or rule.test.is_long()) else rules.size
+  clues = clue.of_rules(rules, layout.sizing)
   Plan {
     layout: Layout { ..layout, rules },
     probes: best_probes(layout, windows),
@@ -82,43 +83,28 @@ fn sample(capture: Capture, size: Size) -> List<Window> {
 // Returns the whole frames of those heads that break no required rule.
 fn measure_survivors(layout: Layout, heads: [Frame], capture: Capture) -> List<Frame> {
   if layout.sizing.is_fixed() { return [] }
+  var screens = List<read Test>()
+  for rule in layout.rules {
+    if screens_head(rule, layout) { screens.push(rule.test) }
+  }
+
   heads
-    .filter(
-      head => not layout.rules.any(
-        rule => screens_head(rule) and rule.test.verdict(head) is :failed
-      )
-    )
-    .filter_map(head => layout.sizing.measure(capture, head.window.span.start))
+    .filter(frame => not screens.any(test => test.verdict(frame) is :failed))
+    .filter_map(frame => layout.sizing.measure(capture, frame.window.span.start))
 }
 
-fn screens_head(rule: Rule) -> Bool { rule.is_required and is_in_head(rule.test) }
-
-fn is_in_head(test: Test) -> Bool {
-  match test {
-    :marker(place, _) | :range(place, _) => place.section == 0
-    :text(extent) | :list(extent, _) => extent.end.section == 0
-    :relation(condition) => condition.alternatives.all(comparisons => {
-      comparisons.all(
-        comparison => is_term_in_head(comparison.left) and is_term_in_head(comparison.right)
-      )
-    })
-  }
+fn screens_head(rule: Rule, layout: Layout) -> Bool {
+  rule.is_required and is_in_head(rule.test, layout)
 }
 
-fn is_term_in_head(term: Term) -> Bool {
-  match term {
-    :constant(_) => true
-    :field(place, _) => place.section == 0
-    :checksum(_, extent) => extent.end.section == 0
-    :absolute(inner) => is_term_in_head(inner)
-    :operation(_, left, right) => is_term_in_head(left) and is_term_in_head(right)
-  }
+fn is_in_head(test: Test, layout: Layout) -> Bool {
+  not head.needs_of(test, layout.sizing.head_size).has(:first_size)
 }
 
 // A required rule starts with one rejection, so that where the sample is silent the quicker wins.
-fn rejections_per_step(rule: Rule, heads: [Frame], frames: [Frame]) -> F64 {
+fn rejections_per_step(rule: Rule, layout: Layout, heads: [Frame], frames: [Frame]) -> F64 {
   if not rule.is_required { return 0.0 }
-  (samples, extra_steps) = if is_in_head(rule.test) {
+  (samples, extra_steps) = if is_in_head(rule.test, layout) {
     (heads, 0)
   } else {
     (frames, steps_to_measure)

@@ -4,6 +4,7 @@
 import masks
 import ./capture { Window }
 import ./frame { Frame }
+import ./head
 import ./layout { Layout, Test }
 import ./number { Legal }
 
@@ -65,8 +66,10 @@ fn probes_for_test(test: Test, head_size: Size) -> List<Probe> {
     }
   }
 
-  (at, size) = bytes_in_head(test) else return []
-  if Int(at) + size > head_size { panic("the first section ends with the head") }
+  // A relationship says nothing about any one byte, and each other test has just one field.
+  if test is :relation(_) { return [] }
+  [:bytes(field)] = head.needs_of(test, head_size) else return []
+  (at, size) = (u16(field.at), field.size)
   match test {
     :marker(_, expected) => List.filled_by(size, index => {
       Probe { at: at + u16(index), allowed: ByteSet.of(byte => byte == expected[index]) }
@@ -79,18 +82,6 @@ fn probes_for_test(test: Test, head_size: Size) -> List<Probe> {
     :list(_, legal) => probes_for_numbers(at, size / legal.number.size, legal)
     :relation(_) => []
   }
-}
-
-// Returns the offset and the size of the one field that's tested, if it's in the head.
-fn bytes_in_head(test: Test) -> (u16, Size)? {
-  (place, size) = match test {
-    :marker(start, expected) => (start, expected.size)
-    :range(start, legal) => (start, Int(legal.number.size))
-    :text(extent) | :list(extent, _) => (extent.start, try extent.fixed_size())
-    :relation(_) => return none
-  }
-
-  if place.section == 0 { (place.at, size) } else { none }
 }
 
 fn probes_for_numbers(at: u16, count: Size, legal: Legal) -> List<Probe> {
