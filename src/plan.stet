@@ -30,6 +30,12 @@ pub spec fn Plan.judges_as(self, layout: Layout) -> Bool {
   }
 }
 
+// Whether its clues and probes only rule out offsets where the layout doesn't fit.
+pub spec fn Plan.loses_no_record(self) -> Bool {
+  clue.describe(@clues, @layout.rules, @layout.sizing)
+    and every probe in @probes { probe.spares(@layout) }
+}
+
 pub fn Plan.new(layout: Layout, capture: Capture) -> Plan {
   claim is_permutation(result.layout.rules, layout.rules)
   claim result.judges_as(layout)

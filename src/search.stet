@@ -1,9 +1,9 @@
 // Tries every layout at every offset of a capture.
 
-part proofs/search
+part scan, proofs/search
 
 import parallel
-import ./capture { Capture, Window }
+import ./capture { Capture, Span, Window }
 import ./clue
 import ./frame { Frame }
 import ./layout { Layout, Memo }
@@ -19,10 +19,7 @@ const usual_chunk_size = 128 * 1024
 const chunks_at_once = 64
 
 type Search { plans: List<Plan>, capture: read Capture, allows_partial: Bool }
-  claim every plan in @plans {
-    clue.describe(plan.clues, plan.layout.rules, plan.layout.sizing)
-      and every probe in plan.probes { probe.spares(plan.layout) }
-  }
+  claim every plan in @plans { plan.loses_no_record() }
 
 // Whether the layout that the candidate names fits at its offset, and gives it its size and score.
 pub spec fn is_candidate(
@@ -77,7 +74,9 @@ pub fn find_candidates(
   prove every candidate: Candidate {
     if search.wants(candidate) { 0 < search.head_end(candidate) <= chunk_count * chunk_size }
   } by {
-    head_survives(search, candidate)
+    if search.plans.get(candidate.layout) is some(plan) {
+      head_survives(candidate, plan.layout, capture, allows_partial)
+    }
   }
 
   var found = List<Candidate>()
@@ -137,8 +136,14 @@ fn Search.in_chunk(self, start: Size, size: Size) -> List<Candidate> {
           and candidate.layout < index)
     }
 
+    // These are the offsets whose heads end in the chunk, as far as they're in the capture.
     first = start + 1 - Int(plan.layout.sizing.head_size)
-    @try_offsets(index, first, min(first + size, @capture.size()), edit survivors, edit found)
+    end = min(first + size, @capture.size())
+    if end <= first { continue }
+
+    var scan = Scan.new(self, index, Span { start: first, end }, found)
+    scan.run(edit survivors)
+    found = scan.found
   }
 
   if @plans.size > 1 or @plans.any(plan => not plan.layout.sizing.is_fixed()) {
@@ -146,180 +151,4 @@ fn Search.in_chunk(self, start: Size, size: Size) -> List<Candidate> {
   }
 
   found
-}
-
-// Tries one layout at the offsets from `first` up to `limit`. `survivors` is scratch space.
-fn Search.try_offsets(
-  self,
-  index: Size,
-  first: Int,
-  limit: Int,
-  edit survivors: List<Size>,
-  edit found: List<Candidate>,
-) {
-  proved require index < @plans.size and first + @plans[index].layout.sizing.head_size > 0,
-    limit <= @capture.size()
-  claim every candidate: Candidate {
-    found.has(candidate)
-      == ((old found).has(candidate) or @wants_in(candidate, index, first, limit))
-  }
-
-  if limit <= first { return }
-  plan = @plans[index]
-  size = Int(plan.layout.sizing.head_size)
-  memory = @capture.window(first, limit - first + max_record_size)
-  var start = first, memo = Memo.new(plan.layout, memory)
-  while start < limit {
-    invariant first <= start <= limit
-      and memo.covers(plan.layout, @capture, first, limit + max_record_size)
-    invariant every candidate: Candidate {
-      found.has(candidate)
-        == ((old found).has(candidate) or @wants_in(candidate, index, first, start))
-    }
-
-    // A head lies wholly inside the run, or else crosses its end and so lacks a byte.
-    at = start - first
-    run_size = memory.run_end(at) - at
-    is_cut = size > run_size
-    count = min(if is_cut { run_size } else { run_size - size + 1 }, limit - start)
-    if @allows_partial or not is_cut {
-      heads = memory.part(at, count + size - 1)
-      prove every step in 0..count {
-        if is_cut { heads.cell(step) is none or heads.cell(run_size) is none }
-      }
-
-      if is_cut or heads.is_complete() {
-        @try_heads(index, heads, edit survivors, edit memo, edit found)
-      } else {
-        // These heads have no surviving byte, so they give no size, and are all of their records.
-        prove every candidate: Candidate {
-          not @wants_in(candidate, index, start, start + count)
-        } by {
-          head_survives(self, candidate)
-        }
-      }
-    }
-
-    start += count
-  }
-}
-
-// Tries one layout at each offset where the window holds its head. Either all those heads lack a
-// byte, or none does.
-fn Search.try_heads(
-  self,
-  index: Size,
-  heads: Window,
-  edit survivors: List<Size>,
-  edit memo: Memo,
-  edit found: List<Candidate>,
-) {
-  proved require @can_try(index, heads, memo)
-  proved require heads.is_complete()
-    or every at in 0..@last_start(index, heads) - heads.span.start + 1 {
-      not heads.has(at, @plans[index].layout.sizing.head_size)
-    }
-
-  claim every candidate: Candidate {
-    found.has(candidate)
-      == ((old found).has(candidate)
-        or @wants_in(candidate, index, heads.span.start, @last_start(index, heads) + 1))
-  }
-
-  (plan, first) = (@plans[index], heads.span.start)
-  limit = heads.span.size() - Int(plan.layout.sizing.head_size) + 1
-  var at = 0
-  while at < limit {
-    invariant every candidate: Candidate {
-      found.has(candidate)
-        == ((old found).has(candidate) or @wants_in(candidate, index, first, first + at))
-    }
-
-    var count = limit - at
-    if not heads.is_complete() {
-      outlook = clue.outlook(plan.clues, plan.layout.partial_needs, heads, at, count)
-      count = outlook.count
-      if outlook.is_hopeless {
-        prove every candidate: Candidate {
-          not @wants_in(candidate, index, first + at, first + at + count)
-        } by {
-          head_is_shown(self, index, heads, candidate)
-        }
-
-        at += count
-        continue
-      }
-    }
-
-    count = sieve.sift_window(plan.probes, heads, at, count, edit survivors)
-
-    // The sieve loses no candidate.
-    prove every candidate: Candidate {
-      if @wants_in(candidate, index, first + at, first + at + count) {
-        survivors.has(candidate.start - first - at)
-      }
-    } by {
-      head_is_shown(self, index, heads, candidate)
-    }
-
-    spec before = found
-    for done, offset in survivors {
-      invariant every candidate: Candidate {
-        found.has(candidate)
-          == (before.has(candidate)
-            or (@wants_in(candidate, index, first + at, first + at + count)
-              and survivors[..done].has(candidate.start - first - at)))
-      }
-
-      @try_offset(index, heads, at + offset, edit memo, edit found)
-    }
-
-    at += count
-  }
-}
-
-inline fn Search.try_offset(
-  self,
-  index: Size,
-  heads: Window,
-  at: Size,
-  edit memo: Memo,
-  edit found: List<Candidate>,
-) {
-  spec offset = heads.span.start + at
-  proved require @can_try(index, heads, memo), offset <= @last_start(index, heads)
-  claim every candidate: Candidate {
-    found.has(candidate)
-      == ((old found).has(candidate) or @wants_in(candidate, index, offset, offset + 1))
-  }
-
-  (plan, start) = (@plans[index], heads.span.start + at)
-  head = Frame { window: heads.part(at, plan.layout.sizing.head_size) }
-  prove if plan.layout.sizing.frame_at(@capture, start) is some(whole) { head.is_remnant_of(whole) }
-  if plan.layout.sizing.is_fixed() {
-    // Measuring would give the same frame, more slowly.
-    @try_frame(index, head, edit memo, edit found)
-  } else if not plan.rejects(head) and plan.layout.sizing.measure(@capture, start) is some(frame) {
-    @try_frame(index, frame, edit memo, edit found)
-  }
-}
-
-inline fn Search.try_frame(
-  self,
-  index: Size,
-  frame: Frame,
-  edit memo: Memo,
-  edit found: List<Candidate>,
-) {
-  proved require index < @plans.size and memo.serves(@plans[index].layout, frame.window)
-
-  if not @allows_partial and not frame.window.is_complete() { return }
-  score = @plans[index].layout.score(frame, edit memo) else return
-  span = frame.window.span
-  found.push(Candidate {
-    start: span.start,
-    size: RecordSize(span.size()),
-    layout: u16(index),
-    score,
-  })
 }
