@@ -7,7 +7,7 @@ part proofs/clue
 import ./capture { Window }
 import ./frame { Frame }
 import ./head { Part }
-import ./layout { Rule }
+import ./rule { Rule }
 import ./sizing { Sizing }
 
 // A rule earns at most `points` toward a partial record, and none unless all its parts are there.

@@ -2,7 +2,7 @@
 // are at the same place in every record, so they can be looked at before any size is worked out.
 
 import ./frame { Extent, Frame, Place }
-import ./layout { Test }
+import ./judge { Test }
 import ./number { Width }
 import ./relation { Term }
 
@@ -42,7 +42,7 @@ pub fn needs_of(test: Test, head_size: Size) -> List<Need> {
       are_met(result, frame)
     }
   } by {
-    layout.passing_items_are_there(test, frame)
+    judge.passing_items_are_there(test, frame)
   }
 
   var head = Head { size: head_size }

@@ -1,13 +1,13 @@
 // Reads the items of a text or a list, a run of surviving or missing bytes at a time. The items are
 // numbered from `origin`, a place in the window, and those from `first` up to `end` are read.
 
-part of layout
+part of judge
 
 // A longer reading, or one that begins at a later item, can take up from item `resume`.
-data Reading { is_wrong: Bool, resume: Size }
+pub data Reading { is_wrong: Bool, resume: Size }
 
 // Whether these items would fail the test, if they were all of its field.
-spec fn Test.refuses(self, window: Window, origin: Int, first: Int, end: Int) -> Bool {
+pub spec fn Test.refuses(self, window: Window, origin: Int, first: Int, end: Int) -> Bool {
   if self is :list(_, legal) {
     has_illegal(window, origin, first, end, legal)
   } else {
@@ -16,7 +16,7 @@ spec fn Test.refuses(self, window: Window, origin: Int, first: Int, end: Int) ->
 }
 
 // Whether the items before `resume` can't help to fail the test.
-spec fn Test.clears(self, window: Window, origin: Int, first: Int, resume: Int) -> Bool {
+pub spec fn Test.clears(self, window: Window, origin: Int, first: Int, resume: Int) -> Bool {
   first <= resume
     and if self is :list(_, legal) {
       not has_illegal(window, origin, first, resume, legal)
@@ -45,7 +45,13 @@ spec fn text_resumes(window: Window, start: Int, resume: Int) -> Bool {
     and every at in start..resume { window.cell(at) != 0 or window.cell(resume) == 0 }
 }
 
-inline fn Test.read_items(self, window: Window, origin: Size, first: Size, end: Size) -> Reading {
+pub inline fn Test.read_items(
+  self,
+  window: Window,
+  origin: Size,
+  first: Size,
+  end: Size,
+) -> Reading {
   require first <= end
   claim result.is_wrong == @refuses(window, origin, first, end)
   claim @clears(window, origin, first, result.resume)
@@ -125,7 +131,7 @@ spec fn is_read_to(window: Window, start: Int, at: Int, resume: Int, has_ended: 
 }
 
 // The verdict on a text or a list that has no wrong item.
-inline fn passed_if_there(window: Window, at: Size, size: Size) -> Verdict {
+pub inline fn passed_if_there(window: Window, at: Size, size: Size) -> Verdict {
   require size == 0 or at <= window.span.size() - size
   claim result == verdict_of(false, window.has(at, size))
 

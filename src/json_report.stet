@@ -4,8 +4,9 @@
 import codec
 import json
 import ./capture { Window }
+import ./field { Value }
 import ./frame { Frame }
-import ./layout { Layout, Value }
+import ./layout { Layout }
 import ./number { Number }
 import ./recovery { Rivals }
 

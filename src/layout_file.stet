@@ -1,11 +1,14 @@
 // Reads the owner's layouts. README.md describes their language.
 
 import codec
+import ./field { Field, FieldKind }
 import ./frame { Extent, Place }
-import ./layout { Field, FieldKind, Layout, Points, Rule, Test }
+import ./judge { Test }
+import ./layout { Layout }
 import ./number { Interval, Legal, NumberType, Width }
 import ./relation { Operator }
 import ./relation_parser
+import ./rule { Points, Rule }
 import ./schedule { RecordSize }
 import ./sizing { Sizing, VaryingField, max_record_size }
 import ./tokens { Mistake, Tokens, mistake }

@@ -1,10 +1,14 @@
 // Remembers how far each long text and list has been read. A field at one offset has nearly all the
 // bytes that it had at the last, so reading it afresh at each would take the square of its size.
 
-part of layout
+import ./capture { Capture, Window }
+import ./frame { Frame }
+import ./judge
+import ./rule { Rule }
+import ./verdict { Verdict }
 
 // A shorter field is quicker to read again.
-const long_size = 64
+pub const long_size = 64
 
 // The items from `first` up to `resume` can't help to fail a rule.
 data Cleared { first: Size, resume: Size }
@@ -16,30 +20,25 @@ pub type Memo { rules: [Rule], memory: Window, cleared: Map<(Size, Size), Cleare
     index < @rules.size and @rules[index].test.clears(@memory, origin, items.first, items.resume)
   }
 
-pub fn Memo.new(layout: Layout, memory: Window) -> Memo { Memo { rules: layout.rules, memory } }
+pub fn Memo.new(rules: [Rule], memory: Window) -> Memo { Memo { rules, memory } }
 
-// Whether it can judge this window by this layout.
-pub spec fn Memo.serves(self, layout: Layout, window: Window) -> Bool {
-  identical(@rules, layout.rules[..]) and @has_cells_of(window)
+// Whether it can judge this window by these rules.
+pub spec fn Memo.serves(self, rules: [Rule], window: Window) -> Bool {
+  identical(@rules, rules) and @has_cells_of(window)
 }
 
 // The same for any window of the capture that lies between these offsets.
-pub spec fn Memo.covers(self, layout: Layout, capture: Capture, start: Int, end: Int) -> Bool {
-  identical(@rules, layout.rules[..]) and every offset in start..end {
+pub spec fn Memo.covers(self, rules: [Rule], capture: Capture, start: Int, end: Int) -> Bool {
+  identical(@rules, rules) and every offset in start..end {
     capture.cell(offset) == @memory.cell(offset - @memory.span.start)
   }
 }
 
-spec fn Memo.has_cells_of(self, window: Window) -> Bool {
-  same_cells(window, 0, @memory, window.span.start - @memory.span.start, window.span.size())
+pub spec fn Memo.has_cells_of(self, window: Window) -> Bool {
+  judge.same_cells(window, 0, @memory, window.span.start - @memory.span.start, window.span.size())
 }
 
-// Whether it's a text or a list that should only be judged through a Memo.
-pub fn Test.is_long(self) -> Bool {
-  @items() is some((extent, _)) and extent.fixed_size() is some(size) and size >= long_size
-}
-
-inline fn Memo.verdict(edit self, index: Size, frame: Frame) -> Verdict {
+pub inline fn Memo.verdict(edit self, index: Size, frame: Frame) -> Verdict {
   proved require index < @rules.size and @has_cells_of(frame.window)
   claim result == @rules[index].test.meaning(frame)
 
@@ -49,8 +48,8 @@ inline fn Memo.verdict(edit self, index: Size, frame: Frame) -> Verdict {
       and size >= long_size {
     start = frame.window.span.start - @memory.span.start + at
     (first, count) = (start / width, size / width)
-    if_sound = passed_if_there(frame.window, at, count * width)
-    proof items_decide(test, frame, @memory, start % width, first)
+    if_sound = judge.passed_if_there(frame.window, at, count * width)
+    proof judge.items_decide(test, frame, @memory, start % width, first)
     return if @refuses(index, start % width, first, first + count) { :failed } else { if_sound }
   }
 
@@ -66,11 +65,11 @@ fn Memo.refuses(edit self, index: Size, origin: Size, first: Size, end: Size) ->
   test = @rules[index].test
 
   // What's been cleared can be skipped, though that reading began at an earlier item.
-  proof reading_resumes(test, @memory, origin, items.first, first, items.resume, end)
+  proof judge.reading_resumes(test, @memory, origin, items.first, first, items.resume, end)
   if end <= items.resume { return false }
 
   reading = test.read_items(@memory, origin, items.resume, end)
-  proof readings_join(test, @memory, origin, items.first, items.resume, reading.resume)
+  proof judge.readings_join(test, @memory, origin, items.first, items.resume, reading.resume)
   items.resume = reading.resume
   reading.is_wrong
 }

@@ -7,8 +7,11 @@ import ./capture { Capture, Window }
 import ./clue { Clue }
 import ./frame { Frame }
 import ./head
-import ./layout { Layout, Rule, Test }
+import ./judge { Test }
+import ./layout { Layout }
+import ./memo
 import ./relation { Term }
+import ./rule { Rule }
 import ./sieve { Probe }
 
 const max_samples = 1024
@@ -47,8 +50,7 @@ pub fn Plan.new(layout: Layout, capture: Capture) -> Plan {
   frames = measure_survivors(layout, heads, capture)
   ranked = layout.rules.map(rule => (rejections_per_step(rule, layout, heads, frames), rule))
   rules = ranked.sorted_by(entry => -entry.0).map(entry => entry.1)
-  early_count =
-    rules.find_where(rule => not screens_head(rule, layout) or rule.test.is_long()) else rules.size
+  early_count = rules.find_where(rule => not can_run_early(rule, layout)) else rules.size
   clues = clue.of_rules(rules, layout.sizing)
   Plan {
     layout: Layout { ..layout, rules },
@@ -67,7 +69,7 @@ pub inline fn Plan.rejects(self, head: Frame) -> Bool {
       prove every rule in @layout.rules {
         if rule.test.meaning(head) == :failed { rule.test.meaning(frame) == :failed }
       } by {
-        layout.no_test_guesses(rule.test, head, frame)
+        judge.no_test_guesses(rule.test, head, frame)
       }
     }
   }
@@ -97,6 +99,15 @@ fn measure_survivors(layout: Layout, heads: [Frame], capture: Capture) -> List<F
   heads
     .filter(frame => not screens.any(test => test.verdict(frame) is :failed))
     .filter_map(frame => layout.sizing.measure(capture, frame.window.span.start))
+}
+
+// The early rules are judged with no memo, so a long text or list is left until the record is
+// scored.
+fn can_run_early(rule: Rule, layout: Layout) -> Bool {
+  is_long = rule.test.items() is some((extent, _))
+    and extent.fixed_size() is some(size)
+    and size >= memo.long_size
+  not is_long and screens_head(rule, layout)
 }
 
 fn screens_head(rule: Rule, layout: Layout) -> Bool {

@@ -1,7 +1,8 @@
 import ./bounds { Bounds }
 import ./capture { Capture }
-import ./layout { Memo, Rule }
 import ./layout_file { LayoutError }
+import ./memo { Memo }
+import ./rule { Rule }
 
 const fields = "record r\na: u8\nb: i8\nf: f32be\nnan: f32be\nbig: u64le\nm: bytes 1\nlost: u8"
 const record: List<u8> = [7, 0xfe, 0x3d, 0xcc, 0xcc, 0xcd] + List.filled(13, u8(0xff))
@@ -199,7 +200,7 @@ test "a checksum can be written as a sum of many words" {
   text = "record r\n{words}\nsum: u16le\nrequire sum == ({names.join(" + ")}) & 0xffff"
   bytes = List.filled(256, u8(0xff)) + [0x80, 0xff]
   (layout, window) = (layout_file.parse(text)[0], Capture.new(bytes, []).window(0, 258))
-  var memo = Memo.new(layout, window)
+  var memo = Memo.new(layout.rules, window)
   expect layout.score(Frame { window }, edit memo) == 16
 }
 

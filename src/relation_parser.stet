@@ -6,8 +6,8 @@
 
 import ./bounds { Bounds }
 import ./checksum { Checksum }
+import ./field { Field }
 import ./frame { Extent }
-import ./layout { Field }
 import ./number
 import ./relation { Comparator, Comparison, Operator, Relation, Term }
 import ./tokens { Tokens, mistake }

@@ -25,7 +25,7 @@ type Scan {
   claim -@plan.layout.sizing.head_size < @offsets.start and @offsets.end <= @capture.size()
   claim is_view(@memory, @capture)
     and @memory.span == Span { start: @offsets.start, end: @offsets.end + max_record_size }
-  claim @memo.covers(@plan.layout, @capture, @offsets.start, @offsets.end + max_record_size)
+  claim @memo.covers(@plan.layout.rules, @capture, @offsets.start, @offsets.end + max_record_size)
 
 fn Scan.new(search: Search, index: Size, offsets: Span, take found: List<Candidate>) -> Scan {
   proved require index < search.plans.size
@@ -34,7 +34,7 @@ fn Scan.new(search: Search, index: Size, offsets: Span, take found: List<Candida
 
   (plan, capture) = (search.plans[index], search.capture)
   memory = capture.window(offsets.start, offsets.size() + max_record_size)
-  memo = Memo.new(plan.layout, memory)
+  memo = Memo.new(plan.layout.rules, memory)
   Scan { index, plan, capture, allows_partial: search.allows_partial, offsets, memory, memo, found }
 }
 
@@ -146,7 +146,7 @@ inline fn Scan.examine_head(edit self, heads: Window, at: Size) {
 }
 
 inline fn Scan.keep_if_it_fits(edit self, frame: Frame) {
-  proved require @memo.serves(@plan.layout, frame.window)
+  proved require @memo.serves(@plan.layout.rules, frame.window)
 
   if not @allows_partial and not frame.window.is_complete() { return }
   score = @plan.layout.score(frame, edit @memo) else return

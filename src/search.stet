@@ -6,7 +6,8 @@ import parallel
 import ./capture { Capture, Span, Window }
 import ./clue
 import ./frame { Frame }
-import ./layout { Layout, Memo }
+import ./layout { Layout }
+import ./memo { Memo }
 import ./plan { Plan }
 import ./schedule { Candidate, RecordSize }
 import ./sieve

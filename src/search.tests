@@ -54,7 +54,7 @@ fn plain_search(layouts: [Layout], capture: Capture, allows_partial: Bool) -> Li
     for start in -20 - Int(layout.sizing.head_size)..capture.size() {
       frame = layout.sizing.measure(capture, start) else continue
       if not allows_partial and not frame.window.is_complete() { continue }
-      var memo = Memo.new(layout, frame.window)
+      var memo = Memo.new(layout.rules, frame.window)
       score = layout.score(frame, edit memo) else continue
       found.push(Candidate {
         start,

@@ -5,7 +5,8 @@ import masks
 import ./capture { Window }
 import ./frame { Frame }
 import ./head
-import ./layout { Layout, Test }
+import ./judge { Test }
+import ./layout { Layout }
 import ./number { Legal }
 
 // A set of byte values, with a bit for each.
@@ -75,7 +76,7 @@ fn probes_for_test(test: Test, head_size: Size) -> List<Probe> {
       Probe { at: at + u16(index), allowed: ByteSet.of(byte => byte == expected[index]) }
     })
     :text(_) => {
-      allowed = ByteSet.of(byte => byte == 0 or layout.is_printable(byte))
+      allowed = ByteSet.of(byte => byte == 0 or judge.is_printable(byte))
       List.filled_by(size, index => Probe { at: at + u16(index), allowed })
     }
     :range(_, legal) => probes_for_numbers(at, 1, legal)
@@ -100,7 +101,7 @@ fn probes_for_numbers(at: u16, count: Size, legal: Legal) -> List<Probe> {
       added = Probe { at: u16(start + index), allowed }
       prove start + width <= at + count * width
       prove every window: Window {
-        if layout.range_meaning(window, start, legal) != :failed { added.admits(window, 0) }
+        if judge.range_meaning(window, start, legal) != :failed { added.admits(window, 0) }
       }
 
       prove added.spares_numbers(at, count, legal)
@@ -116,7 +117,7 @@ spec fn Probe.spares_numbers(self, at: Int, count: Int, legal: Legal) -> Bool {
   width = legal.number.size
   @at < at + count * width and every window: Window {
     are_legal = every item in 0..count {
-      layout.range_meaning(window, at + item * width, legal) != :failed
+      judge.range_meaning(window, at + item * width, legal) != :failed
     }
 
     not are_legal or @admits(window, 0)

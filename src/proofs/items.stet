@@ -1,9 +1,9 @@
 // Why a text or a list can be read in any window that has its bytes, and a piece at a time.
 
-part of layout
+part of judge
 
 // `other` has the field's bytes as its items from `first` on.
-proof fn items_decide(test: Test, frame: Frame, other: Window, origin: Int, first: Int) {
+pub proof fn items_decide(test: Test, frame: Frame, other: Window, origin: Int, first: Int) {
   claim if test.items() is some((extent, width))
       and frame.span_of(extent) is some((at, size))
       and size >= 0
@@ -37,7 +37,7 @@ pub proof fn passing_items_are_there(test: Test, frame: Frame) {
   items_decide(test, frame, frame.window, at, 0)
 }
 
-spec fn same_cells(a: Window, a_start: Int, b: Window, b_start: Int, size: Int) -> Bool {
+pub spec fn same_cells(a: Window, a_start: Int, b: Window, b_start: Int, size: Int) -> Bool {
   every at in a_start..a_start + size { a.cell(at) == b.cell(at - a_start + b_start) }
 }
 
@@ -83,7 +83,7 @@ proof fn list_is_there(window: Window, at: Int, count: Int, legal: Legal) {
 }
 
 // A reading that began at `began` and got to `resume` serves for one that begins at `first`.
-proof fn reading_resumes(
+pub proof fn reading_resumes(
   test: Test,
   window: Window,
   origin: Int,
@@ -96,7 +96,7 @@ proof fn reading_resumes(
   claim test.refuses(window, origin, first, end) == test.refuses(window, origin, resume, end)
 }
 
-proof fn readings_join(
+pub proof fn readings_join(
   test: Test,
   window: Window,
   origin: Int,
