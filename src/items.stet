@@ -1,7 +1,31 @@
-// Reads the items of a text or a list, a run of surviving or missing bytes at a time. The items are
-// numbered from `origin`, a place in the window, and those from `first` up to `end` are read.
+// Judges a text or a list. Its items are read a run of surviving or missing bytes at a time.
+// They're numbered from `origin`, a place in the window, and those from `first` up to `end` are
+// read.
 
 part of judge
+
+// Every text and list is judged here. `is_wrong` is given where its items begin and how many there
+// are, and has to answer as `has_wrong_item` would. A memo can do that without reading them all.
+pub inline fn Test.items_verdict(self, frame: Frame, is_wrong: fn(Size, Size) -> Bool) -> Verdict {
+  (extent, width) = @items() else panic("a text or a list has items")
+  (at, size) = frame.locate_extent(extent) else return :untested
+  count = size / width
+  if is_wrong(at, count) { return :failed }
+  if count == 0 or frame.window.read(at, count * width) is not none { :passed } else { :untested }
+}
+
+pub inline fn Test.has_wrong_item(self, frame: Frame, at: Size, count: Size) -> Bool {
+  claim if @items() is some((extent, width))
+      and frame.span_of(extent) is some((start, size))
+      and start == at
+      and size >= 0
+      and size / width == count {
+    @meaning(frame) == verdict_of(result, frame.window.has(at, count * width))
+  }
+
+  proof items_decide(self, frame, frame.window, at, 0)
+  @read_items(frame.window, at, 0, count).is_wrong
+}
 
 // A longer reading, or one that begins at a later item, can take up from item `resume`.
 pub data Reading { is_wrong: Bool, resume: Size }
@@ -128,12 +152,4 @@ spec fn is_read_to(window: Window, start: Int, at: Int, resume: Int, has_ended: 
     and not is_spoiled(window, start, at)
     and has_ended == (any earlier in start..at { window.cell(earlier) == 0 })
     and (not has_ended or window.cell(resume) == 0)
-}
-
-// The verdict on a text or a list that has no wrong item.
-pub inline fn passed_if_there(window: Window, at: Size, size: Size) -> Verdict {
-  require size == 0 or at <= window.span.size() - size
-  claim result == verdict_of(false, window.has(at, size))
-
-  if size == 0 or window.read(at, size) is not none { :passed } else { :untested }
 }

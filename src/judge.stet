@@ -151,7 +151,8 @@ pub fn Test.verdict(self, frame: Frame) -> Verdict {
       at = frame.locate(place) else return :untested
       range_verdict(frame.window, at, legal)
     }
-    :text(_) | :list(_, _) => @items_verdict(frame)
+    :text(_) | :list(_, _) =>
+      @items_verdict(frame, (at, count) => @has_wrong_item(frame, at, count))
     :relation(condition) => condition.verdict(frame)
   }
 }
@@ -161,18 +162,6 @@ inline fn range_verdict(window: Window, at: Size, legal: Legal) -> Verdict {
 
   bytes = window.read(at, legal.number.size) else return cut_verdict(window, at, legal)
   if legal.accepts(bytes) { :passed } else { :failed }
-}
-
-fn Test.items_verdict(self, frame: Frame) -> Verdict {
-  require self is :text(_) | :list(_, _)
-  claim result == @meaning(frame)
-
-  (extent, width) = @items() else panic("a text or a list has items")
-  (at, size) = frame.locate_extent(extent) else return :untested
-  count = size / width
-  proof items_decide(self, frame, frame.window, at, 0)
-  if @read_items(frame.window, at, 0, count).is_wrong { return :failed }
-  passed_if_there(frame.window, at, count * width)
 }
 
 // The verdict on a number that lacks some of its bytes.

@@ -1,5 +1,6 @@
 // Remembers how far each long text and list has been read. A field at one offset has nearly all the
 // bytes that it had at the last, so reading it afresh at each would take the square of its size.
+// Only the search uses a memo. The plan's sample and the reports judge too few offsets to need one.
 
 import ./capture { Capture, Window }
 import ./frame { Frame }
@@ -7,7 +8,7 @@ import ./judge
 import ./rule { Rule }
 import ./verdict { Verdict }
 
-// A shorter field is quicker to read again.
+// A field with fewer bytes in this record is quicker to read again.
 pub const long_size = 64
 
 // The items from `first` up to `resume` can't help to fail a rule.
@@ -43,17 +44,16 @@ pub inline fn Memo.verdict(edit self, index: Size, frame: Frame) -> Verdict {
   claim result == @rules[index].test.meaning(frame)
 
   test = @rules[index].test
-  if test.items() is some((extent, width))
-      and frame.locate_extent(extent) is some((at, size))
-      and size >= long_size {
-    start = frame.window.span.start - @memory.span.start + at
-    (first, count) = (start / width, size / width)
-    if_sound = judge.passed_if_there(frame.window, at, count * width)
-    proof judge.items_decide(test, frame, @memory, start % width, first)
-    return if @refuses(index, start % width, first, first + count) { :failed } else { if_sound }
-  }
+  (_, width) = test.items() else return test.verdict(frame)
+  test.items_verdict(frame, (at, count) => {
+    if count * width < long_size { return test.has_wrong_item(frame, at, count) }
+    if at + count * width > frame.window.span.size() { panic("a field lies inside its record") }
 
-  test.verdict(frame)
+    place = frame.window.span.start - @memory.span.start + at
+    (origin, first) = (place % width, place / width)
+    proof judge.items_decide(test, frame, @memory, origin, first)
+    @refuses(index, origin, first, first + count)
+  })
 }
 
 fn Memo.refuses(edit self, index: Size, origin: Size, first: Size, end: Size) -> Bool {
