@@ -77,52 +77,13 @@ pub fn Capture.new(bytes: [u8], unreadable: [Span]) -> Capture {
 
 pub fn Capture.size(self) -> Size { @bytes.size }
 
-// A stretch that's all there, or all missing.
-pub data Run { end: Offset, is_missing: Bool }
-
-// Returns the run that the byte at this offset is in.
-pub fn Capture.run_at(self, offset: Offset) -> Run {
-  require offset < far
-  claim offset < result.end
-  claim every inside in offset..result.end { (@cell(inside) is none) == result.is_missing }
-
-  // It's the whole run.
-  claim result.end == far or (@cell(result.end) is none) != result.is_missing
-
-  hole = @holes[@holes.partition_point(span => span.end <= offset)]
-  is_missing = hole.start <= offset
-  Run { end: if is_missing { hole.end } else { hole.start }, is_missing }
-}
-
-// Returns the first offset from `start` whose byte is there and isn't `value`, or else the size.
-pub fn Capture.find_other(self, start: Size, value: u8) -> Size {
-  require start <= @size()
-  claim start <= result <= @size()
-  claim every offset in start..result { @cell(offset) is none or @cell(offset) == value }
-  claim result == @size() or (@cell(result) is some(byte) and byte != value)
-
-  var at = start
-  while at < @size() {
-    invariant every done in start..at { @cell(done) is none or @cell(done) == value }
-
-    run = @run_at(at)
-    end = min(run.end, @size())
-    if not run.is_missing and @bytes[at..end].find_where(byte => byte != value) is some(index) {
-      return at + index
-    }
-
-    at = end
-  }
-
-  @size()
-}
-
 // The part of a capture that a record would take up. Its methods count from its start.
 pub type Window {
   pub readonly span: Span,
   pub readonly holes: [Span],  // Those that reach into it, with their offsets in the capture.
   capture_bytes: [u8],
 }
+  claim @span.size() <= Size.largest()
   claim are_separate(@holes)
   claim every hole in @holes { hole.start < @span.end and @span.start < hole.end }
 
@@ -173,15 +134,7 @@ pub fn Capture.window(self, start: Offset, size: Size) -> Window {
   require start + size <= far
   claim never panics
   claim terminates
-  claim result.span == Span { start, end: start + size } and result.capture_bytes == @bytes
-  claim every offset in start..start + size {
-    covers(result.holes, offset) == covers(@holes, offset)
-  }
-
-  claim if size > 0 {
-    result.is_complete() == every offset in start..start + size { not covers(@holes, offset) }
-  }
-
+  claim result.span == Span { start, end: start + size }
   claim every at in 0..size { result.cell(at) == @cell(start + at) }
   claim @shows(result)
 
@@ -240,21 +193,44 @@ pub fn Window.is_complete(self) -> Bool {
   @holes.is_empty()
 }
 
+// A stretch of a window that's all there, and has `bytes`, or else is all missing.
+pub data Run { end: Size, bytes: [u8]? }
+
+// Returns the run from this place on, and so where the next hole begins or this one ends.
+pub inline fn Window.run_at(self, at: Size) -> Run {
+  require at < @span.size()
+  claim at < result.end <= @span.size()
+  claim every place in at..result.end { (@cell(place) is none) == (result.bytes is none) }
+  claim if result.bytes is some(bytes) {
+    bytes.size == result.end - at
+      and every index in 0..bytes.size { @cell(at + index) == bytes[index] }
+  }
+
+  // It's the whole run.
+  claim result.end == @span.size() or (@cell(result.end) is none) != (result.bytes is none)
+
+  start = @span.start + at
+  next = first_ending_after(start, @holes)
+  if next is some(hole) and hole.start <= start {
+    return Run { end: min(hole.end, @span.end) - @span.start, bytes: none }
+  }
+
+  end = next?.start else @span.end
+  Run { end: end - @span.start, bytes: @capture_bytes[start..end] }
+}
+
 // Returns none if any of these bytes is missing.
 pub inline fn Window.read(self, at: Size, size: Size) -> [u8]? {
   require size > 0, at <= @span.size() - size
-  claim if result is some(bytes) {
-    bytes == @capture_bytes[@span.start + at..@span.start + at + size]
-      and every offset in at..at + size { not covers(@holes, @span.start + offset) }
-  }
-
   claim (result is not none) == @has(at, size)
   claim if result is some(bytes) {
     bytes == @bytes(at, size) and every index in 0..size { @cell(at + index) == bytes[index] }
   }
 
   (start, end) = (@span.start + at, @span.start + at + size)
-  if not @holes.is_empty() and @next_hole(start) is some(hole) and hole.start < end {
+  if not @holes.is_empty()
+      and first_ending_after(start, @holes) is some(hole)
+      and hole.start < end {
     prove @cell(max(hole.start, start) - @span.start) is none
     return none
   }
@@ -262,33 +238,14 @@ pub inline fn Window.read(self, at: Size, size: Size) -> [u8]? {
   @capture_bytes[start..end]
 }
 
-// Returns the first hole that ends after this offset of the capture.
-inline fn Window.next_hole(self, offset: Int) -> Span? {
-  claim if result is some(hole) { @holes.has(hole) and offset < hole.end }
-  claim every other in @holes {
+inline fn first_ending_after(offset: Int, holes: [Span]) -> Span? {
+  proved require are_separate(holes)
+  claim if result is some(hole) { holes.has(hole) and offset < hole.end }
+  claim every other in holes {
     other.end <= offset or (result is some(hole) and hole.start <= other.start)
   }
 
-  @holes.get(@holes.partition_point(hole => hole.end <= offset))
-}
-
-// Whether some bytes meet a hole, and for how many steps forward that's sure to stay the same.
-pub data Slide { is_cut: Bool, steps: Size }
-
-pub inline fn Window.slide(self, at: Size, size: Size) -> Slide {
-  require size > 0, at <= @span.size() - size
-  claim result.steps > 0
-  claim if result.is_cut {
-    every step in 0..result.steps { not @has(at + step, size) }
-  }
-
-  (start, end) = (@span.start + at, @span.start + at + size)
-  hole = @next_hole(start) else return Slide { is_cut: false, steps: @span.end - end + 1 }
-  if end <= hole.start { return Slide { is_cut: false, steps: hole.start - end + 1 } }
-
-  steps = min(hole.end, @span.end) - start
-  prove every step in 0..steps { @cell(max(hole.start - @span.start, at + step)) is none }
-  Slide { is_cut: true, steps }
+  holes.get(holes.partition_point(hole => hole.end <= offset))
 }
 
 pub fn Window.all(self) -> [u8]? { @read(0, @span.size()) }
@@ -313,41 +270,38 @@ pub fn Window.fill(self) -> u8? {
     invariant every done in 0..at { @cell(done) is none or @cell(done) == first }
     invariant first is none or any done in 0..at { @cell(done) == first }
 
-    end = @run_end(at)
-    if @read(at, end - at) is some(bytes) {
+    run = @run_at(at)
+    if run.bytes is some(bytes) {
       if first is none { first = bytes[0] }
       if first != bytes[0] or not is_uniform(bytes) { return none }
     }
 
-    at = end
+    at = run.end
   }
 
   first
 }
 
-// Returns where a stretch that's all there, or all missing, ends.
-pub fn Window.run_end(self, at: Size) -> Size {
-  require at < @span.size()
-  claim at < result <= @span.size()
-  claim every place in at..result { (@cell(place) is none) == (@cell(at) is none) }
+// Returns the first place from `start` whose byte is there and isn't `value`, or else the size.
+pub fn Window.find_other(self, start: Size, value: u8) -> Size {
+  require start <= @span.size()
+  claim start <= result <= @span.size()
+  claim every place in start..result { @cell(place) is none or @cell(place) == value }
+  claim result == @span.size() or (@cell(result) is some(byte) and byte != value)
 
-  // It's the whole stretch.
-  claim result == @span.size() or (@cell(result) is none) != (@cell(at) is none)
+  var at = start
+  while at < @span.size() {
+    invariant every done in start..at { @cell(done) is none or @cell(done) == value }
 
-  offset = @span.start + at
-  hole = @next_hole(offset) else return @span.size()
-  min(if hole.start <= offset { hole.end } else { hole.start }, @span.end) - @span.start
-}
+    run = @run_at(at)
+    if run.bytes is some(bytes) and bytes.find_where(byte => byte != value) is some(index) {
+      return at + index
+    }
 
-// Returns the bytes from this place up to the next hole, which are none at all if it's in one.
-pub inline fn Window.run_from(self, at: Size) -> [u8] {
-  require at < @span.size()
-  claim every index in 0..result.size { @cell(at + index) == result[index] }
-  claim @cell(at + result.size) is none
+    at = run.end
+  }
 
-  start = @span.start + at
-  end = min(@next_hole(start)?.start else @span.end, @span.end)
-  if start < end { @capture_bytes[start..end] } else { [] }
+  @span.size()
 }
 
 // Comparing each byte with the next lets them be taken many at a time.
@@ -371,8 +325,9 @@ pub fn Window.is_blank(self) -> Bool {
 
   var at: Size = 0
   while at < @span.size() {
-    if @byte(at) is not none { return @fill() is not none }
-    at = @run_end(at)
+    run = @run_at(at)
+    if run.bytes is not none { return @fill() is not none }
+    at = run.end
   }
 
   true

@@ -21,15 +21,14 @@ test "a byte is given exactly when it's in the file and wasn't declared missing"
     expect (window.read(at, length - at) is not none) == is_there[at..length].all(there => there)
   }
 
-  run = capture.run_at(start)
-  expect run.is_missing == not is_there[0]
-  expect run.end
-    == if is_there.find(not is_there[0]) is some(change) { start + change } else { far }
+  run = capture.window(start, 300).run_at(0)
+  expect run.end == (is_there.find(not is_there[0]) else 300)
+  expect run.bytes == if is_there[0] { some(bytes[start..start + run.end]) } else { none }
 }
 
 test "an empty capture has nothing to give" {
   capture = Capture.new([], [])
-  expect capture.run_at(-1).is_missing and capture.window(0, 1).byte(0) is none
+  expect capture.window(-1, 1).run_at(0).bytes is none and capture.window(0, 1).byte(0) is none
 }
 
 test "a missing byte doesn't stop a window from being blank" {

@@ -102,7 +102,7 @@ pub fn outlook(clues: [Clue], needs: u32, window: Window, start: Size, most: Siz
     for part in clue.parts {
       invariant 0 < count <= before and not is_cut
 
-      slide = window.slide(start + part.at, part.size)
+      slide = slide_part(part, window, start)
       (count, is_cut) = (min(count, slide.steps), slide.is_cut)
       if is_cut { break }
     }
@@ -112,4 +112,32 @@ pub fn outlook(clues: [Clue], needs: u32, window: Window, start: Size, most: Siz
   }
 
   Outlook { count, is_hopeless: points < needs }
+}
+
+// Whether a part lacks a byte, and for how many steps forward that's sure to stay the same.
+data Slide { is_cut: Bool, steps: Size }
+
+// Looks at the part in a record that begins at `start`.
+inline fn slide_part(part: Part, window: Window, start: Size) -> Slide {
+  require start + part.at <= window.span.size() - part.size
+  claim result.steps > 0
+  claim if result.is_cut {
+    every step in 0..result.steps { not window.has(start + part.at + step, part.size) }
+  }
+
+  at = start + part.at
+  run = window.run_at(at)
+  if run.bytes is none {
+    prove every place in at..run.end { window.cell(place) is none }
+    return Slide { is_cut: true, steps: run.end - at }
+  }
+
+  if at + part.size <= run.end {
+    return Slide { is_cut: false, steps: run.end - at - part.size + 1 }
+  }
+
+  // It runs into a hole, and stays cut until it has left that behind.
+  hole_end = window.run_at(run.end).end
+  prove every place in at..hole_end { window.cell(max(run.end, place)) is none }
+  Slide { is_cut: true, steps: hole_end - at }
 }

@@ -32,6 +32,8 @@ spec fn Pages.erases(self, capture: Capture, offset: Int) -> Bool {
 
 // Returns the capture that lacks both the declared bytes and any erased pages.
 pub fn surviving(bytes: [u8], declared: [Span], pages: Pages?) -> Capture {
+  claim never panics
+  claim terminates
   claim result.size() == bytes.size
   claim every offset: Int {
     before = Capture.new(bytes, declared)
@@ -61,6 +63,7 @@ pub proof fn no_missing_byte_decides(a: [u8], b: [u8], declared: [Span], pages: 
 fn Pages.find_erased(self, capture: Capture) -> List<Span> {
   claim every offset: Int { covers(result, offset) == @erases(capture, offset) }
 
+  whole = capture.window(0, capture.size())
   var spans = List<Span>(), start: Size = 0
   while start + @size <= capture.size() {
     invariant start % @size == 0
@@ -68,7 +71,7 @@ fn Pages.find_erased(self, capture: Capture) -> List<Span> {
       covers(spans, offset) == (offset < start and @erases(capture, offset))
     }
 
-    other = capture.find_other(start, @byte)
+    other = whole.find_other(start, @byte)
     end = other - other % @size
     if start < end { spans.push(Span { start, end }) }
     start = end + @size

@@ -97,8 +97,9 @@ fn read_list(window: Window, origin: Size, first: Size, end: Size, legal: Legal)
 
     // These are the items that lie in one run, or else the one that crosses its end.
     at = origin + item * width
-    count = max(min((window.run_end(at) - at) / width, end - item), 1)
-    if window.read(at, count * width) is some(bytes) {
+    run = window.run_at(at)
+    count = max(min((run.end - at) / width, end - item), 1)
+    if run.bytes is some(bytes) and bytes.size >= width {
       for index in 0..count {
         invariant not has_illegal(window, origin, first, item + index, legal)
 
@@ -125,9 +126,10 @@ inline fn read_text(window: Window, start: Size, end: Size) -> Reading {
 
   var at = start, resume = start, has_ended = false
   while at < end {
-    run_end = min(window.run_end(at), end)
-    if window.read(at, run_end - at) is some(bytes) {
-      for index, byte in bytes {
+    run = window.run_at(at)
+    run_end = min(run.end, end)
+    if run.bytes is some(bytes) {
+      for index, byte in bytes[..run_end - at] {
         invariant is_read_to(window, start, at + index, resume, has_ended)
 
         if byte == 0 {

@@ -124,10 +124,13 @@ pub fn Recovery.each_stretch_before(self, index: Size, capture: Capture, visit: 
 
   var start = if index == 0 { 0 } else { @records[index - 1].end() }
   limit = if index == @records.size { capture.size() } else { @records[index].start }
+  if limit <= start { return }
+
+  gap = capture.window(start, limit - start)
   while start < limit {
-    run = capture.run_at(start)
-    end = min(run.end, limit)
-    visit(Stretch { span: Span { start, end }, is_missing: run.is_missing })
+    run = gap.run_at(start - gap.span.start)
+    end = gap.span.start + run.end
+    visit(Stretch { span: Span { start, end }, is_missing: run.bytes is none })
     start = end
   }
 }

@@ -44,6 +44,7 @@ fn Scan.head_size(self) -> Int { @plan.layout.sizing.head_size }
 fn Scan.run(edit self, edit survivors: List<Size>) {
   claim @has_added(old @found, @offsets.start, @offsets.end)
 
+  head_size = @head_size()
   var start = @offsets.start
   while start < @offsets.end {
     invariant @offsets.start <= start <= @offsets.end
@@ -51,23 +52,22 @@ fn Scan.run(edit self, edit survivors: List<Size>) {
 
     // A head lies wholly inside the run, or else crosses its end and so lacks a byte.
     at = start - @offsets.start
-    run_size = @memory.run_end(at) - at
-    is_cut = @head_size() > run_size
-    count = min(if is_cut { run_size } else { run_size - @head_size() + 1 }, @offsets.end - start)
-    if @allows_partial or not is_cut {
-      heads = @memory.part(at, count + @head_size() - 1)
+    run = @memory.run_at(at)
+    run_size = run.end - at
+    is_cut = head_size > run_size
+    count = min(if is_cut { run_size } else { run_size - head_size + 1 }, @offsets.end - start)
+    if not is_cut and run.bytes is none {
+      // These heads have no surviving byte, so they give no size, and are all of their records.
+      prove every candidate: Candidate { not @wants(candidate, start, start + count) } by {
+        head_survives(candidate, @plan.layout, @capture, @allows_partial)
+      }
+    } else if @allows_partial or not is_cut {
+      heads = @memory.part(at, count + head_size - 1)
       prove every step in 0..count {
         if is_cut { heads.cell(step) is none or heads.cell(run_size) is none }
       }
 
-      if is_cut or heads.is_complete() {
-        @sift_heads(heads, edit survivors)
-      } else {
-        // These heads have no surviving byte, so they give no size, and are all of their records.
-        prove every candidate: Candidate { not @wants(candidate, start, start + count) } by {
-          head_survives(candidate, @plan.layout, @capture, @allows_partial)
-        }
-      }
+      @sift_heads(heads, edit survivors)
     }
 
     start += count

@@ -153,8 +153,7 @@ pub fn sift_window(
       }
     }
 
-    bytes = window.run_from(start + probe.at)
-    if bytes.is_empty() { continue }
+    bytes = window.run_at(start + probe.at).bytes else continue
     count = min(count, bytes.size)
     columns.push(Column { bytes, allowed: probe.allowed })
     if columns.size == max_probes { break }

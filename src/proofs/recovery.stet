@@ -64,6 +64,10 @@ pub fn Recovery.stretches_before(self, index: Size, capture: Capture) -> List<St
   spec var reached = first
   @each_stretch_before(index, capture, visited => {
     invariant first <= reached <= max(first, limit)
+    invariant every offset: Int {
+      stretches.count(stretch => stretch.span.start <= offset < stretch.span.end)
+        == if first <= offset < reached { 1 } else { 0 }
+    }
 
     stretches.push(visited)
     spec reached = visited.span.end
