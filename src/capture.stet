@@ -1,8 +1,10 @@
 // A memory capture, and which of its bytes can be trusted. The bytes are private, and the only way
 // to them is by calls that refuse a missing one.
 
-import codec
-import ./schedule { Offset }
+// A position in the capture, or before or after it.
+pub type Offset = Int where -far <= it <= far
+
+const far = 1 << 57
 
 // The offsets from `start` up to `end`, which is left out.
 pub data Span { start: Offset, end: Offset } where start <= end
@@ -27,8 +29,6 @@ spec fn are_separate(holes: [Span]) -> Bool {
     every i in 0..j { holes[i].end < holes[j].start }
   }
 }
-
-const far = 1 << 57
 
 // The byte at this offset, or none if it's missing.
 pub spec fn Capture.cell(self, offset: Int) -> u8? {
@@ -248,8 +248,6 @@ inline fn first_ending_after(offset: Int, holes: [Span]) -> Span? {
   holes.get(holes.partition_point(hole => hole.end <= offset))
 }
 
-pub fn Window.all(self) -> [u8]? { @read(0, @span.size()) }
-
 pub fn Window.byte(self, at: Size) -> u8? {
   claim result == @cell(at)
 
@@ -331,12 +329,4 @@ pub fn Window.is_blank(self) -> Bool {
   }
 
   true
-}
-
-// Adds the bytes in hex, with ?? for each that's missing.
-pub fn Window.add_hex(self, edit out: Text) {
-  if @all() is some(bytes) { return codec.add_hex(edit out, bytes) }
-  for at in 0..@span.size() {
-    if @read(at, 1) is some(byte) { codec.add_hex(edit out, byte) } else { out.add("??") }
-  }
 }

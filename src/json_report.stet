@@ -6,6 +6,7 @@ import json
 import ./capture { Window }
 import ./field { Value }
 import ./frame { Frame }
+import ./hex_dump
 import ./layout { Layout }
 import ./number { Number }
 import ./recovery { Rivals }
@@ -35,7 +36,7 @@ pub fn add_record(edit out: Text, layout: Layout, frame: Frame, score: u32, riva
   out.add("],\"rivals\":{rivals.count}")
   if rivals.count > 0 { out.add(",\"best_rival_score\":{rivals.best_score}") }
   out.add(`,"bytes":"`)
-  window.add_hex(edit out)
+  hex_dump.add(edit out, window)
   out.add("\"}\n")
 }
 

@@ -3,13 +3,12 @@
 
 part proofs/schedule
 
-import ./capture { Capture }
+import ./capture { Capture, Offset }
 
 // A place where a layout fits. It starts before offset 0 if the capture begins inside it. A capture
 // can have a candidate at every byte, so this is kept to 16 bytes.
 pub data Candidate { start: Offset, size: RecordSize, layout: u16, score: u32 }
 
-pub type Offset = Int where -(1 << 57) <= it <= 1 << 57
 pub type RecordSize = u16 where it > 0
 
 pub fn Candidate.end(self) -> Int { @start + Int(@size) }

@@ -2,11 +2,11 @@
 
 part proofs/sizing
 
-import ./capture { Capture }
+import ./capture { Capture, Offset }
 import ./frame { Frame }
 import ./number { Width }
 import ./relation { Term }
-import ./schedule { Offset, RecordSize }
+import ./schedule { RecordSize }
 
 // This keeps a candidate small.
 pub const max_record_size = 65_535

@@ -4,6 +4,7 @@ import codec
 import json
 import ./capture { Window }
 import ./frame { Frame }
+import ./hex_dump
 import ./layout { Layout }
 import ./number { Number }
 import ./recovery { Rivals }
@@ -26,7 +27,7 @@ pub fn add_record(edit out: Text, layout: Layout, frame: Frame, score: u32, riva
 
   if not window.is_complete() {
     out.add("{indent}bytes: ")
-    window.add_hex(edit out)
+    hex_dump.add(edit out, window)
     out.add("\n")
   }
 
