@@ -3,7 +3,7 @@ import codec
 import json
 import server/scenarios { CommandResult, run_command, start_command, write_file }
 
-const layouts = """
+const sample_layouts = """
   record reading
     sync: marker a5 5a
     temp: i16le in -400..850
@@ -16,13 +16,50 @@ const layouts = """
   """
 
 // The end of a reading, erased bytes, two readings with junk between them, and a reading's start.
-const memory = "2c015331" + "ffffff" + "a55a9cff4e00" + "0102" + "a55a2c015332" + "a55a07"
+const sample_capture =
+  from_hex("2c015331" + "ffffff" + "a55a9cff4e00" + "0102" + "a55a2c015332" + "a55a07")
 
-fn with_tool(scene: fn()) {
-  scenarios.run(main, autostart: false, files: [("layouts", layouts)], () => {
-    write_file("memory", codec.from_hex(memory) else panic("not hex"))
+fn from_hex(text: Str) -> List<u8> { codec.from_hex(text) else panic("not hex") }
+
+fn with_files(layouts: Str, capture: [u8], scene: fn()) {
+  scenarios.run(main, autostart: false, () => {
+    write_file("log.layouts", layouts)
+    write_file("log.bin", capture)
     scene()
   })
+}
+
+// Runs the tool, which has to say the same whether the capture is in a file or on standard input.
+fn salvage(layouts: Str, capture: [u8], options: Str = "") -> CommandResult {
+  var result = CommandResult {}
+  with_files(layouts, capture, () => {
+    result = run_command("log.layouts log.bin {options}")
+    expect run_command("log.layouts - {options}", input: capture) == result
+  })
+
+  result
+}
+
+fn salvage_sample(options: Str = "") -> CommandResult {
+  salvage(sample_layouts, sample_capture, options)
+}
+
+fn expect_report(layouts: Str, capture: [u8], stdout: Str, options: Str = "") {
+  result = salvage(layouts, capture, options)
+  expect result.exit_code == 0
+  expect result.stdout == stdout
+}
+
+fn expect_export(layouts: Str, capture: [u8], lines: [Text], options: Str = "") {
+  expect_report(layouts, capture, lines.join("\n") + "\n", "--format jsonl {options}")
+}
+
+fn refusal(message: Str) -> CommandResult {
+  CommandResult { exit_code: 2, stderr: "salvage: {message}\n" }
+}
+
+fn expect_refused(layouts: Str, line: Int, message: Str) {
+  expect salvage(layouts, "RD12") == refusal("log.layouts:{line}: {message}")
 }
 
 test "the report has each record with its reasons, and what's between them" with scenarios {
@@ -50,131 +87,94 @@ test "the report has each record with its reasons, and what's between them" with
 
     """
   stderr = "4 records (2 partial) from 5 candidates, total score 82, 5 of 24 bytes unexplained\n"
-  with_tool(() => {
-    expect run_command("layouts memory") == CommandResult { stdout, stderr }
-  })
+  expect salvage_sample() == CommandResult { stdout, stderr }
 }
 
 test "the export has a line of JSON for each record and stretch" with scenarios {
-  with_tool(() => {
-    lines =
-      run_command("layouts memory --format jsonl --missing 13+1").stdout.lines().map(l => copy l)
-    expect lines.size == 7
-    expect lines[1] == `{"kind":"unexplained","offset":4,"size":3,"fill":"ff"}`
-    expect lines[2]
-      == `{"kind":"record","offset":7,"size":6,"layout":"reading","partial":false,`
-        + `"score":22,"fields":{"sync":"a55a","temp":-100,"site":"N"},"reasons":[`
-        + `{"rule":"sync is a5 5a","required":true,"verdict":"passed","points":16},`
-        + `{"rule":"temp in -400..850","required":true,"verdict":"passed","points":5},`
-        + `{"rule":"site is text","required":true,"verdict":"passed","points":1},`
-        + `{"rule":"temp in 0..300","required":false,"verdict":"failed","points":0}],`
-        + `"rivals":1,"best_rival_score":8,"bytes":"a55a9cff4e00"}`
-    expect lines[3] == `{"kind":"missing","offset":13,"size":1}`
-    expect lines[6].contains(`"partial":true,"score":16,"fields":{"sync":"a55a","temp":null,`)
-    expect lines[6].ends_with(`"untested","points":0}],"rivals":0,"bytes":"a55a07??????"}`)
-  })
+  lines = salvage_sample("--format jsonl --missing 13+1").stdout.lines().map(l => copy l)
+  expect lines.size == 7
+  expect lines[1] == `{"kind":"unexplained","offset":4,"size":3,"fill":"ff"}`
+  expect lines[2]
+    == `{"kind":"record","offset":7,"size":6,"layout":"reading","partial":false,`
+      + `"score":22,"fields":{"sync":"a55a","temp":-100,"site":"N"},"reasons":[`
+      + `{"rule":"sync is a5 5a","required":true,"verdict":"passed","points":16},`
+      + `{"rule":"temp in -400..850","required":true,"verdict":"passed","points":5},`
+      + `{"rule":"site is text","required":true,"verdict":"passed","points":1},`
+      + `{"rule":"temp in 0..300","required":false,"verdict":"failed","points":0}],`
+      + `"rivals":1,"best_rival_score":8,"bytes":"a55a9cff4e00"}`
+  expect lines[3] == `{"kind":"missing","offset":13,"size":1}`
+  expect lines[6].contains(`"partial":true,"score":16,"fields":{"sync":"a55a","temp":null,`)
+  expect lines[6].ends_with(`"untested","points":0}],"rivals":0,"bytes":"a55a07??????"}`)
 }
 
 test "odd values are still JSON" with scenarios {
-  with_tool(() => {
-    write_file("odd", "record r\nm: marker \"\t\"\na: f32be\nb: f32be\nc: u64le\nd: text 2")
-    write_file(
-      "values",
-      codec.from_hex("097fc000003dcccccdffffffffffffffff225c") else panic("not hex"),
-    )
-    line = run_command("odd values --format jsonl").stdout
-    expect json.parse(line).at("fields").json()
-      == `{"m":"09","a":"NaN","b":0.1,"c":18446744073709551615,"d":"\"\\"}`
-  })
+  layouts = "record r\nm: marker \"\t\"\na: f32be\nb: f32be\nc: u64le\nd: text 2"
+  line =
+    salvage(layouts, from_hex("097fc000003dcccccdffffffffffffffff225c"), "--format jsonl").stdout
+  expect json.parse(line).at("fields").json()
+    == `{"m":"09","a":"NaN","b":0.1,"c":18446744073709551615,"d":"\"\\"}`
 }
 
 test "--complete-only leaves what was cut short unexplained" with scenarios {
-  with_tool(() => {
-    result = run_command("layouts memory --complete-only")
-    expect not result.stdout.contains("partial")
-    expect result.stdout.ends_with("0x00000015  unexplained, 3 bytes: a55a07\n")
-  })
+  result = salvage_sample("--complete-only")
+  expect not result.stdout.contains("partial")
+  expect result.stdout.ends_with("0x00000015  unexplained, 3 bytes: a55a07\n")
 }
 
 test "a capture can come from standard input, and can be empty" with scenarios {
-  with_tool(() => {
-    expect run_command("layouts -", input: "0123456789abcdefg").stdout
-      == "0x00000000  unexplained, 17 bytes: 30313233343536373839616263646566...\n"
-    expect run_command("layouts -", input: "") == CommandResult {
-      stderr: "0 records (0 partial) from 0 candidates, total score 0, 0 of 0 bytes unexplained\n",
-    }
-  })
-}
-
-fn refusal(message: Str) -> CommandResult {
-  CommandResult { exit_code: 2, stderr: "salvage: {message}\n" }
+  expect salvage(sample_layouts, "0123456789abcdefg").stdout
+    == "0x00000000  unexplained, 17 bytes: 30313233343536373839616263646566...\n"
+  expect salvage(sample_layouts, "") == CommandResult {
+    stderr: "0 records (0 partial) from 0 candidates, total score 0, 0 of 0 bytes unexplained\n",
+  }
 }
 
 test "a file that can't be used is refused" with scenarios {
-  with_tool(() => {
-    write_file("bad", "record a\nx: u8 in 0..256")
-    expect run_command("bad memory") == refusal("bad:2: x can't hold 256")
-    expect run_command("x memory") == refusal("x: no such file or folder")
-    expect run_command("layouts x") == refusal("x: no such file or folder")
+  with_files(sample_layouts, sample_capture, () => {
+    expect run_command("x log.bin") == refusal("x: no such file or folder")
+    expect run_command("log.layouts x") == refusal("x: no such file or folder")
   })
+}
+
+test "a mistake in a layout is refused, with its file and line" with scenarios {
+  expect_refused("record a\nx: u8 in 0..256", 2, "x can't hold 256")
 }
 
 test "bytes that are declared missing aren't used, even if they look right" with scenarios {
-  with_tool(() => {
-    report = run_command("layouts memory --missing 0x11+1 --missing 5+1").stdout
-    expect report.contains("0x00000005  missing, 1 byte\n0x00000006  unexplained, 1 byte: ff\n")
-    expect report.contains("0x0000000f  partial reading, 6 bytes, score 18\n")
-    expect report.contains(`temp=? site="S2"`) and report.contains("bytes: a55a??015332")
-  })
+  report = salvage_sample("--missing 0x11+1 --missing 5+1").stdout
+  expect report.contains("0x00000005  missing, 1 byte\n0x00000006  unexplained, 1 byte: ff\n")
+  expect report.contains("0x0000000f  partial reading, 6 bytes, score 18\n")
+  expect report.contains(`temp=? site="S2"`) and report.contains("bytes: a55a??015332")
 }
 
 test "a record isn't recovered if what's left of a number is out of range" with scenarios {
-  with_tool(() => {
-    // No legal time begins 00 01 00, and the beat that it overlaps is whole.
-    write_file("cut", [u8(0xa5), 0x5a, 0, 1, 0])
-    write_file(
-      "timed",
-      """
-        record reading
-          sync: marker a5 5a
-          time: u32be in 1700000000..1900000000
+  layouts = """
+    record reading
+      sync: marker a5 5a
+      time: u32be in 1700000000..1900000000
 
-        record beat
-          sync: marker 5a
-          count: u16be in 0..999
-        """,
-    )
-    report = run_command("timed cut").stdout
-    expect not report.contains("reading") and report.contains("0x00000001  beat, 3 bytes")
-  })
+    record beat
+      sync: marker 5a
+      count: u16be in 0..999
+    """
+
+  // No legal time begins 00 01 00, and the beat that it overlaps is whole.
+  report = salvage(layouts, [0xa5, 0x5a, 0, 1, 0]).stdout
+  expect not report.contains("reading") and report.contains("0x00000001  beat, 3 bytes")
 }
 
 test "a missing range has to be well formed, and inside the capture" with scenarios {
-  with_tool(() => {
-    expect run_command("layouts memory --missing 0+24").stdout == "0x00000000  missing, 24 bytes\n"
-    expect run_command("layouts memory --missing 1+24")
-      == refusal("--missing 1+24: the capture ends at 24")
-    expect run_command("layouts memory --missing 1..4")
-      == refusal("--missing 1..4: expected OFFSET+SIZE, such as 0x800+512")
-  })
+  expect salvage_sample("--missing 0+24").stdout == "0x00000000  missing, 24 bytes\n"
+  expect salvage_sample("--missing 1+24") == refusal("--missing 1+24: the capture ends at 24")
+  expect salvage_sample("--missing 1..4")
+    == refusal("--missing 1..4: expected OFFSET+SIZE, such as 0x800+512")
 }
 
 test "a reader that goes away ends the tool with 141" with scenarios {
-  with_tool(() => {
-    process = start_command("layouts memory")
+  with_files(sample_layouts, sample_capture, () => {
+    process = start_command("log.layouts log.bin")
     process.close_output()
     expect process.wait_for_exit(1m) == 141
-  })
-}
-
-// Checks the lines that are exported for these layouts and this capture.
-fn expect_export(layout_text: Str, bytes: [u8], lines: [Text], options: Str = "") {
-  with_tool(() => {
-    write_file("log.layouts", layout_text)
-    write_file("log.bin", bytes)
-    result = run_command("log.layouts log.bin --format jsonl {options}")
-    expect result.exit_code == 0
-    expect result.stdout == lines.join("\n") + "\n"
   })
 }
 
@@ -209,7 +209,7 @@ test "a complete record wins a tie with a partial one that starts later" with sc
 }
 
 test "of records that start together, the shorter wins a tie, and then the first" with scenarios {
-  layout_text = """
+  layouts = """
     record long
       sync: marker "RD"
       rest: bytes 6
@@ -228,11 +228,11 @@ test "of records that start together, the shorter wins a tie, and then the first
     `{"kind":"unexplained","offset":4,"size":4}`,
   ]
 
-  expect_export(layout_text, "RDabcdef", lines)
+  expect_export(layouts, "RDabcdef", lines)
 }
 
 test "a torn record that scores more is still reported as complete" with scenarios {
-  layout_text = """
+  layouts = """
     record reading
       sync:  marker "RD"
       unit:  u8
@@ -248,11 +248,11 @@ test "a torn record that scores more is still reported as complete" with scenari
     `{"kind":"unexplained","offset":6,"size":3}`,
   ]
 
-  expect_export(layout_text, "RD1RD2345", lines)
+  expect_export(layouts, "RD1RD2345", lines)
 }
 
 test "one bit of a field isn't evidence enough to displace a whole reading" with scenarios {
-  layout_text = """
+  layouts = """
     record reading
       sync:  marker "RD"
       value: u16le
@@ -268,11 +268,11 @@ test "one bit of a field isn't evidence enough to displace a whole reading" with
       + `"rivals":0,"bytes":"52443132"}`,
   ]
 
-  expect_export(layout_text, "RD12", lines)
+  expect_export(layouts, "RD12", lines)
 }
 
 test "a mask, a remainder or a shift limits an equation's points" with scenarios {
-  layout_text = """
+  layouts = """
     record status
       tag:   marker "ST"
       flags: u16le
@@ -299,19 +299,20 @@ test "a mask, a remainder or a shift limits an equation's points" with scenarios
       + `"rivals":0,"bytes":"535422303c000000"}`,
   ]
 
-  expect_export(layout_text, [u8('S'), 'T', 0x22, 0x30, 60, 0, 0, 0], lines)
+  expect_export(layouts, [u8('S'), 'T', 0x22, 0x30, 60, 0, 0, 0], lines)
 }
 
 test "a backslash in a quoted marker is refused" with scenarios {
-  with_tool(() => {
-    write_file("bad", "record reply\n" + `sync: marker "OK\r\n"` + "\ncode: u8")
-    expect run_command("bad -", input: "OK\r\n1")
-      == refusal("bad:2: a quoted marker can't hold a backslash: write such bytes in hex, as 0d 0a")
-  })
+  layouts = "record reply\n" + `sync: marker "OK\r\n"` + "\ncode: u8"
+  expect_refused(
+    layouts,
+    2,
+    "a quoted marker can't hold a backslash: write such bytes in hex, as 0d 0a",
+  )
 }
 
 test "a backslash can be written in hex, or in a comment" with scenarios {
-  layout_text = "record reply\n" + `sync: marker "OK" 0d 0a 5c  # "OK\r\n\\"` + "\ncode: u8"
+  layouts = "record reply\n" + `sync: marker "OK" 0d 0a 5c  # "OK\r\n\\"` + "\ncode: u8"
   lines: List<Text> = [
     `{"kind":"record","offset":0,"size":6,"layout":"reply","partial":false,"score":40,`
       + `"fields":{"sync":"4f4b0d0a5c","code":49},`
@@ -320,22 +321,20 @@ test "a backslash can be written in hex, or in a comment" with scenarios {
       + `"rivals":0,"bytes":"4f4b0d0a5c31"}`,
   ]
 
-  expect_export(layout_text, "OK\r\n\\1", lines)
+  expect_export(layouts, "OK\r\n\\1", lines)
 }
 
 test "a list is an array in both formats, and keeps the items that survive" with scenarios {
-  with_tool(() => {
-    write_file("lists", "record r\nm: marker a5 5a\na: f32be[2]\nb: i8[1]\nc: u16be[3]")
-    write_file("values", codec.from_hex("a55a7fc000003dcccccdff000100020003") else panic("not hex"))
-    expect run_command("lists values --missing 13+1").stdout
-      .contains("a=[NaN,0.1] b=[-1] c=[1,?,3]\n")
-    line = run_command("lists values --missing 13+1 --format jsonl").stdout
-    expect line.contains(`"a":["NaN",0.1],"b":[-1],"c":[1,null,3]}`)
-  })
+  layouts = "record r\nm: marker a5 5a\na: f32be[2]\nb: i8[1]\nc: u16be[3]"
+  capture = from_hex("a55a7fc000003dcccccdff000100020003")
+  expect salvage(layouts, capture, "--missing 13+1").stdout
+    .contains("a=[NaN,0.1] b=[-1] c=[1,?,3]\n")
+  line = salvage(layouts, capture, "--missing 13+1 --format jsonl").stdout
+  expect line.contains(`"a":["NaN",0.1],"b":[-1],"c":[1,null,3]}`)
 }
 
 test "overlaps, ties and rivals go by records' real sizes" with scenarios {
-  layout_text = """
+  layouts = """
     record note
       sync: marker "RD"
       length: u8 in 0..31
@@ -365,18 +364,16 @@ test "overlaps, ties and rivals go by records' real sizes" with scenarios {
       + `"rivals":1,"best_rival_score":19,"bytes":"52440552440178214e"}`,
   ]
 
-  expect_export(layout_text, "RD\u{b}aaRD\u{1}bbRD\u{1}ccRD\u{5}RD\u{1}x!N", lines)
+  expect_export(layouts, "RD\u{b}aaRD\u{1}bbRD\u{1}ccRD\u{5}RD\u{1}x!N", lines)
 }
 
 test "a size with a float is refused" with scenarios {
-  with_tool(() => {
-    write_file("bad", "record r\nsync: marker \"RD\"\nlength: f32le\nbody: bytes length")
-    expect run_command("bad -", input: "RD\u{1}a") == refusal("bad:4: a size can't use a float")
-  })
+  layouts = "record r\nsync: marker \"RD\"\nlength: f32le\nbody: bytes length"
+  expect_refused(layouts, 4, "a size can't use a float")
 }
 
 test "a varying text earns a point for each byte, and may be empty" with scenarios {
-  layout_text = """
+  layouts = """
     record note
       sync: marker "N"
       length: u8 in 0..15
@@ -403,11 +400,11 @@ test "a varying text earns a point for each byte, and may be empty" with scenari
     `{"kind":"unexplained","offset":11,"size":5}`,
   ]
 
-  expect_export(layout_text, "N\u{3}abc`..N\u{0}\u{0}N\u{2}hi?", lines)
+  expect_export(layouts, "N\u{3}abc`..N\u{0}\u{0}N\u{2}hi?", lines)
 }
 
 test "a record can have several varying fields, with others between and after them" with scenarios {
-  layout_text = """
+  layouts = """
     record frame
       sync: marker "FR"
       length: u8
@@ -438,14 +435,14 @@ test "a record can have several varying fields, with others between and after th
   ]
 
   expect_export(
-    layout_text,
+    layouts,
     "FR\u{1}FR\u{3}x\u{1}\u{0}\u{0}\u{5}\u{1}\u{2}12FR\u{2}\u{0}\u{0}abFR\u{2}\u{0}@",
     lines,
   )
 }
 
 test "a partial record whose sizes are known keeps its whole size" with scenarios {
-  layout_text = """
+  layouts = """
     record burst
       sync: marker "RD"
       count: u8 in 1..8
@@ -468,17 +465,12 @@ test "a partial record whose sizes are known keeps its whole size" with scenario
                 bytes: 5244043435??????
 
     """
-  with_tool(() => {
-    write_file("log.layouts", layout_text)
-    write_file("log.bin", "RD\u{3}1.3;RD\u{2}78;RD\u{4}45")
-    result = run_command("log.layouts log.bin --missing 4+1")
-    expect result.exit_code == 0 and result.stdout == stdout
-  })
+  expect_report(layouts, "RD\u{3}1.3;RD\u{2}78;RD\u{4}45", stdout, "--missing 4+1")
 }
 
 test "a record whose count is missing ends before its list, and frees the bytes after it"
     with scenarios {
-  layout_text = """
+  layouts = """
     record burst
       sync: marker "RD"
       count: u8 in 1..8
@@ -507,12 +499,12 @@ test "a record whose count is missing ends before its list, and frees the bytes 
     `{"kind":"unexplained","offset":13,"size":6}`,
   ]
 
-  expect_export(layout_text, "RD\u{2}A12;RD\u{1}B3;RD\u{3}C4x", lines, "--missing 2+1")
+  expect_export(layouts, "RD\u{2}A12;RD\u{1}B3;RD\u{3}C4x", lines, "--missing 2+1")
 }
 
 test "a varying text counts toward what a partial record earns, but not what it needs"
     with scenarios {
-  layout_text = """
+  layouts = """
     record label
       kind: u8 in 0..15
       parts: u8
@@ -533,15 +525,12 @@ test "a varying text counts toward what a partial record earns, but not what it 
       + `"rivals":0,"bytes":"01346162????"}`,
   ]
 
-  expect_export(layout_text, "?2wxyz..\u{1}0..\u{1}4ab", lines, "--missing 0+1")
+  expect_export(layouts, "?2wxyz..\u{1}0..\u{1}4ab", lines, "--missing 0+1")
 }
 
 test "a varying list's range can't be a layout's only required rule" with scenarios {
-  with_tool(() => {
-    write_file("bad", "record r\ncount: u8\nsamples: u8[count] in 48..57")
-    expect run_command("bad -", input: "RD\u{1}a")
-      == refusal("bad:1: r needs a required rule that isn't on a varying text or list")
-  })
+  layouts = "record r\ncount: u8\nsamples: u8[count] in 48..57"
+  expect_refused(layouts, 1, "r needs a required rule that isn't on a varying text or list")
 }
 
 const sensor_log = """
@@ -551,17 +540,6 @@ const sensor_log = """
     flags: u8
     level: u16le
   """
-
-// Checks the report for these layouts and this capture, from a file and from standard input.
-fn expect_report(layout_text: Str, bytes: Str, stdout: Str, options: Str) {
-  with_tool(() => {
-    write_file("log.layouts", layout_text)
-    write_file("log.bin", bytes)
-    result = run_command("log.layouts log.bin {options}")
-    expect result.exit_code == 0 and result.stdout == stdout
-    expect run_command("log.layouts - {options}", input: bytes) == result
-  })
-}
 
 test "a record that runs into an erased page is partial" with scenarios {
   stdout = """
@@ -628,7 +606,7 @@ test "erased pages join the declared bytes that they touch, but a short last pie
 }
 
 test "an erased page can take a burst's samples or its count" with scenarios {
-  layout_text = """
+  layouts = """
     record burst
       sync: marker "BU"
       count: u8 in 1..20
@@ -655,7 +633,7 @@ test "an erased page can take a burst's samples or its count" with scenarios {
 
     """
   bytes = "BU\u{7}1\u{0}\u{0}\u{0}\u{0}230xyzBU\u{0}\u{0}\u{0}\u{0}BU\u{1}55"
-  expect_report(layout_text, bytes, stdout, "--erased 00:4")
+  expect_report(layouts, bytes, stdout, "--erased 00:4")
 }
 
 test "--complete-only leaves out a record that runs into an erased page" with scenarios {
@@ -684,36 +662,30 @@ test "a page of another byte isn't erased" with scenarios {
 }
 
 test "--erased has to be a byte and a size from 1" with scenarios {
-  with_tool(() => {
-    value = each("ff:0", "512", "")
-    expect run_command("layouts memory --erased={value}") == refusal(
-      "--erased {value}: expected BYTE:SIZE, with two hex digits and a size from 1, such as ff:512"
-    )
-  })
+  value = each("ff:0", "512", "")
+  expect salvage_sample("--erased={value}") == refusal(
+    "--erased {value}: expected BYTE:SIZE, with two hex digits and a size from 1, such as ff:512"
+  )
 }
 
 test "the last --erased counts" with scenarios {
-  with_tool(() => {
-    expect run_command("layouts memory --erased {each("00:1", "bad")} --erased ff:2")
-      == run_command("layouts memory --missing 4+2")
-  })
+  expect salvage_sample("--erased {each("00:1", "bad")} --erased ff:2")
+    == salvage_sample("--missing 4+2")
 }
 
 test "a page that's larger than the capture finds nothing, however large" with scenarios {
-  with_tool(() => {
-    size = each("5", "0xffffffffffffffff", "0x10000000000000001", "18446744073709551617")
-    expect run_command("layouts - --erased 2e:{size}", input: "....").stdout
-      == "0x00000000  unexplained, 4 bytes, all 2e\n"
-  })
+  size = each("5", "0xffffffffffffffff", "0x10000000000000001", "18446744073709551617")
+  expect_report(
+    sample_layouts,
+    "....",
+    "0x00000000  unexplained, 4 bytes, all 2e\n",
+    "--erased 2e:{size}",
+  )
 }
 
 test "what a declared byte holds doesn't decide whether its page is erased" with scenarios {
-  with_tool(() => {
-    expect run_command(
-      "layouts - --erased 2e:4 --missing 5+1",
-      input: each("ab......", "ab...x.."),
-    ).stdout == "0x00000000  unexplained, 4 bytes: 61622e2e\n0x00000004  missing, 4 bytes\n"
-  })
+  stdout = "0x00000000  unexplained, 4 bytes: 61622e2e\n0x00000004  missing, 4 bytes\n"
+  expect_report(sample_layouts, each("ab......", "ab...x.."), stdout, "--erased 2e:4 --missing 5+1")
 }
 
 const noted_log = """
@@ -778,7 +750,7 @@ test "nor do they after an erased page, and a real note earns its message's leng
 
 test "a text earns the bytes before its padding, and at least 1 unless it has no size"
     with scenarios {
-  layout_text = """
+  layouts = """
     record label
       sync: marker "L"
       site: text 6
@@ -819,11 +791,11 @@ test "a text earns the bytes before its padding, and at least 1 unless it has no
     padded("LSummitdegC", 12),
   ])
 
-  expect_export(layout_text, bytes, lines)
+  expect_export(layouts, bytes, lines)
 }
 
 test "what a partial record needs counts a fixed text at its full size" with scenarios {
-  layout_text = """
+  layouts = """
     record note
       sync: marker "N"
       kind: u8
@@ -840,24 +812,21 @@ test "what a partial record needs counts a fixed text at its full size" with sce
   ]
 
   bytes = padded("?\u{1}door shuts", 14) + padded("?\u{1}door open", 14)
-  expect_export(layout_text, bytes, lines, "--missing 0+1 --missing 14+1")
+  expect_export(layouts, bytes, lines, "--missing 0+1 --missing 14+1")
 }
 
 test "a comma that looks like part of a number is refused" with scenarios {
-  (lines, message) = each(
-    ("value: u16le in 1,000..2,000", "bad:3: 1,000"),
-    ("value: u16le\nprefer value in 0..4,095 score 5", "bad:4: 4,095"),
+  (rule, line, written) = each(
+    ("value: u16le in 1,000..2,000", 3, "1,000"),
+    ("value: u16le\nprefer value in 0..4,095 score 5", 4, "4,095"),
   )
 
-  with_tool(() => {
-    write_file("bad", "record reading\nsync: marker \"RD\"\n{lines}")
-    expect run_command("bad -", input: "RD12")
-      == refusal("{message} could be one number or two: drop the comma, or put a space after it")
-  })
+  message = "{written} could be one number or two: drop the comma, or put a space after it"
+  expect_refused("record reading\nsync: marker \"RD\"\n{rule}", line, message)
 }
 
 test "other commas are legal, in ranges, markers and comments" with scenarios {
-  layout_text = """
+  layouts = """
     record reading
       sync: marker "1,000"
       kind: u8 in 1,2,30    # up to 1,000 a day
@@ -878,12 +847,12 @@ test "other commas are legal, in ranges, markers and comments" with scenarios {
       + `"rivals":0,"bytes":"312c303030022c01"}`,
   ]
 
-  expect_export(layout_text, "1,000\u{1e}\0\u{4}1,000\u{2},\u{1}", lines)
+  expect_export(layouts, "1,000\u{1e}\0\u{4}1,000\u{2},\u{1}", lines)
 }
 
 test "layouts that share a marker keep their partial records and rivals beside an erased page"
     with scenarios {
-  layout_text = """
+  layouts = """
     record wind
       sync: marker "PG"
       kind: u8 in 1
@@ -923,11 +892,11 @@ test "layouts that share a marker keep their partial records and rivals beside a
   ]
 
   bytes = padded("PG\u{1}12345.....PG\u{2}", 24, 0x7f) + padded("67890...PG\u{2}54321", 16)
-  expect_export(layout_text, bytes, lines, "--erased 7f:8")
+  expect_export(layouts, bytes, lines, "--erased 7f:8")
 }
 
 test "a report from standard input has every kind of line" with scenarios {
-  layout_text = """
+  layouts = """
     record reading
       sync: marker "RD"
       level: u16le in 0..999
@@ -951,11 +920,11 @@ test "a report from standard input has every kind of line" with scenarios {
                 chosen over 1 candidate, scoring up to 8
 
     """
-  expect_report(layout_text, "\u{7}\0S10123456789abcdefgRD,\u{1}N\0", stdout, "")
+  expect_report(layouts, "\u{7}\0S10123456789abcdefgRD,\u{1}N\0", stdout)
 }
 
 test "a quotient below zero is rounded down, and not toward zero" with scenarios {
-  layout_text = """
+  layouts = """
     record step
       sync: marker "ST"
       before: u8
@@ -972,11 +941,11 @@ test "a quotient below zero is rounded down, and not toward zero" with scenarios
     `{"kind":"unexplained","offset":5,"size":5}`,
   ]
 
-  expect_export(layout_text, [u8('S'), 'T', 9, 2, 4, 'S', 'T', 9, 2, 3], lines)
+  expect_export(layouts, [u8('S'), 'T', 9, 2, 4, 'S', 'T', 9, 2, 3], lines)
 }
 
 test "an f32 can fail an equation that it passes with a tolerance" with scenarios {
-  layout_text = """
+  layouts = """
     record sample
       sync: marker "ADC"
       raw: u16le
@@ -999,11 +968,11 @@ test "an f32 can fail an equation that it passes with a tolerance" with scenario
       + `"rivals":0,"bytes":"41444301080010003f"}`,
   ]
 
-  expect_export(layout_text, "ADC\0\u{8}\0\0\0?ADC\u{1}\u{8}\0\u{10}\0?", lines)
+  expect_export(layouts, "ADC\0\u{8}\0\0\0?ADC\u{1}\u{8}\0\u{10}\0?", lines)
 }
 
 test "records inside a payload can outscore the intact record that holds them" with scenarios {
-  layout_text = """
+  layouts = """
     record outer
       sync: marker "OU"
       n: u8 in 1..200
@@ -1031,11 +1000,11 @@ test "records inside a payload can outscore the intact record that holds them" w
     `{"kind":"unexplained","offset":15,"size":1,"fill":"07"}`,
   ]
 
-  expect_export(layout_text, "OU\u{c}RD12RD34RD56\u{7}", lines)
+  expect_export(layouts, "OU\u{c}RD12RD34RD56\u{7}", lines)
 }
 
 test "the tail of a burst whose marker is missing can pass for a partial burst" with scenarios {
-  layout_text = """
+  layouts = """
     record burst
       sync: marker "BU"
       count: u8 in 1..200
@@ -1055,12 +1024,7 @@ test "the tail of a burst whose marker is missing can pass for a partial burst" 
     `{"kind":"unexplained","offset":12,"size":8}`,
   ]
 
-  expect_export(
-    layout_text,
-    concat(["BU\u{8}", counting(800, 8), "\u{1f}"]),
-    lines,
-    "--missing 0+4",
-  )
+  expect_export(layouts, concat(["BU\u{8}", counting(800, 8), "\u{1f}"]), lines, "--missing 0+4")
 }
 
 // The numbers from `first` up, each as a u16le.
@@ -1069,7 +1033,7 @@ fn counting(first: Int, count: Size) -> List<u8> {
 }
 
 test "a long text or list that's cut is untested, unless what's left rules it out" with scenarios {
-  layout_text = """
+  layouts = """
     record page
       sync: marker "PG"
       note: text 64
@@ -1100,11 +1064,11 @@ test "a long text or list that's cut is untested, unless what's left rules it ou
 
   notes: List<Text> = ["door open", "door shut", "ab\0\0x"]
   bytes = notes.flat_map(note => padded("PG{note}", 66) + counting(257, 32))
-  expect_export(layout_text, bytes, lines, "--missing 70+3 --missing 135+2 --missing 263+1")
+  expect_export(layouts, bytes, lines, "--missing 70+3 --missing 135+2 --missing 263+1")
 }
 
 test "an `or` can pass without a cut number, which can still fail its range" with scenarios {
-  layout_text = """
+  layouts = """
     record reading
       sync: marker "RD"
       kind: u8
@@ -1129,14 +1093,10 @@ test "an `or` can pass without a cut number, which can still fail its range" wit
   ]
 
   options = "--missing 6+1 --missing 13+1 --missing 20+1"
-  expect_export(layout_text, "RD\u{1}1abcRD\u{2}1abcRD\u{1}2abc", lines, options)
+  expect_export(layouts, "RD\u{1}1abcRD\u{2}1abcRD\u{1}2abc", lines, options)
 }
 
 test "a missing range that begins in the capture can't end past it" with scenarios {
-  with_tool(() => {
-    write_file("log.layouts", "record reading\nsync: marker \"RD\"\nvalue: u16le")
-    write_file("log.bin", "RD12")
-    expect run_command("log.layouts log.bin --missing 2+3")
-      == refusal("--missing 2+3: the capture ends at 4")
-  })
+  expect salvage("record reading\nsync: marker \"RD\"\nvalue: u16le", "RD12", "--missing 2+3")
+    == refusal("--missing 2+3: the capture ends at 4")
 }
