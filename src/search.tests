@@ -68,6 +68,22 @@ fn plain_search(layouts: [Layout], capture: Capture, allows_partial: Bool) -> Li
   found.sorted_by(candidate => candidate.end())
 }
 
+// Candidates that end together only have a set order if no layout has a varying field.
+fn expect_same_as_plain(
+  layouts: [Layout],
+  capture: Capture,
+  allows_partial: Bool,
+  chunk_size: Size,
+) {
+  var found = find_candidates(layouts, capture, allows_partial, chunk_size)
+  expect found.map(candidate => candidate.end()).is_sorted()
+  if not layouts.all(layout => layout.sizing.is_fixed()) {
+    found.sort_by(candidate => (candidate.end(), candidate.layout, candidate.start))
+  }
+
+  expect found == plain_search(layouts, capture, allows_partial)
+}
+
 // These are loose, so that each fits in many places by chance.
 const loose = """
   record marked
@@ -95,7 +111,7 @@ fn drawn_memory(seed: u32, size: u8, holes: [(u8, u8)]) -> (List<u8>, List<Span>
   (bytes, unreadable)
 }
 
-test "the fast search finds what the plain one does" (
+test "the fast search agrees with the plain one on fixed layouts" (
   seed: u32,
   size: u8,
   holes: List<(u8, u8)>,
@@ -104,9 +120,8 @@ test "the fast search finds what the plain one does" (
 ) {
   (bytes, unreadable) = drawn_memory(seed, size, holes)
   (layouts, capture) = (layout_file.parse(loose), Capture.new(bytes, unreadable))
-  expected = plain_search(layouts, capture, allows_partial)
-  expect find_candidates(layouts, capture, allows_partial, Int(chunk) + 1) == expected
-  expect find_candidates(layouts, capture, allows_partial) == expected
+  expect_same_as_plain(layouts, capture, allows_partial, Int(chunk) + 1)
+  expect_same_as_plain(layouts, capture, allows_partial, usual_chunk_size)
 }
 
 const loose_varying = """
@@ -123,7 +138,7 @@ const loose_varying = """
     prefer sum8(one..two) < 9
   """
 
-test "it does with varying fields too, and keeps their ends in order across chunks" (
+test "the fast search agrees with the plain one on varying fields, across chunks" (
   seed: u32,
   size: u8,
   holes: List<(u8, u8)>,
@@ -133,10 +148,7 @@ test "it does with varying fields too, and keeps their ends in order across chun
   (bytes, unreadable) = drawn_memory(seed, size, holes)
   (layouts, capture) = (layout_file.parse(loose_varying), Capture.new(bytes, unreadable))
   for count in 1..=layouts.size {
-    found = find_candidates(layouts[..count], capture, allows_partial, Int(chunk) + 1)
-    expect found.map(candidate => candidate.end()).is_sorted()
-    expect found.sorted_by(candidate => (candidate.end(), candidate.layout, candidate.start))
-      == plain_search(layouts[..count], capture, allows_partial)
+    expect_same_as_plain(layouts[..count], capture, allows_partial, Int(chunk) + 1)
   }
 }
 
@@ -173,7 +185,7 @@ fn drawn_runs(seed: u32) -> List<u8> {
   bytes
 }
 
-test "it does with long texts and lists too, wherever they're cut" (
+test "the fast search agrees with the plain one on long texts and lists, wherever they're cut" (
   seed: u32,
   holes: List<(u8, u8)>,
   chunk: u8,
@@ -182,14 +194,12 @@ test "it does with long texts and lists too, wherever they're cut" (
     .map(((at, length)) => Span { start: Int(at), end: Int(at) + Int(length % 90) })
   (layouts, bytes) = (layout_file.parse(loose_long), drawn_runs(seed))
   capture = Capture.new(bytes, unreadable)
-  expect find_candidates(layouts, capture, true, 2 * Int(chunk) + 1)
-      .sorted_by(candidate => (candidate.end(), candidate.layout, candidate.start))
-    == plain_search(layouts, capture, true)
+  expect_same_as_plain(layouts, capture, true, 2 * Int(chunk) + 1)
 }
 
 type Needs = Int where 1 <= it <= 40
 
-test "it does whatever a partial record needs, and whichever of its rules survive" (
+test "the fast search agrees with the plain one whatever a partial record needs and has left" (
   seed: u32,
   size: u8,
   holes: List<(u8, u8)>,
@@ -219,7 +229,5 @@ test "it does whatever a partial record needs, and whichever of its rules surviv
     """
   (bytes, unreadable) = drawn_memory(seed, size, holes)
   (layouts, capture) = (layout_file.parse(text), Capture.new(bytes, unreadable))
-  expect find_candidates(layouts, capture, true, Int(chunk) + 1)
-      .sorted_by(candidate => (candidate.end(), candidate.layout, candidate.start))
-    == plain_search(layouts, capture, true)
+  expect_same_as_plain(layouts, capture, true, Int(chunk) + 1)
 }
