@@ -1,17 +1,17 @@
 #!/usr/bin/env python3
 # Damages a large capture of bursts of every length, and checks that the built program returns
 # exactly those that survived, each at its own size.
-import binascii, json, os, random, struct, subprocess, time
+import os, random
 
-LAYOUTS = os.path.join(os.path.dirname(os.path.abspath(__file__)), "../examples/burst.layouts")
+from harness import any_burst, example_layouts, export, with_crc16
+
 MEGABYTES = int(os.environ.get("MEGABYTES", 16))
 rng = random.Random(1)
 
 memory, expected, holes = bytearray(), [], []
 while len(memory) < MEGABYTES << 20:
-    samples = rng.choices(range(-400, 851), k=rng.randint(1, 200))
-    body = b"\xa5\x5a" + struct.pack(f"<B{len(samples)}h", len(samples), *samples)
-    burst = bytearray(body + struct.pack("<H", binascii.crc_hqx(body, 0xFFFF)))
+    samples, body = any_burst(rng)
+    burst = bytearray(with_crc16(body))
     start, fate = len(memory), rng.random()
     if fate < 0.05:
         burst[rng.randrange(3, len(burst))] ^= 1 << rng.randrange(8)
@@ -25,12 +25,7 @@ while len(memory) < MEGABYTES << 20:
         expected.append((start, len(burst), False, samples))
     memory += burst
 
-began = time.monotonic()
-command = [os.environ["PROGRAM"], LAYOUTS, "-", "--format", "jsonl", *holes]
-output = subprocess.run(command, input=memory, check=True, stdout=subprocess.PIPE).stdout
-print(f"{len(memory)} bytes in {time.monotonic() - began:.2f} s")
-
-records = (entry for entry in map(json.loads, output.splitlines()) if entry["kind"] == "record")
+records = (entry for entry in export(example_layouts("burst"), memory, *holes) if entry["kind"] == "record")
 found = [(entry["offset"], entry["size"], entry["partial"], entry["fields"]["samples"]) for entry in records]
 for record, wanted in zip(found, expected):
     assert record == wanted, f"\n{record}\n{wanted}"

@@ -2,11 +2,12 @@
 # Makes up layouts and damaged captures, and compares the built program's output with reference.py's.
 # The proofs start after the layouts are read and stop before the report is written, and this covers
 # both of those ends. Set ROUNDS to try more.
-import json, math, os, random, struct, subprocess
+import json, math, os, random, struct
 from collections import Counter
 from functools import partial
 
 import reference
+from harness import run
 from reference import CHECKSUMS, Field, Layout, Rule, judge_field
 
 ROUNDS = int(os.environ.get("ROUNDS", 400))
@@ -253,11 +254,6 @@ def erase_some(data):
     return byte, size
 
 
-def run(*options):
-    command = [os.environ["PROGRAM"], "layouts", "capture", *options]
-    return subprocess.run(command, check=True, capture_output=True, encoding="utf-8")
-
-
 # The export writes some floats as strings, and some as whole numbers.
 def comparable(written, value):
     if isinstance(value, list) and isinstance(written, list) and len(written) == len(value):
@@ -291,8 +287,7 @@ def check_round(seen, may_vary, erases):
     data, holes = damaged_capture(drafts)
     if erases:
         byte, page_size = erase_some(data)
-    with open("layouts", "w", encoding="utf-8") as file:
-        file.writelines(f"{line}\n" for draft in drafts for line in draft.lines)
+    written = "".join(f"{line}\n" for draft in drafts for line in draft.lines)
     with open("capture", "wb") as file:
         file.write(data)
 
@@ -310,12 +305,12 @@ def check_round(seen, may_vary, erases):
 
     layouts = [draft.layout() for draft in drafts]
     expected, candidate_count = reference.export(layouts, memory, allows_partial)
-    lines = run(*options, "--format", "jsonl").stdout.splitlines()
+    lines = run(written, "capture", *options, "--format", "jsonl").stdout.splitlines()
     for line, wanted in zip(lines, expected):
         check_entry(json.loads(line), wanted)
     assert len(lines) == len(expected)
 
-    report = run(*options)
+    report = run(written, "capture", *options)
     text = [reference.text_lines(entry, written_fields(line, layouts), memory) for entry, line in zip(expected, lines)]
     assert report.stdout == "".join(f"{line}\n" for entry in text for line in entry), report.stdout
     assert report.stderr == reference.summary(expected, candidate_count, len(data)), report.stderr

@@ -1,9 +1,10 @@
 #!/usr/bin/env python3
 # Damages a large capture whose records are known, and checks that the built program returns exactly
 # those that survived. The records and their CRCs are made by Python's own libraries.
-import binascii, json, os, random, struct, subprocess, time
+import os, random, struct
 
-LAYOUTS = os.path.join(os.path.dirname(os.path.abspath(__file__)), "../examples/station.layouts")
+from harness import example_layouts, export, with_crc16
+
 MEGABYTES = int(os.environ.get("MEGABYTES", 64))
 rng = random.Random(1)
 
@@ -11,8 +12,7 @@ rng = random.Random(1)
 def reading(clock):
     low = rng.randint(-400, 800)
     values = (clock, rng.choice([1, 2, 3, 4, 9]), low, low + rng.randint(0, 50), rng.randint(2900, 4200))
-    body = b"\xa5\x5a" + struct.pack("<IBhhH", *values)
-    return values, body + struct.pack("<H", binascii.crc_hqx(body, 0xFFFF))
+    return values, with_crc16(b"\xa5\x5a" + struct.pack("<IBhhH", *values))
 
 
 memory, survivors, holes, cut = bytearray(), [], [], []
@@ -37,14 +37,8 @@ memory += record[:8]
 with open("memory.bin", "wb") as file:
     file.write(memory)
 
-began = time.monotonic()
-command = [os.environ["PROGRAM"], LAYOUTS, "memory.bin", "--format", "jsonl", *holes]
-output = subprocess.run(command, check=True, stdout=subprocess.PIPE).stdout
-print(f"{len(memory)} bytes in {time.monotonic() - began:.2f} s")
-
 found, offset = {False: [], True: []}, 0
-for line in output.splitlines():
-    entry = json.loads(line)
+for entry in export(example_layouts("station"), "memory.bin", *holes):
     assert entry["offset"] == offset, entry
     offset += entry["size"]
     if entry["kind"] == "record":

@@ -1,22 +1,8 @@
 #!/usr/bin/env python3
-# Runs the built program at the limits that NOTES.md gives, and on a capture of very many holes.
-import json, os, random, subprocess, time, zlib
+# Runs the built program at the limits that README.md and NOTES.md give, and on a capture of very many holes.
+import random, zlib
 
-
-def run(layouts, capture, *options):
-    with open("layouts", "w") as file:
-        file.write(layouts)
-    began = time.monotonic()
-    command = [os.environ["PROGRAM"], "layouts", "-", "--format", "jsonl", *options]
-    result = subprocess.run(command, input=capture, capture_output=True)
-    print(f"{len(layouts)} bytes of layouts and {len(capture)} of capture in {time.monotonic() - began:.2f} s")
-    return result
-
-
-def export(*arguments):
-    result = run(*arguments)
-    assert result.returncode == 0, result.stderr
-    return [json.loads(line) for line in result.stdout.splitlines()]
+from harness import export, run, with_crc32
 
 
 def outline(entries):
@@ -29,8 +15,8 @@ def test_most_layouts():
     capture = b"".join(bytes.fromhex(f"ee{index:04x}dd") for index in indexes)
     assert outline(export(layouts, capture)) == [(f"r{index}", 4 * at, 4) for at, index in enumerate(indexes)]
 
-    refused = run(layouts + "record extra\nm: marker 00\n", capture)
-    assert refused.returncode == 2 and b"more than 65536 layouts" in refused.stderr
+    refused = run(layouts + "record extra\nm: marker 00\n", capture, exit_code=2)
+    assert "more than 65536 layouts" in refused.stderr
 
 
 # One is whole, one has a wrong byte just before its checksum, and the last is cut by the end.
@@ -43,7 +29,7 @@ def test_longest_record():
           crc: u32le
           require crc == crc32(sync..body) score 4294967255"""
     body = bytes.fromhex("a55ac33c96") + rng.randbytes(size - 9)
-    record = body + zlib.crc32(body).to_bytes(4, "little")
+    record = with_crc32(body)
     damaged = record[:-5] + bytes([record[-5] ^ 1]) + record[-4:]
     whole, gap, cut = export(layouts, record + damaged + record[:20])
     assert outline([whole, gap, cut]) == [("long", 0, size), ("unexplained", size, size), ("long", 2 * size, size)]
@@ -64,7 +50,7 @@ def test_longest_varying_record():
 
     def record(count):
         body = bytes.fromhex("a55ac3") + count.to_bytes(4, "little") + bytes(at % 128 for at in range(count))
-        return body + zlib.crc32(body).to_bytes(4, "little")
+        return with_crc32(body)
 
     most = 65_535 - 11
     whole, gap, cut = export(layouts, record(most) + record(most + 1) + record(most)[:10])

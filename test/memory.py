@@ -1,26 +1,20 @@
 #!/usr/bin/env python3
 # Checks that the built program holds little more than its capture, however much it has to report.
 # The captures are written a record at a time, since this script's own peak counts as its child's.
-import os, struct, subprocess, zlib
+from harness import run, with_crc32
 
 failures = []
 
 
 def check(name, layouts, record, count, limit_megabytes):
-    with open("layouts", "w") as file:
-        file.write(layouts)
     with open("capture", "wb") as file:
         file.writelines(record for _ in range(count))
 
     for format in ["text", "jsonl"]:
-        command = [os.environ["PROGRAM"], "layouts", "capture", "--format", format]
-        child = subprocess.Popen(command, stdout=subprocess.DEVNULL, stderr=subprocess.PIPE)
-        summary = child.stderr.read().decode()
-        _, status, usage = os.wait4(child.pid, 0)
-        assert status == 0 and summary.startswith(f"{count:,} records (0 partial)"), summary
-        megabytes = usage.ru_maxrss // 1024
-        print(f"{name}, as {format}: {megabytes} MB")
-        if megabytes >= limit_megabytes:
+        result = run(layouts, "capture", "--format", format, keeps_report=False)
+        assert result.stderr.startswith(f"{count:,} records (0 partial)"), result.stderr
+        print(f"{name}, as {format}: {result.peak_megabytes} MB")
+        if result.peak_megabytes >= limit_megabytes:
             failures.append(f"{name}, as {format}")
 
 
@@ -32,7 +26,7 @@ def test_long_records():
           crc: u32le
           require crc == crc32(sync..body)"""
     body = bytes.fromhex("a55ac33c") + b"temp=21.5 " * 3276
-    check("256 MB of 32 KB records", layouts, body + struct.pack("<I", zlib.crc32(body)), 8192, 400)
+    check("256 MB of 32 KB records", layouts, with_crc32(body), 8192, 400)
 
 
 test_long_records()

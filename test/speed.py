@@ -1,18 +1,15 @@
 #!/usr/bin/env python3
 # Checks that the built program's work doesn't grow faster than its input. Each case is timed against
 # a plain one that should take about as long, so that the machine's own speed doesn't count.
-import itertools, os, random, resource, struct, subprocess, zlib
+import itertools, random, struct
+
+from harness import run, with_crc32
 
 failures = []
 
 
 def processor_seconds(layouts, capture, *options):
-    with open("layouts", "w") as file:
-        file.write(layouts)
-    before = resource.getrusage(resource.RUSAGE_CHILDREN).ru_utime
-    command = [os.environ["PROGRAM"], "layouts", "-", *options]
-    subprocess.run(command, input=capture, check=True, stdout=subprocess.DEVNULL, stderr=subprocess.DEVNULL)
-    return resource.getrusage(resource.RUSAGE_CHILDREN).ru_utime - before
+    return run(layouts, capture, *options, keeps_report=False).processor_seconds
 
 
 def compare(name, seconds, plain_seconds, factor=5):
@@ -85,10 +82,6 @@ def test_erased_pages():
         compare(f"erased pages of {page_size}", processor_seconds(layouts, capture, *holes, f"--erased=ff:{page_size}"), plain)
 
 
-def with_crc(data):
-    return data + struct.pack("<I", zlib.crc32(data))
-
-
 CRC = "crc: u32le\nrequire crc == crc32(sync..body)\n"
 
 
@@ -102,12 +95,12 @@ def compare_erased(name, layouts, records, count, *options, factor=5):
 def test_long_fields_beside_erased_pages():
     def samples(count, rule="in -400..850"):
         layouts = f'record page\nsync: marker "PAGE"\ntime: u32le\nbody: i16le[{count}] {rule}\n{CRC}'
-        return layouts, with_crc(b"PAGE" + struct.pack(f"<I{count}h", 1_700_000_000, *[215] * count))
+        return layouts, with_crc32(b"PAGE" + struct.pack(f"<I{count}h", 1_700_000_000, *[215] * count))
 
     layouts, record = samples(2042)
     compare_erased("128 MB of 4 KB lists", layouts, [record], 8192)
 
-    record = with_crc(bytes.fromhex("a55ac33c") + b"temp=21.5 " * 3276)
+    record = with_crc32(bytes.fromhex("a55ac33c") + b"temp=21.5 " * 3276)
     compare_erased("64 MB of 32 KB texts", f"record log\nsync: marker a5 5a c3 3c\nbody: text 32760\n{CRC}", [record], 512)
 
     compare("one list of 64 KB", processor_seconds(*samples(32_761)), processor_seconds(*samples(32_761, "")))
@@ -132,7 +125,7 @@ def test_long_fields_beside_any_damage():
     }
     for (name, body), (damage, spoil) in itertools.product(bodies.items(), damages.items()):
         def seconds(size):
-            piece, page_size = spoil(with_crc(b"PAGE" + b" !" * (size // 2 - 4)))
+            piece, page_size = spoil(with_crc32(b"PAGE" + b" !" * (size // 2 - 4)))
             layouts = f'record page\nsync: marker "PAGE"\n{body(size - 8)}\n{CRC}'
             return processor_seconds(layouts, piece * ((4 << 20) // len(piece)), f"--erased=ff:{page_size}")
 
@@ -146,7 +139,7 @@ def many_layouts(fields):
 # Each layout has to look at each of the 131,000 holes, which the plain run doesn't have.
 def test_many_layouts_beside_erased_pages():
     layouts = many_layouts("sync: marker a5 5a\nkind: u8 in {kind}\nbody: bytes 505")
-    records = [with_crc(b"\xa5\x5a" + bytes([kind]) + b"\x80" * 505) for kind in range(100)]
+    records = [with_crc32(b"\xa5\x5a" + bytes([kind]) + b"\x80" * 505) for kind in range(100)]
     for options in [[], ["--complete-only"]]:
         compare_erased(f"256 MB of 100 layouts, with {options}", layouts, records, 1310, *options, factor=15)
 
@@ -172,7 +165,7 @@ def test_many_layouts_of_any_shape():
     for name, (fields, before, after) in shapes.items():
         def seconds(size):
             layouts = many_layouts(fields.replace("SIZE", str(size)))
-            records = (with_crc((before + filler[:size] + after).replace(b"K", bytes([kind]))) for kind in range(100))
+            records = (with_crc32((before + filler[:size] + after).replace(b"K", bytes([kind]))) for kind in range(100))
             capture = b"".join(record.ljust(2048, b"~") * 3 + b"\xff" * 2048 for record in records) * 10
             return processor_seconds(layouts, capture, "--erased=ff:2048")
 
