@@ -30,7 +30,7 @@ None.
 - The form of an equation's side is that of its last operation, by the usual precedence. So `1 & a & b`, which is `(1 & a) & b`, earns its narrowest field's bits, and `a & 1 & 0xff` at most 8. Where several limits apply the least does, and `… % 0` earns 1.
 
 ### Numbers
-- Arithmetic on whole numbers is exact, and `/` and `%` round down. A relationship is refused if the types of its fields would let a term need more than 126 bits. With a float on either side, both sides are 64-bit floats.
+- Arithmetic on whole numbers is exact. A relationship is refused if the types of its fields would let a term need more than 126 bits. With a float on either side, both sides are 64-bit floats.
 - A comparison fails if it divides by zero, shifts by a negative count or meets a NaN. No range has a NaN or an infinity.
 - An f32 is taken as the shortest decimal that identifies it (of two that are equally near, the one farther from zero), and a range's ends are rounded to its field's type. So a stored 0.1 equals a written 0.1, but 2147483648 is exported as 2147483600 and fails `== 2147483648`.
 - A negative zero is written as 0, and the export writes a NaN or an infinity as a string. Its `bytes` has the exact bits.

@@ -28,8 +28,27 @@ station=$(dirname "$0")/../examples/station
 expect_exit 0 "$PROGRAM" "$station.layouts" "$station.bin"
 expect_text out 'site="Ridge" altitude=1204.5'
 expect_text err '4 records (1 partial) from 4 candidates, total score 177, 47 of 100 bytes'
+sed -n '/^    0x00000000/,/^    4 records/s/^    //p' "$(dirname "$0")/../README.md" > shown
+cat out err | diff shown -
 expect_exit 0 "$PROGRAM" "$station.layouts" "$station.bin" --missing 0x39+4 --format jsonl
 expect_text out '"high":28,"battery":null,"crc":null'
+
+# README.md's warnings about arithmetic, and what it says to write instead.
+expect_kept() {
+  printf 'record r\nsync: marker "ADC"\n%b\nrequire %s\n' "$fields" "$1" > rule
+  expect_exit 0 "$PROGRAM" rule values --complete-only
+  grep -q "^$2 record" err || { echo "$1: expected $2 records, but got: $(cat err)"; exit 1; }
+}
+
+fields='a: i8\nb: i8\nmean: i8'
+printf 'ADC\373\376\375' > values
+expect_kept 'mean == (a + b) / 2' 0
+expect_kept 'abs(2 * mean - (a + b)) <= 1' 1
+
+fields='raw: u16le\nv: f32le'
+python3 -c 'import struct; open("values", "wb").writelines(b"ADC" + struct.pack("<Hf", raw, raw / 4096) for raw in range(4096))'
+expect_kept 'v == raw / 4096.0' 297
+expect_kept 'abs(v - raw / 4096.0) < 0.000001' 4,096
 
 # One reading in a page of zeros, which a note's text would fit too.
 cat "$station.layouts" - > noted <<END
