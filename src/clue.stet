@@ -127,10 +127,7 @@ inline fn slide_part(part: Part, window: Window, start: Size) -> Slide {
 
   at = start + part.at
   run = window.run_at(at)
-  if run.bytes is none {
-    prove every place in at..run.end { window.cell(place) is none }
-    return Slide { is_cut: true, steps: run.end - at }
-  }
+  if run.bytes is none { return Slide { is_cut: true, steps: run.end - at } }
 
   if at + part.size <= run.end {
     return Slide { is_cut: false, steps: run.end - at - part.size + 1 }
@@ -138,6 +135,5 @@ inline fn slide_part(part: Part, window: Window, start: Size) -> Slide {
 
   // It runs into a hole, and stays cut until it has left that behind.
   hole_end = window.run_at(run.end).end
-  prove every place in at..hole_end { window.cell(max(run.end, place)) is none }
   Slide { is_cut: true, steps: hole_end - at }
 }

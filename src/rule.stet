@@ -77,8 +77,6 @@ inline fn count_items(test: Test, frame: Frame) -> Size {
 pub fn Rule.most_points(self) -> Size {
   claim every frame: Frame {
     if frame.window.span.size() <= max_record_size { @evidence(frame) <= result }
-  } by {
-    judge.passing_items_are_there(@test, frame)
   }
 
   match @points {

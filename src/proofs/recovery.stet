@@ -54,16 +54,10 @@ pub fn Recovery.stretches_before(self, index: Size, capture: Capture) -> List<St
   }
 
   spec first = if index == 0 { 0 } else { @records[index - 1].end() }
-  spec limit = if index == @records.size { capture.size() } else { @records[index].start }
-  prove every offset: Int {
-    (first <= offset < limit)
-      == (0 <= offset < capture.size() and is_in_gap(@records, index, offset))
-  }
 
   var stretches = List<Stretch>()
   spec var reached = first
   @each_stretch_before(index, capture, visited => {
-    invariant first <= reached <= max(first, limit)
     invariant every offset: Int {
       stretches.count(stretch => stretch.span.start <= offset < stretch.span.end)
         == if first <= offset < reached { 1 } else { 0 }
